@@ -1,0 +1,66 @@
+// Paths. Each component is a tag, and a folder holds the files that have all of its tags.
+import ./names { Name }
+
+// The tags in the order that they were typed, which matters only to `..` and the prompt.
+pub data Folder { trail: List<Name> = [] }
+
+// A component that can't be a name.
+pub data BadName { typed: Text }
+
+pub fn name_of(typed: Str) -> Name { names.parse_name(typed) else fail BadName { typed } }
+
+// Follows a path from this folder, or from the root if it begins with a slash.
+pub fn Folder.enter(self, path: Str) -> Folder {
+  var trail: List<Name> = if path.starts_with("/") { [] } else { @trail }
+  for component in path.split('/') {
+    match component {
+      "" | "." => {}
+      ".." => _ = trail.pop()
+      else => trail.push(name_of(component))
+    }
+  }
+
+  Folder { trail }
+}
+
+// Splits a path into a folder and its last component, or none if the path can only be a folder.
+pub fn Folder.locate(self, path: Str) -> (Folder, Name?) {
+  last = path.cut_last('/').1 else path
+  if last is "" | "." | ".." { return (@enter(path), none) }
+  (@enter(path[..path.size - last.size]), name_of(last))
+}
+
+// The folder's tags, sorted and without repeats. Files are looked up by these alone.
+pub fn Folder.tags(self) -> List<Name> {
+  claim every tag: Name { result.has(tag) == @trail.has(tag) }
+  claim result.strictly_sorted((a, b) => a < b)
+
+  var tags = copy @trail
+  tags.sort()
+  tags.dedup()
+  tags
+}
+
+pub proof fn order_is_ignored(a: Folder, b: Folder) {
+  require every tag: Name { a.trail.has(tag) == b.trail.has(tag) }
+  claim a.tags() == b.tags()
+
+  same_members_sorted(a.tags(), b.tags(), (x, y) => x < y)
+}
+
+pub fn Folder.text(self) -> Text { "/" + @trail.map(tag => "{tag}/").join("") }
+
+// The tags of a file that had `tags`, once it's been moved from one folder to another.
+pub fn tags_after_move(tags: [Name], from: Folder, to: Folder) -> List<Name> {
+  // The file arrives, and it leaves behind each tag of `from` that it doesn't need there.
+  claim every tag in to.trail { result.has(tag) }
+  claim every tag in from.trail { to.trail.has(tag) or not result.has(tag) }
+
+  // No tag that the user didn't name is lost or gained.
+  claim every tag: Name {
+    from.trail.has(tag) or to.trail.has(tag) or result.has(tag) == tags.has(tag)
+  }
+
+  kept = tags.filter(tag => not from.trail.has(tag))
+  Folder { trail: kept + to.trail }.tags()
+}

@@ -1,0 +1,30 @@
+fn folder(path: Str) -> Folder { Folder {}.enter(path) }
+
+test "a path is followed from the current folder, or from the root" {
+  here = folder("/work/2026")
+  expect here.enter("tax").text() == "/work/2026/tax/"
+  expect here.enter("/tax//./home/").text() == "/tax/home/"
+  expect here.enter("../tax").text() == "/work/tax/"
+  expect here.enter("../../..").text() == "/"
+  expect here.enter("work/..") == here
+  expect here.enter("a\nb") fails BadName { typed: "a\nb" }
+}
+
+test "a folder's tags are sorted, and have no repeats" {
+  expect folder("b/a/b/c").tags() == ["a", "b", "c"]
+}
+
+test "the last component may name a file" {
+  here = folder("/work")
+  expect here.locate("a.txt") == (here, "a.txt")
+  expect here.locate("/a.txt") == (folder("/"), "a.txt")
+  expect here.locate("tax/a.txt") == (folder("/work/tax"), "a.txt")
+  expect here.locate("tax/") == (folder("/work/tax"), none)
+  expect here.locate("..") == (folder("/"), none)
+}
+
+test "a move swaps the tags that were named, and keeps the rest" {
+  expect tags_after_move(["2026", "inbox"], folder("inbox"), folder("done")) == ["2026", "done"]
+  expect tags_after_move(["a"], folder("/"), folder("b/a")) == ["a", "b"]
+  expect tags_after_move(["a", "b"], folder("a"), folder("/")) == ["b"]
+}
