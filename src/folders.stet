@@ -1,5 +1,5 @@
 // Paths. Each component is a tag, and a folder holds the files that have all of its tags.
-import ./names { Name }
+import ./names { Name, Tags }
 
 // The tags in the order that they were typed, which matters only to `..` and the prompt.
 pub data Folder { trail: List<Name> = [] }
@@ -31,7 +31,7 @@ pub fn Folder.locate(self, path: Str) -> (Folder, Name?) {
 }
 
 // The folder's tags, sorted and without repeats. Files are looked up by these alone.
-pub fn Folder.tags(self) -> List<Name> {
+pub fn Folder.tags(self) -> Tags {
   claim every tag: Name { result.has(tag) == @trail.has(tag) }
   claim result.strictly_sorted((a, b) => a < b)
 
@@ -51,7 +51,7 @@ pub proof fn order_is_ignored(a: Folder, b: Folder) {
 pub fn Folder.text(self) -> Text { "/" + @trail.map(tag => "{tag}/").join("") }
 
 // The tags of a file that had `tags`, once it's been moved from one folder to another.
-pub fn tags_after_move(tags: [Name], from: Folder, to: Folder) -> List<Name> {
+pub fn tags_after_move(tags: [Name], from: Folder, to: Folder) -> Tags {
   // The file arrives, and it leaves behind each tag of `from` that it doesn't need there.
   claim every tag in to.trail { result.has(tag) }
   claim every tag in from.trail { to.trail.has(tag) or not result.has(tag) }

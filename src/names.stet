@@ -11,6 +11,9 @@ pub fn is_name(text: Str) -> Bool {
   not text.chars.any(c => c == '/' or c.is_unsafe_to_print())
 }
 
+// A set of tags, in order.
+pub type Tags = List<Name> where every i in 1..it.size { it[i - 1] < it[i] }
+
 // Keyboards can send an accented letter in two ways that look the same, so only one is kept.
 pub fn parse_name(typed: Str) -> Name? {
   if typed.is_ascii() { Name.of(typed) } else { Name.of(unicode.nfc(typed)) }

@@ -1,0 +1,107 @@
+// What a folder shows: the tags that narrow it, and a label for each file that no other answers to.
+import ./names { FileId, Label, Name, Tags }
+
+pub data File { id: FileId, name: Name, tags: Tags }
+
+pub data Subfolder { tag: Name, file_count: Int }
+
+pub fn narrows(file_count: Int, total: Int) -> Bool { 0 < file_count < total }
+
+// The tags that some of the files have, but not all. Those that come closest to halving the files
+// are first, since they leave the fewest to choose from whether or not the wanted file has them.
+pub fn subfolders(files: [File]) -> List<Subfolder> {
+  claim every offered in result {
+    offered.file_count == files.count(file => file.tags.has(offered.tag))
+      and 0 < offered.file_count < files.size
+  }
+
+  claim every tag: Name {
+    if 0 < files.count(file => file.tags.has(tag)) < files.size {
+      any offered in result { offered.tag == tag }
+    }
+  }
+
+  var offered = List<Subfolder>()
+  for tag, file_count in count_tags(files) {
+    if narrows(file_count, files.size) { offered.push(Subfolder { tag, file_count }) }
+  }
+
+  offered.sort_by(each => ((2 * each.file_count - files.size).abs(), each.tag[..]))
+  offered
+}
+
+fn count_tags(files: [File]) -> Map<Name, Int> {
+  claim every tag: Name {
+    (result.get(tag) else 0) == files.count(file => file.tags.has(tag))
+  }
+
+  var counts = Map<Name, Int>()
+  for at, file in files {
+    invariant every tag: Name {
+      (counts.get(tag) else 0) == files[..at].count(each => each.tags.has(tag))
+    }
+
+    for i, tag in file.tags {
+      invariant every other: Name {
+        (counts.get(other) else 0)
+          == files[..at].count(each => each.tags.has(other)) + Int(file.tags[..i].has(other))
+      }
+
+      counts.increment(tag)
+    }
+  }
+
+  counts
+}
+
+pub fn answers_to(file: File, label: Label) -> Bool {
+  file.name == label.name and (label.id is none or label.id == file.id)
+}
+
+// A label for each of a folder's files. It has a number only if the bare name wouldn't do.
+pub fn labels(files: [File]) -> List<Text> {
+  // Each label, as it's read back when it's typed, picks out its own file and no other.
+  claim result.size == files.size
+  claim every i, file in files { answers_to(file, names.parse_label(result[i])) }
+  claim every i in 0..files.size {
+    every j in 0..files.size {
+      if answers_to(files[j], names.parse_label(result[i])) { files[j].id == files[i].id }
+    }
+  }
+
+  shared = shared_names(files)
+  files.map(file => label(file, is_shared: shared.has(file.name)))
+}
+
+fn shared_names(files: [File]) -> Set<Name> {
+  claim every j in 0..files.size {
+    every i in 0..j {
+      if files[i].name == files[j].name { result.has(files[j].name) }
+    }
+  }
+
+  var seen = Set<Str>(), shared = Set<Name>()
+  for at, file in files {
+    invariant every i in 0..at { seen.has(files[i].name) }
+    invariant every j in 0..at {
+      every i in 0..j {
+        if files[i].name == files[j].name { shared.has(files[j].name) }
+      }
+    }
+
+    if not seen.add(file.name) { shared.add(file.name) }
+  }
+
+  shared
+}
+
+fn label(file: File, is_shared: Bool) -> Text {
+  claim names.parse_label(result).name == file.name
+  claim names.parse_label(result).id == file.id
+    or (not is_shared and names.parse_label(result).id is none)
+
+  needs_number = is_shared or names.looks_numbered(file.name)
+  chosen = Label { name: file.name, id: if needs_number { file.id } else { none } }
+  proof names.label_reads_back(chosen)
+  chosen.text()
+}
