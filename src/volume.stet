@@ -1,0 +1,196 @@
+// A simulated disk of 512-byte blocks, in one image file.
+//
+//   block 0       the header: where the root and the free list are, and where the volume ends
+//   block 8       a copy of it, in another 4 KB page so that one torn write can't reach both
+//   blocks 16...  extents
+//
+// A change never writes over a block that's in use. It writes to free ones, and takes effect all at
+// once when `commit` replaces the header.
+import io
+import ./format { Damaged, Extent, block_size }
+import ./space { Run, Space }
+
+const magic = "tagfs volume 1\n"
+const header_offsets = [0, 8 * block_size]
+pub const header_blocks = Run { start: 0, end: 16 }
+
+// Neighboring extents are written together, in pieces of about this many bytes.
+const write_size = 1 << 20
+
+pub type NotAVolume {}
+
+// The disk failed while the header was being replaced, so the change may have been made.
+pub data Unconfirmed { cause: io.Error }
+
+pub type Access = reading | changing
+
+pub data Header { root: Extent, free_list: Extent, end: Size }
+
+pub type Volume {
+  image: io.File,
+  pub readonly header: Header,
+  pub readonly space: Space,
+
+  // Whole blocks that haven't reached the image yet, and the number of the first.
+  unwritten: List<u8> = [],
+  unwritten_start: Size = 0,
+}
+
+pub fn create(path: Path) {
+  header = Header { root: format.nothing, free_list: format.nothing, end: header_blocks.end }
+  var image = List.filled(header_blocks.end * block_size, u8(0))
+  for at in header_offsets { image[at..at + block_size].copy_from(encode_header(header)) }
+  io.save_new(path, image)
+}
+
+// Waits until nobody else is changing the volume. To change it, waits for readers too.
+pub fn open(path: Path, access: Access) -> Volume {
+  image = if access is :changing { io.open_to_write(path, create: false) } else { io.open(path) }
+  image.lock(shared: access is :reading)
+
+  // The first copy is written first, so it's the newer one unless it was torn.
+  copies = header_offsets.filter_map(at => image.read_exact(at, block_size))
+  if not copies.any(block => block.starts_with(magic)) { fail NotAVolume {} }
+  newest = copies.first_where(is_intact) else fail format.malformed("the header")
+  header = decode_header(newest)
+  if image.size() / block_size < header.end { fail Damaged { problem: "the image is cut short" } }
+
+  // After an interrupted commit, one copy may refer to blocks that are about to be reused.
+  if access is :changing and copies.any(block => block != newest) { publish(image, header) }
+
+  space = decode_space(read_image(image, header.free_list, header.end), header.end)
+  Volume { image, header, space }
+}
+
+pub fn Volume.read(self, extent: Extent) -> List<u8> {
+  at = (extent.start - @unwritten_start) * block_size
+  if @unwritten.slice(at, at + extent.size) is some(bytes) { return verified(bytes, extent) }
+  read_image(@image, extent, @space.end)
+}
+
+fn read_image(image: io.File, extent: Extent, end: Size) -> List<u8> {
+  if extent.blocks().end > end { fail format.malformed("an extent") }
+  bytes = image.read_exact(extent.start * block_size, extent.size)
+    else fail Damaged { problem: "the image is cut short" }
+  verified(bytes, extent)
+}
+
+fn verified(take bytes: List<u8>, extent: Extent) -> List<u8> {
+  if format.checksum(bytes) != extent.checksum {
+    fail Damaged { problem: "the data at block {extent.start} doesn't match its checksum" }
+  }
+
+  bytes
+}
+
+pub fn Volume.write(edit self, bytes: [u8]) -> Extent {
+  if bytes.is_empty() { return format.nothing }
+  @write_at(@space.allocate(format.blocks_for(bytes.size)), bytes)
+}
+
+fn Volume.write_at(edit self, start: Size, bytes: [u8]) -> Extent {
+  if start != @unwritten_start + @unwritten.size / block_size or @unwritten.size >= write_size {
+    @flush()
+    @unwritten_start = start
+  }
+
+  @unwritten.extend(bytes)
+  @unwritten.grow_to(@unwritten.size.round_up(block_size), 0)
+  Extent { start, size: bytes.size, checksum: format.checksum(bytes) }
+}
+
+fn Volume.flush(edit self) {
+  if @unwritten.is_empty() { return }
+  @image.write_at(@unwritten_start * block_size, @unwritten)
+  @unwritten.clear()
+}
+
+// The extent can still be read until the commit, after which its blocks are free.
+pub fn Volume.release(edit self, extent: Extent) { @space.release(extent.blocks()) }
+
+// Makes all that's been written permanent, with `root` as the way to reach it.
+pub fn Volume.commit(take self, root: Extent) {
+  // The new free list needs blocks of its own. Taking them can add one run to it.
+  @release(@header.free_list)
+  size = encode_space(@space_after_commit()).size + 32
+  start = @space.allocate(format.blocks_for(size))
+  space = @space_after_commit()
+  var encoded = encode_space(space)
+  encoded.grow_by(size - encoded.size, 0)
+  free_list = @write_at(start, encoded)
+
+  @flush()
+  @image.sync()
+  {
+    publish(@image, Header { root, free_list, end: space.end })
+    if @image.size() > space.end * block_size { @image.resize(space.end * block_size) }
+  } catch cause {
+    fail Unconfirmed { cause }
+  }
+}
+
+fn Volume.space_after_commit(self) -> Space {
+  @space.after_commit() else fail Damaged { problem: "a block has two owners" }
+}
+
+fn publish(image: io.File, header: Header) {
+  for at in header_offsets {
+    image.write_at(at, encode_header(header))
+    image.sync()
+  }
+}
+
+fn encode_header(header: Header) -> List<u8> {
+  var block = copy magic.bytes
+  format.put_extent(edit block, header.root)
+  format.put_extent(edit block, header.free_list)
+  format.put_size(edit block, header.end)
+  block.grow_to(block_size - 4, 0)
+  block.put_le32(format.checksum(block))
+  block
+}
+
+fn is_intact(block: [u8]) -> Bool {
+  block.starts_with(magic)
+    and block.le32(block_size - 4) == format.checksum(block[..block_size - 4])
+}
+
+fn decode_header(block: [u8]) -> Header {
+  format.decode(block[magic.size..], "the header", (edit from) => Header {
+    root: format.read_extent(edit from),
+    free_list: format.read_extent(edit from),
+    end: from.varint_size(),
+  })
+}
+
+// Each free run is its length and its first block. A length of 0 ends the list.
+fn encode_space(space: Space) -> List<u8> {
+  var out = List<u8>()
+  for run in space.free {
+    format.put_size(edit out, run.end - run.start)
+    format.put_size(edit out, run.start)
+  }
+
+  out
+}
+
+fn decode_space(bytes: [u8], end: Size) -> Space {
+  var runs = List<Run>()
+  format.decode(
+    bytes,
+    "the free list",
+    (edit from) => while not from.is_at_end() {
+      length = from.varint_size()
+      if length == 0 { break }
+      start = from.varint_size()
+      if start < header_blocks.end or start + length > end {
+        fail format.malformed("the free list")
+      }
+
+      runs.push(Run { start, end: start + length })
+    },
+  )
+
+  if end < header_blocks.end { fail format.malformed("the header") }
+  Space.of(runs, end) else fail format.malformed("the free list")
+}
