@@ -100,7 +100,7 @@ fn put_below(edit disk: Volume, edit link: Link, key: [u8], value: [u8], max_siz
         return none
       }
 
-      entries.insert(at, Entry { key, value })
+      entries.insert(at, Entry { key: copy key, value: copy value })
       if entries.size <= max_size { return none }
       upper = entries.split_off(entries.size / 2)
       Child { low: upper[0].key, link: :changed(:leaf(upper)) }

@@ -1,0 +1,91 @@
+// Intersects sorted lists of file numbers, and chooses which of their blocks are worth reading.
+import ./format { Extent }
+import ./names { FileId }
+
+pub type Ids = List<FileId> where every i in 1..it.size { it[i - 1] < it[i] }
+
+pub data Span { first: FileId, last: FileId } where first <= last
+
+pub type Spans = List<Span> where every i in 1..it.size { it[i - 1].last < it[i].first }
+
+// What's known of a list's block without reading it: its lowest and highest numbers, and its place.
+pub data Block { span: Span, extent: Extent }
+
+spec fn holds(span: Span, id: Int) -> Bool { span.first <= id <= span.last }
+
+spec fn covers(spans: [Span], id: Int) -> Bool {
+  any span in spans { holds(span, id) }
+}
+
+// Whether a block with this span could have one of the numbers.
+pub fn may_hold_any(span: Span, ids: Ids) -> Bool {
+  claim result == any id in ids { holds(span, id) }
+
+  ids.get(ids.partition_point(id => id < span.first)) is some(next) and next <= span.last
+}
+
+pub fn touches_any(span: Span, spans: Spans) -> Bool {
+  claim result == any other in spans { other.first <= span.last and span.first <= other.last }
+
+  at = spans.partition_point(other => other.last < span.first)
+  spans.get(at) is some(next) and next.first <= span.last
+}
+
+// The ranges that both lists have blocks for. A file that's in both can be nowhere else.
+pub fn overlap(a: Spans, b: Spans) -> Spans {
+  claim every id: FileId { covers(result, id) == (covers(a, id) and covers(b, id)) }
+
+  var shared = List<Span>(), i = 0, j = 0
+  while i < a.size and j < b.size {
+    invariant every id: FileId {
+      (covers(shared, id) or (covers(a[i..], id) and covers(b[j..], id)))
+        == (covers(a, id) and covers(b, id))
+    }
+
+    first = max(a[i].first, b[j].first)
+    last = min(a[i].last, b[j].last)
+    if first <= last { shared.push(Span { first, last }) }
+    if a[i].last < b[j].last { i += 1 } else { j += 1 }
+  }
+
+  shared
+}
+
+pub fn inside(ids: Ids, spans: Spans) -> Ids {
+  claim every id: FileId { result.has(id) == (ids.has(id) and covers(spans, id)) }
+
+  var kept = List<FileId>(), i = 0, j = 0
+  while i < ids.size and j < spans.size {
+    invariant every id: FileId {
+      (kept.has(id) or (ids[i..].has(id) and covers(spans[j..], id)))
+        == (ids.has(id) and covers(spans, id))
+    }
+
+    if spans[j].last < ids[i] {
+      j += 1
+    } else {
+      if spans[j].first <= ids[i] { kept.push(ids[i]) }
+      i += 1
+    }
+  }
+
+  kept
+}
+
+pub fn intersect(a: Ids, b: Ids) -> Ids {
+  claim every id: FileId { result.has(id) == (a.has(id) and b.has(id)) }
+
+  var shared = List<FileId>(), i = 0, j = 0
+  while i < a.size and j < b.size {
+    invariant every id: FileId {
+      (shared.has(id) or (a[i..].has(id) and b[j..].has(id))) == (a.has(id) and b.has(id))
+    }
+
+    (x, y) = (a[i], b[j])
+    if x == y { shared.push(x) }
+    i += Int(x <= y)
+    j += Int(y <= x)
+  }
+
+  shared
+}

@@ -1,0 +1,22 @@
+fn spans(take pairs: List<(FileId, FileId)>) -> Spans {
+  pairs.map(((first, last)) => Span { first, last })
+}
+
+test "a block is wanted only if a number is within its span" {
+  span = Span { first: 10, last: 20 }
+  expect may_hold_any(span, [10]) and may_hold_any(span, [3, 20])
+  expect not may_hold_any(span, [9, 21]) and not may_hold_any(span, [])
+  expect touches_any(span, spans([(1, 2), (20, 30)]))
+  expect not touches_any(span, spans([(1, 9), (21, 30)]))
+}
+
+test "overlap keeps the ranges that both lists cover" {
+  expect overlap(spans([(1, 5), (8, 20)]), spans([(5, 9), (12, 13), (21, 30)]))
+    == spans([(5, 5), (8, 9), (12, 13)])
+  expect overlap(spans([(1, 5)]), []).is_empty()
+}
+
+test "numbers are narrowed by spans and by other numbers" {
+  expect inside([1, 5, 6, 8, 30], spans([(5, 5), (8, 9)])) == [5, 8]
+  expect intersect([1, 3, 5, 4294967295], [0, 3, 4, 4294967295]) == [3, 4294967295]
+}
