@@ -27,6 +27,15 @@ pub fn Tree.scan<E>(self, disk: Volume, from: [u8], visit: fn([u8], [u8]) -> Boo
   _ = scan_below(disk, @root, from, visit)
 }
 
+// Visits the entries whose keys begin with `prefix`, in order, and passes the rest of each key.
+pub fn Tree.each_with_prefix<E>(self, disk: Volume, prefix: [u8], visit: fn([u8], [u8]) fails E) {
+  @scan(disk, prefix, (key, value) => {
+    rest = key.strip_prefix(prefix) else return false
+    visit(rest, value)
+    true
+  })
+}
+
 fn scan_below<E>(
   disk: Volume,
   link: Link,

@@ -1,0 +1,178 @@
+// For each tag, the sorted list of the files that have it.
+//
+// A list is cut into blocks of up to 128 file numbers, of four bytes each, so each fills at most
+// one block of the volume. The tree has an entry for each block, and a tag's entries are its skip
+// table:
+//
+//   't', tag, 0, last number  =>  first number, extent
+import ./format { block_size }
+import ./names { FileId, Name }
+import ./skipping { Block, Ids, Span, Spans }
+import ./tree { Tree }
+import ./volume { Volume }
+
+const ids_per_block = block_size / 4
+
+// A block with fewer numbers than this is joined to the next when it's rewritten.
+const sparse_size = ids_per_block / 4
+
+pub data Change { id: FileId, has_tag: Bool }
+
+// How much of one tag's list an intersection had to read.
+pub data Effort { tag: Name, file_count: Int, block_count: Int, blocks_read: Int }
+
+pub data Intersection { ids: Ids, efforts: List<Effort> }
+
+pub data SkipTable { tag: Name, blocks: List<Block> }
+
+fn SkipTable.file_count(self) -> Int { @blocks.sum(block => block.extent.size / 4) }
+
+fn SkipTable.spans(self) -> Spans {
+  Spans.of(@blocks.map(block => block.span)) else fail format.malformed("the list of {@tag}")
+}
+
+fn key_prefix(tag: Name) -> List<u8> { concat(["t", tag, [0]]) }
+
+fn block_key(tag: Name, block: Block) -> List<u8> {
+  concat([key_prefix(tag), block.span.last.be_bytes()])
+}
+
+pub fn is_used(index: Tree, disk: Volume, tag: Name) -> Bool {
+  prefix = key_prefix(tag)
+  var is_found = false
+  index.scan(disk, prefix, (key, _) => {
+    is_found = key.starts_with(prefix)
+    false
+  })
+
+  is_found
+}
+
+pub fn skip_table(index: Tree, disk: Volume, tag: Name) -> SkipTable {
+  var blocks = List<Block>()
+  index.each_with_prefix(disk, key_prefix(tag), (last, value) => {
+    blocks.push(decode_block(last, value))
+  })
+
+  SkipTable { tag, blocks }
+}
+
+fn decode_block(last_bytes: [u8], value: [u8]) -> Block {
+  format.decode(value, "a skip table", (edit from) => {
+    first = from.le32()
+    last = last_bytes.be32(0) else fail format.malformed("a skip table")
+    if first > last { fail format.malformed("a skip table") }
+    Block { span: Span { first, last }, extent: format.read_extent(edit from) }
+  })
+}
+
+// Reads blocks of one list, which are in order, and joins their numbers.
+pub fn read_blocks(disk: Volume, blocks: [Block]) -> Ids {
+  var ids = List<FileId>()
+  for block in blocks {
+    bytes = disk.read(block.extent)
+    if bytes.size % 4 != 0
+        or bytes.le32(0) != block.span.first
+        or bytes.le32(bytes.size - 4) != block.span.last {
+      fail format.malformed("a list block")
+    }
+
+    ids.append(bytes.load_le32s(id => id))
+  }
+
+  Ids.of(ids) else fail format.malformed("a list block")
+}
+
+// The files that are in all of these lists. The shortest list supplies candidates, and each of the
+// others is read only where it could confirm one that's still left.
+pub fn intersect(disk: Volume, take tables: List<SkipTable>) -> Intersection {
+  require not tables.is_empty()
+
+  tables.sort_by_int(table => table.file_count())
+  var possible = tables[0].spans()
+  for table in tables[1..] { possible = skipping.overlap(possible, table.spans()) }
+
+  var ids: Ids = [], efforts = List<Effort>()
+  for at, table in tables {
+    wanted = table.blocks.filter(block => if at == 0 {
+      skipping.touches_any(block.span, possible)
+    } else {
+      skipping.may_hold_any(block.span, ids)
+    })
+
+    found = read_blocks(disk, wanted)
+    ids = if at == 0 { skipping.inside(found, possible) } else { skipping.intersect(ids, found) }
+    efforts.push(Effort {
+      tag: table.tag,
+      file_count: table.file_count(),
+      block_count: table.blocks.size,
+      blocks_read: wanted.size,
+    })
+  }
+
+  Intersection { ids, efforts }
+}
+
+// Rewrites the blocks that the changes fall in. Of two changes to a file, the later one counts.
+pub fn update(edit index: Tree, edit disk: Volume, tag: Name, take changes: List<Change>) {
+  changes.sort_by_int(change => Int(change.id))
+  blocks = skip_table(index, disk, tag).blocks
+
+  // `run` has the new contents of a row of neighboring blocks.
+  var rest = changes[..], run = List<FileId>()
+  for at, block in blocks {
+    count = if at == blocks.size - 1 {
+      rest.size
+    } else {
+      rest.partition_point(change => change.id <= block.span.last)
+    }
+
+    if count == 0 and not (0 < run.size < sparse_size) {
+      write_evenly(edit index, edit disk, tag, run)
+      run.clear()
+      continue
+    }
+
+    merge(read_blocks(disk, [block]), rest[..count], edit run)
+    rest = rest[count..]
+    index.remove(edit disk, block_key(tag, block))
+    disk.release(block.extent)
+  }
+
+  // New files have the highest numbers, so only the last block needs room to spare.
+  merge([], rest, edit run)
+  for ids in run.chunks(ids_per_block) { write_block(edit index, edit disk, tag, ids) }
+}
+
+fn merge(ids: [FileId], changes: [Change], edit out: List<FileId>) {
+  var rest = ids
+  for at, change in changes {
+    if changes.get(at + 1)?.id == change.id { continue }
+    count = rest.partition_point(id => id < change.id)
+    out.extend(rest[..count])
+    rest = rest[count + Int(rest.get(count) == change.id)..]
+    if change.has_tag { out.push(change.id) }
+  }
+
+  out.extend(rest)
+}
+
+fn write_evenly(edit index: Tree, edit disk: Volume, tag: Name, ids: [FileId]) {
+  count = ids.size.ceil_div(ids_per_block)
+  for i in 0..count {
+    write_block(edit index, edit disk, tag, ids[ids.size * i / count..ids.size * (i + 1) / count])
+  }
+}
+
+fn write_block(edit index: Tree, edit disk: Volume, tag: Name, ids: [FileId]) {
+  require 1 <= ids.size <= ids_per_block
+
+  var bytes = List<u8>()
+  for id in ids { bytes.put_le32(id) }
+  block = Block { span: Span { first: ids[0], last: ids[ids.size - 1] }, extent: disk.write(bytes) }
+
+  var value = List<u8>()
+  value.put_le32(block.span.first)
+  format.put_extent(edit value, block.extent)
+  index.put(edit disk, block_key(tag, block), value)
+}

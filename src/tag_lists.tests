@@ -1,0 +1,99 @@
+import random
+import system { FakeDisk }
+
+with Fs, Disk, FileInfo, FileControl = FakeDisk.new()
+
+data Fixture { index: Tree, disk: Volume }
+
+fn fixture() -> Fixture {
+  volume.create("v")
+  Fixture { index: Tree(format.nothing, max_node_size: 4), disk: volume.open("v", :changing) }
+}
+
+fn Fixture.add(edit self, tag: Name, ids: [Int]) {
+  update(edit @index, edit @disk, tag, ids.map(id => Change { id: u32(id), has_tag: true }))
+}
+
+fn Fixture.find(self, tags: [Name]) -> Intersection {
+  intersect(@disk, tags.map(tag => skip_table(@index, @disk, tag)))
+}
+
+fn Fixture.block_sizes(self, tag: Name) -> List<Int> {
+  skip_table(@index, @disk, tag).blocks.map(block => block.extent.size / 4)
+}
+
+fn numbers(from: Int, count: Size, step: Int = 1) -> List<Int> {
+  List.filled_by(count, i => from + i * step)
+}
+
+fn reads(found: Intersection) -> List<Text> {
+  found.efforts.map(effort => "{effort.tag} {effort.blocks_read}/{effort.block_count}")
+}
+
+test "a rare tag skips most of a common one" {
+  var lists = fixture()
+  lists.add("common", numbers(0, 1280))
+  lists.add("rare", [127, 128, 1000])
+  expect lists.find(["common", "rare"]).ids == [127, 128, 1000]
+
+  // Only the entries of the skip table are needed to pass over a block.
+  for at, block in skip_table(lists.index, lists.disk, "common").blocks {
+    if at is not 0 | 1 | 7 {
+      var value = List<u8>()
+      value.put_le32(block.span.first)
+      format.put_extent(edit value, format.Extent { ..block.extent, checksum: 0 })
+      lists.index.put(edit lists.disk, block_key("common", block), value)
+    }
+  }
+
+  expect reads(lists.find(["common", "rare"])) == ["rare 1/1", "common 3/10"]
+  expect lists.find(["common"]) fails format.Damaged { .. }
+}
+
+test "the shortest list is skipped too, where the others have no block in common" {
+  var lists = fixture()
+  lists.add("short", [10, 900])
+  lists.add("low", numbers(0, 200))
+  lists.add("high", numbers(800, 300))
+  expect reads(lists.find(["low", "high", "short"])) == ["short 0/1", "low 0/2", "high 0/3"]
+}
+
+test "blocks are split evenly, and a sparse one joins the next" {
+  var lists = fixture()
+  lists.add("a", numbers(0, 300, step: 2))
+  expect lists.block_sizes("a") == [128, 128, 44]
+  lists.add("a", [1])
+  expect lists.block_sizes("a") == [64, 65, 128, 44]
+
+  removals = numbers(0, 50, step: 2).map(id => Change { id: u32(id), has_tag: false })
+  update(edit lists.index, edit lists.disk, "a", removals)
+  expect lists.block_sizes("a") == [79, 128, 44]
+}
+
+test "a tag isn't confused with a longer one" {
+  var lists = fixture()
+  lists.add("ab", [1])
+  expect is_used(lists.index, lists.disk, "ab") and not is_used(lists.index, lists.disk, "a")
+  expect lists.find(["a"]).ids.is_empty()
+}
+
+test "lists agree with plain sets, through changes that come in clumps" (seed: u64) {
+  tags: List<Name> = ["a", "b", "c"]
+  var lists = fixture(), rng = random.new(seed), model = Set<(Int, Int)>()
+  for _ in 0..20 {
+    which = rng.below(3)
+    var changes = List<Change>()
+    for _ in 0..1 + rng.below(3) {
+      has_tag = rng.below(3) > 0
+      for id in numbers(rng.below(600), rng.below(200), step: 1 + rng.below(2)) {
+        changes.push(Change { id: u32(id), has_tag })
+        if has_tag { model.add((which, id)) } else { _ = model.swap_remove((which, id)) }
+      }
+    }
+
+    update(edit lists.index, edit lists.disk, tags[which], changes)
+    chosen = [which] + [0, 1, 2].filter(other => other != which and rng.below(2) == 0)
+    expected = numbers(0, 1000).filter(id => chosen.all(tag => model.has((tag, id))))
+    expect lists.find(chosen.map(tag => tags[tag])).ids.map(id => Int(id)) == expected
+  }
+}
