@@ -1,0 +1,166 @@
+// The files on a volume. Besides the skip tables of tag_lists, its tree has these entries:
+//
+//   '#'                     =>  the highest file number so far
+//   'f', number             =>  contents' extent, name, tags
+//   'n', name, 0, number    =>  nothing
+//
+// Numbers in keys are big-endian, so that they sort.
+import cursor { Cursor }
+import ./format { Damaged, Extent }
+import ./listing { File }
+import ./names { FileId, Label, Name, Tags }
+import ./tag_lists { Change, Intersection }
+import ./tree { Tree }
+import ./volume { Volume }
+
+const last_id_key = "#"
+
+pub data Record { file: File, contents: Extent }
+
+pub data UnknownTag { tag: Name }
+
+pub type OutOfNumbers {}
+
+pub type Store {
+  disk: Volume,
+  index: Tree,
+  last_id: FileId,
+
+  // Changes wait here until their list is needed, so a block is rewritten once for all of them.
+  pending: Map<Name, List<Change>> = Map(),
+}
+
+pub fn open(path: Path, access: volume.Access) -> Store {
+  disk = volume.open(path, access)
+  index = Tree(disk.header.root)
+  var last_id: FileId = 0
+  index.look_up(disk, [copy last_id_key.bytes], (_, value) => {
+    last_id = value.le32(0) else fail format.malformed("the last file number")
+  })
+
+  Store { disk, index, last_id }
+}
+
+pub fn Store.commit(take self) {
+  for tag in @pending.keys() { @update_list(tag) }
+  @index.put(edit @disk, last_id_key, @last_id.le_bytes())
+  root = (take @index).save(edit @disk)
+  (take @disk).commit(root)
+}
+
+// The files that have all of the tags, in order of their numbers.
+pub fn Store.files_with(edit self, tags: Tags) -> List<File> {
+  var files = List<File>()
+  if tags.is_empty() {
+    @each_record(record => files.push(take record.file))
+  } else {
+    @each_record_of(@intersect(tags).ids, record => files.push(take record.file))
+  }
+
+  files
+}
+
+pub fn Store.intersect(edit self, tags: Tags) -> Intersection {
+  require not tags.is_empty()
+
+  @expect_known(tags)
+  tag_lists.intersect(@disk, tags.map(tag => tag_lists.skip_table(@index, @disk, tag)))
+}
+
+// A tag exists for as long as some file has it.
+pub fn Store.is_tag(edit self, tag: Name) -> Bool {
+  @update_list(tag)
+  tag_lists.is_used(@index, @disk, tag)
+}
+
+pub fn Store.expect_known(edit self, tags: Tags) {
+  for tag in tags {
+    if not @is_tag(tag) { fail UnknownTag { tag } }
+  }
+}
+
+// The files that have all of the tags and answer to the label.
+pub fn Store.find(self, tags: Tags, label: Label) -> List<Record> {
+  var ids = List<FileId>()
+  if label.id is some(id) {
+    @index.look_up(@disk, [name_key(label.name, id)], (_, _) => ids.push(id))
+  } else {
+    @index.each_with_prefix(@disk, name_prefix(label.name), (rest, _) => ids.push(id_in(rest)))
+  }
+
+  var found = List<Record>()
+  @each_record_of(ids, record => {
+    if listing.answers_to(record.file, label) and tags.all(tag => record.file.tags.has(tag)) {
+      found.push(record)
+    }
+  })
+
+  found
+}
+
+pub fn Store.contents(self, record: Record) -> List<u8> { @disk.read(record.contents) }
+
+pub fn Store.add(edit self, name: Name, tags: Tags, contents: [u8]) {
+  id = @last_id.checked_add(1) else fail OutOfNumbers {}
+  @last_id = id
+  @put_record(Record { file: File { id, name, tags }, contents: @disk.write(contents) })
+  @index.put(edit @disk, name_key(name, id), [])
+  for tag in tags { @note_change(tag, Change { id, has_tag: true }) }
+}
+
+fn Store.note_change(edit self, tag: Name, change: Change) {
+  @pending.get_or_insert(tag, []).push(change)
+}
+
+fn Store.update_list(edit self, tag: Name) {
+  changes = @pending.swap_remove(tag) else return
+  tag_lists.update(edit @index, edit @disk, tag, changes)
+}
+
+fn Store.each_record<E>(self, visit: fn(take Record) fails E) {
+  @index.each_with_prefix(@disk, "f", (rest, value) => visit(decode_record(id_in(rest), value)))
+}
+
+fn Store.each_record_of<E>(self, ids: [FileId], visit: fn(take Record) fails E) {
+  var found = 0
+  @index.look_up(@disk, ids.map(record_key), (key, value) => {
+    visit(decode_record(id_in(key[1..]), value))
+    found += 1
+  })
+
+  if found != ids.size {
+    fail Damaged { problem: "a file is indexed, but has no record" }
+  }
+}
+
+fn record_key(id: FileId) -> List<u8> { concat(["f", id.be_bytes()]) }
+
+fn name_prefix(name: Str) -> List<u8> { concat(["n", name, [0]]) }
+
+fn name_key(name: Str, id: FileId) -> List<u8> { concat([name_prefix(name), id.be_bytes()]) }
+
+fn id_in(end_of_key: [u8]) -> FileId { end_of_key.be32(0) else fail format.malformed("a key") }
+
+fn Store.put_record(edit self, record: Record) {
+  var value = List<u8>()
+  format.put_extent(edit value, record.contents)
+  cursor.put_length_prefixed(edit value, record.file.name)
+  for tag in record.file.tags { cursor.put_length_prefixed(edit value, tag) }
+  @index.put(edit @disk, record_key(record.file.id), value)
+}
+
+fn decode_record(id: FileId, value: [u8]) -> Record {
+  format.decode(value, "a file's record", (edit from) => {
+    contents = format.read_extent(edit from)
+    name = read_name(edit from)
+    var listed = List<Name>()
+    while not from.is_at_end() { listed.push(read_name(edit from)) }
+    tags = Tags.of(listed) else fail format.malformed("a file's list of tags")
+    Record { file: File { id, name, tags }, contents }
+  })
+}
+
+fn read_name(edit from: Cursor) -> Name {
+  text = from.length_prefixed().utf8() else fail format.malformed("a name")
+  Name.of(text) else fail format.malformed("a name")
+}
