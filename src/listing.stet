@@ -105,3 +105,10 @@ fn label(file: File, is_shared: Bool) -> Text {
   proof names.label_reads_back(chosen)
   chosen.text()
 }
+
+// The positions of the files, in the order that they're listed. Equal names keep their order.
+pub fn by_name(files: [File]) -> List<Int> {
+  var order = List.filled_by(files.size, i => i)
+  order.sort_by(i => files[i].name[..])
+  order
+}

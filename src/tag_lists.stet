@@ -89,7 +89,7 @@ pub fn intersect(disk: Volume, take tables: List<SkipTable>) -> Intersection {
   require not tables.is_empty()
 
   tables.sort_by_int(table => table.file_count())
-  var possible = tables[0].spans()
+  var possible: Spans = tables[0].spans()
   for table in tables[1..] { possible = skipping.overlap(possible, table.spans()) }
 
   var ids: Ids = [], efforts = List<Effort>()

@@ -1,0 +1,53 @@
+// The commands, as they're typed. They have no options, so a name may begin with a dash.
+import system
+import unicode
+import ./volume { Access }
+
+pub type Command =
+  | ls(folder: Text)
+  | cat(file: Text)
+  | stat(file: Text)
+  | put(file: Text, contents: List<u8>)
+
+table Verb | operands: Str | summary: Str {
+  ls       | "[FOLDER]"    | "list the tags that narrow a folder, and its files"
+  cat      | "FILE"        | "print a file, or the only file in a folder"
+  stat     | "FILE"        | "show a file's number, size and tags"
+  put      | "FILE [TEXT]" | "make a new file, from a line of text or standard input"
+}
+
+pub data Usage { message: Text }
+
+// `input` supplies a file's contents, if the command has no TEXT.
+pub fn parse<E>(words: [Text], input: fn() -> List<u8> fails E) -> Command {
+  require not words.is_empty()
+
+  verb = Verb.from_name(words[0])
+    else fail Usage { message: "there's no command '{words[0]}'. Try 'help'" }
+  match (verb, words[1..]) {
+    (:ls, []) => :ls(".")
+    (:ls, [folder]) => :ls(folder)
+    (:cat, [file]) => :cat(file)
+    (:stat, [file]) => :stat(file)
+    (:put, [file]) => :put(file, input())
+    (:put, [file, text]) => :put(file, line_of(text))
+    else => fail Usage { message: "usage: {verb.name} {verb.operands}".trim_end() }
+  }
+}
+
+fn line_of(text: Str) -> List<u8> { concat([system.raw_name_bytes(text), "\n"]) }
+
+pub fn Command.access(self) -> Access {
+  match self {
+    :ls(_) | :cat(_) | :stat(_) => :reading
+    :put(_, _) => :changing
+  }
+}
+
+// A table of the commands, after those that only the caller knows.
+pub fn help(others: [(Str, Str)]) -> Text {
+  var rows = List<List<Text>>()
+  for (usage, summary) in others { rows.push(["  {usage}", summary]) }
+  for verb in Verb.all { rows.push(["  {verb.name} {verb.operands}", verb.summary]) }
+  unicode.format_table(rows, [])
+}

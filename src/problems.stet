@@ -1,0 +1,47 @@
+// What the user is told when a command fails.
+import io
+import ./commands { Usage }
+import ./folders { BadName }
+import ./format { Damaged }
+import ./session { Refusal }
+import ./store { OutOfNumbers, UnknownTag }
+import ./volume { NotAVolume, Unconfirmed }
+
+pub data Problem { exit_code: u8, message: Text }
+
+const refused = u8(1)
+const misused = u8(2)
+const faulty = u8(3)
+
+// Runs `work`, and turns any failure into a Problem.
+pub fn explained(
+  work: fn() fails Problem | Usage | BadName | Refusal | UnknownTag | OutOfNumbers | NotAVolume | Damaged | Unconfirmed | io.Error,
+) {
+  work() catch failure {
+    fail match failure {
+      Problem(known) => known
+      Usage(usage) => problem(misused, usage.message)
+      BadName(bad) => problem(refused, "'{bad.typed}' can't be a name or a tag")
+      Refusal(refusal) => problem(refused, refusal_text(refusal))
+      UnknownTag(unknown) => problem(refused, "no file has the tag '{unknown.tag}'")
+      OutOfNumbers(_) => problem(refused, "this volume has used all of its file numbers")
+      NotAVolume(_) => problem(faulty, "that isn't a volume. 'init' makes one")
+      Damaged(damage) => problem(faulty, "the volume is damaged: {damage.problem}")
+      Unconfirmed(late) => problem(faulty, "{late.cause}. The change may have been saved")
+      io.Error(error) => problem(faulty, "{error}")
+    }
+  }
+}
+
+fn problem(exit_code: u8, message: Str) -> Problem { Problem { exit_code, message } }
+
+fn refusal_text(refusal: Refusal) -> Text {
+  match refusal {
+    :no_such_file(path) => "there's no file '{path}'"
+    :not_a_file(path) => "'{path}' is a folder. Add a file's name"
+    :ambiguous(path, labels) => {
+      more = if labels.size > 5 { ", ..." } else { "" }
+      "'{path}' matches {labels.size} files: {labels.first_items(5).join(", ")}{more}"
+    }
+  }
+}
