@@ -8,12 +8,24 @@ pub type Command =
   | cat(file: Text)
   | stat(file: Text)
   | put(file: Text, contents: List<u8>)
+  | write(file: Text, contents: List<u8>)
+  | mv(file: Text, folder: Text)
+  | tag(file: Text, tags: List<Text>)
+  | untag(file: Text, tags: List<Text>)
+  | rename(file: Text, name: Text)
+  | rm(file: Text)
 
 table Verb | operands: Str | summary: Str {
   ls       | "[FOLDER]"    | "list the tags that narrow a folder, and its files"
   cat      | "FILE"        | "print a file, or the only file in a folder"
   stat     | "FILE"        | "show a file's number, size and tags"
   put      | "FILE [TEXT]" | "make a new file, from a line of text or standard input"
+  write    | "FILE [TEXT]" | "replace a file's contents"
+  mv       | "FILE FOLDER" | "trade the tags in a file's path for the folder's"
+  tag      | "FILE TAG..." | "add tags to a file"
+  untag    | "FILE TAG..." | "take tags from a file"
+  rename   | "FILE NAME"   | "change a file's name"
+  rm       | "FILE"        | "delete a file, from every folder"
 }
 
 pub data Usage { message: Text }
@@ -31,6 +43,13 @@ pub fn parse<E>(words: [Text], input: fn() -> List<u8> fails E) -> Command {
     (:stat, [file]) => :stat(file)
     (:put, [file]) => :put(file, input())
     (:put, [file, text]) => :put(file, line_of(text))
+    (:write, [file]) => :write(file, input())
+    (:write, [file, text]) => :write(file, line_of(text))
+    (:mv, [file, folder]) => :mv(file, folder)
+    (:tag, [file, _, ..]) => :tag(file, words[2..])
+    (:untag, [file, _, ..]) => :untag(file, words[2..])
+    (:rename, [file, name]) => :rename(file, name)
+    (:rm, [file]) => :rm(file)
     else => fail Usage { message: "usage: {verb.name} {verb.operands}".trim_end() }
   }
 }
@@ -40,7 +59,8 @@ fn line_of(text: Str) -> List<u8> { concat([system.raw_name_bytes(text), "\n"]) 
 pub fn Command.access(self) -> Access {
   match self {
     :ls(_) | :cat(_) | :stat(_) => :reading
-    :put(_, _) => :changing
+    :put(_, _) | :write(_, _) | :rename(_, _) | :rm(_) => :changing
+    :mv(_, _) | :tag(_, _) | :untag(_, _) => :changing
   }
 }
 

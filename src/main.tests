@@ -96,3 +96,50 @@ test "wrong commands and wrong volumes are reported" with scenarios {
     expect_failure("put a b", 3, "that isn't a volume. 'init' makes one")
   })
 }
+
+test "moving a file trades the tags in its path, and keeps its others" with scenarios {
+  with_sample(() => {
+    _ = ok("mv work/notes.txt home")
+    expect ok("stat notes.txt~1") == "/2026/home/notes.txt~1\t11 bytes\n"
+    _ = ok("mv tax/2026/return.pdf 2026/filed/")
+    expect ok("stat return.pdf") == "/2026/filed/work/return.pdf~3\t10 bytes\n"
+    expect_failure("ls tax", 1, "no file has the tag 'tax'")
+
+    // A file that arrives beside another of the same name doesn't replace it.
+    expect ok("ls home") == "notes.txt~1\tin 2026\nnotes.txt~2\tin 2026\n"
+    expect ok("cat home/notes.txt~1") == "work notes\n"
+  })
+}
+
+test "files are tagged, renamed, rewritten and deleted" with scenarios {
+  with_sample(() => {
+    _ = ok("tag plan.md urgent 2026 work")
+    _ = ok("untag plan.md work")
+    _ = ok("rename urgent/plan.md goals.md")
+    _ = ok("write goals.md", input: "new")
+    expect ok("stat urgent") == "/2026/urgent/goals.md~4\t3 bytes\n"
+    _ = ok("rm home/notes.txt")
+    expect ok("cat notes.txt") == "work notes\n"
+
+    // A label that's out of date never leads to another file.
+    _ = ok("rm goals.md")
+    _ = ok("put goals.md again")
+    expect_failure("rm goals.md~4", 1, "there's no file 'goals.md~4'")
+  })
+}
+
+test "a change that may not be what was meant is refused" with scenarios {
+  with_sample(() => {
+    expect_failure("rm notes.txt", 1, "'notes.txt' matches 2 files: notes.txt~1, notes.txt~2")
+    expect_failure("rm tax", 1, "there's no file 'tax'")
+    expect_failure("rm tax/", 1, "'tax/' is a folder. Add a file's name")
+    expect_failure("untag plan.md work home", 1, "'plan.md' doesn't have the tag 'home'")
+    expect_failure("rename plan.md a/b", 1, "'a/b' can't be a name or a tag")
+    expect_failure("tag plan.md", 2, "usage: tag FILE TAG...")
+    expect_failure(
+      "mv plan.md goals.md",
+      1,
+      "there's no folder 'goals.md'. End it with a slash to make a new tag, or use 'rename'",
+    )
+  })
+}

@@ -39,6 +39,10 @@ fn refusal_text(refusal: Refusal) -> Text {
   match refusal {
     :no_such_file(path) => "there's no file '{path}'"
     :not_a_file(path) => "'{path}' is a folder. Add a file's name"
+    :unclear_destination(path) => {
+      "there's no folder '{path}'. End it with a slash to make a new tag, or use 'rename'"
+    }
+    :lacks_tag(path, tag) => "'{path}' doesn't have the tag '{tag}'"
     :ambiguous(path, labels) => {
       more = if labels.size > 5 { ", ..." } else { "" }
       "'{path}' matches {labels.size} files: {labels.first_items(5).join(", ")}{more}"

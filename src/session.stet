@@ -10,6 +10,8 @@ pub type Refusal =
   | no_such_file(path: Text)
   | not_a_file(path: Text)
   | ambiguous(path: Text, labels: List<Text>)
+  | unclear_destination(path: Text)
+  | lacks_tag(path: Text, tag: Text)
 
 pub type Session {
   pub here: Folder = Folder {},
@@ -33,7 +35,46 @@ pub fn Session.run(edit self, edit files: Store, command: Command) {
       (folder, some(name)) = @here.locate(path) else fail Refusal.not_a_file(path)
       files.add(name, folder.tags(), contents)
     }
+    :write(path, contents) => files.set_contents(@file_to_change(files, path), contents)
+    :mv(path, destination) => {
+      record = @file_to_change(files, path)
+      move(
+        edit files,
+        record,
+        from: @here.locate(path).0,
+        to: @destination(edit files, destination),
+      )
+    }
+    :tag(path, tags) => {
+      move(edit files, @file_to_change(files, path), from: Folder {}, to: folder_of(tags))
+    }
+    :untag(path, tags) => {
+      record = @file_to_change(files, path)
+      from = folder_of(tags)
+      if from.trail.first_where(tag => not record.file.tags.has(tag)) is some(tag) {
+        fail Refusal.lacks_tag(path, tag)
+      }
+
+      move(edit files, record, from, to: Folder {})
+    }
+    :rename(path, name) => files.set_name(@file_to_change(files, path), folders.name_of(name))
+    :rm(path) => files.remove(@file_to_change(files, path))
   }
+}
+
+fn folder_of(tags: [Text]) -> Folder { Folder { trail: tags.map(tag => folders.name_of(tag)) } }
+
+fn move(edit files: Store, record: Record, from: Folder, to: Folder) {
+  files.set_tags(record, folders.tags_after_move(record.file.tags, from, to))
+}
+
+// Someone who types `mv a.txt b.txt` doesn't want a tag b.txt, so a new tag needs a slash after it.
+fn Session.destination(self, edit files: Store, path: Str) -> Folder {
+  if @here.locate(path).1 is some(last) and not files.is_tag(last) {
+    fail Refusal.unclear_destination(path)
+  }
+
+  @here.enter(path)
 }
 
 fn Session.list(edit self, edit files: Store, folder: Folder) {
@@ -75,6 +116,11 @@ fn Session.file_to_open(self, edit files: Store, path: Str) -> Record {
 
   files.find(tags, names.Label { name: only.name, id: only.id }).first()
     else fail format.Damaged { problem: "the indexes disagree about file {only.id}" }
+}
+
+fn Session.file_to_change(self, files: Store, path: Str) -> Record {
+  if @here.locate(path).1 is none { fail Refusal.not_a_file(path) }
+  @find_named(files, path) else fail Refusal.no_such_file(path)
 }
 
 fn Session.find_named(self, files: Store, path: Str) -> Record? {

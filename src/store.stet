@@ -108,6 +108,39 @@ pub fn Store.add(edit self, name: Name, tags: Tags, contents: [u8]) {
   for tag in tags { @note_change(tag, Change { id, has_tag: true }) }
 }
 
+// These take a record that was just found.
+pub fn Store.set_contents(edit self, record: Record, contents: [u8]) {
+  @disk.release(record.contents)
+  @put_record(Record { ..record, contents: @disk.write(contents) })
+}
+
+pub fn Store.set_name(edit self, record: Record, name: Name) {
+  @index.remove(edit @disk, name_key(record.file.name, record.file.id))
+  @index.put(edit @disk, name_key(name, record.file.id), [])
+  @put_record(Record { ..record, file: File { ..record.file, name } })
+}
+
+pub fn Store.set_tags(edit self, record: Record, tags: Tags) {
+  id = record.file.id
+  for tag in record.file.tags {
+    if not tags.has(tag) { @note_change(tag, Change { id, has_tag: false }) }
+  }
+
+  for tag in tags {
+    if not record.file.tags.has(tag) { @note_change(tag, Change { id, has_tag: true }) }
+  }
+
+  @put_record(Record { ..record, file: File { ..record.file, tags } })
+}
+
+pub fn Store.remove(edit self, record: Record) {
+  id = record.file.id
+  for tag in record.file.tags { @note_change(tag, Change { id, has_tag: false }) }
+  @index.remove(edit @disk, name_key(record.file.name, id))
+  @index.remove(edit @disk, record_key(id))
+  @disk.release(record.contents)
+}
+
 fn Store.note_change(edit self, tag: Name, change: Change) {
   @pending.get_or_insert(tag, []).push(change)
 }
