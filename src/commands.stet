@@ -14,6 +14,8 @@ pub type Command =
   | untag(file: Text, tags: List<Text>)
   | rename(file: Text, name: Text)
   | rm(file: Text)
+  | explain(folder: Text)
+  | check
 
 table Verb | operands: Str | summary: Str {
   ls       | "[FOLDER]"    | "list the tags that narrow a folder, and its files"
@@ -26,6 +28,8 @@ table Verb | operands: Str | summary: Str {
   untag    | "FILE TAG..." | "take tags from a file"
   rename   | "FILE NAME"   | "change a file's name"
   rm       | "FILE"        | "delete a file, from every folder"
+  explain  | "[FOLDER]"    | "show how many list blocks it takes to enter a folder"
+  check    | ""            | "read the whole volume, and look for damage"
 }
 
 pub data Usage { message: Text }
@@ -50,6 +54,9 @@ pub fn parse<E>(words: [Text], input: fn() -> List<u8> fails E) -> Command {
     (:untag, [file, _, ..]) => :untag(file, words[2..])
     (:rename, [file, name]) => :rename(file, name)
     (:rm, [file]) => :rm(file)
+    (:explain, []) => :explain(".")
+    (:explain, [folder]) => :explain(folder)
+    (:check, []) => :check
     else => fail Usage { message: "usage: {verb.name} {verb.operands}".trim_end() }
   }
 }
@@ -58,7 +65,7 @@ fn line_of(text: Str) -> List<u8> { concat([system.raw_name_bytes(text), "\n"]) 
 
 pub fn Command.access(self) -> Access {
   match self {
-    :ls(_) | :cat(_) | :stat(_) => :reading
+    :ls(_) | :cat(_) | :stat(_) | :explain(_) | :check => :reading
     :put(_, _) | :write(_, _) | :rename(_, _) | :rm(_) => :changing
     :mv(_, _) | :tag(_, _) | :untag(_, _) => :changing
   }

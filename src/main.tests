@@ -143,3 +143,36 @@ test "a change that may not be what was meant is refused" with scenarios {
     )
   })
 }
+
+test "explain says which lists were read, shortest first" with scenarios {
+  with_sample(() => {
+    expect ok("explain work/home")
+      == "home: 1 file, read 1 of 1 block\nwork: 3 files, read 1 of 1 block\n0 files in /work/home/\n"
+    expect ok("explain") == "The root has every file, so it needs no list.\n"
+  })
+}
+
+test "a damaged block never changes an answer without notice" with scenarios {
+  with_sample(() => {
+    reads = ["ls", "ls work/2026", "cat home", "cat tax", "cat plan.md", "check"]
+    answers = reads.map(command => ok(command))
+    image = read_file_bytes("v") else panic("the volume is missing")
+    var noticed = 0
+    for at in 0..image.size by 512 {
+      var damaged = copy image
+      damaged[at + 1] ^= 4
+      write_file("v", damaged)
+      results = reads.map(command => run_command("v {command}"))
+      if results[5].exit_code != 0 { noticed += 1 }
+      for i, result in results {
+        if result != CommandResult { stdout: answers[i] } {
+          expect (result.exit_code, result.stdout, results[5].exit_code) == (3, "", 3)
+          expect result.stderr.starts_with("tagfs: the volume is damaged: ")
+        }
+      }
+    }
+
+    // Four files, four lists, the tree's only node and the free list.
+    expect noticed == 10
+  })
+}

@@ -59,7 +59,40 @@ pub fn Session.run(edit self, edit files: Store, command: Command) {
     }
     :rename(path, name) => files.set_name(@file_to_change(files, path), folders.name_of(name))
     :rm(path) => files.remove(@file_to_change(files, path))
+    :explain(path) => @explain(edit files, @here.enter(path))
+    :check => {
+      totals = files.check()
+      @print(
+        "ok: {count(totals.files, "file")}, {count(totals.tags, "tag")}, "
+          + "{count(totals.blocks, "block")}, {totals.free_blocks.with_commas()} free"
+      )
+    }
   }
+}
+
+fn Session.print(edit self, line: Str) {
+  @output.extend(line)
+  @output.push('\n')
+}
+
+fn count(number: Int, noun: Str) -> Text {
+  "{number.with_commas()} {noun}{if number == 1 { "" } else { "s" }}"
+}
+
+fn Session.explain(edit self, edit files: Store, folder: Folder) {
+  if folder.trail.is_empty() {
+    return @print("The root has every file, so it needs no list.")
+  }
+
+  found = files.intersect(folder.tags())
+  for effort in found.efforts {
+    @print(
+      "{effort.tag}: {count(effort.file_count, "file")}, "
+        + "read {effort.blocks_read.with_commas()} of {count(effort.block_count, "block")}"
+    )
+  }
+
+  @print("{count(found.ids.size, "file")} in {folder.text()}")
 }
 
 fn folder_of(tags: [Text]) -> Folder { Folder { trail: tags.map(tag => folders.name_of(tag)) } }
@@ -81,7 +114,7 @@ fn Session.list(edit self, edit files: Store, folder: Folder) {
   tags = folder.tags()
   matches = files.files_with(tags)
   for offered in listing.subfolders(matches) {
-    @output.extend("{offered.tag}/\t{offered.file_count.with_noun("file", "files")}\n")
+    @print("{offered.tag}/\t{count(offered.file_count, "file")}")
   }
 
   // A number tells equal names apart, but it's the other tags that say which one is wanted.
@@ -100,7 +133,7 @@ fn Session.list(edit self, edit files: Store, folder: Folder) {
 fn Session.describe(edit self, record: Record) {
   path = Folder { trail: record.file.tags }.text()
   label = names.Label { name: record.file.name, id: record.file.id }
-  @output.extend("{path}{label.text()}\t{record.contents.size.with_noun("byte", "bytes")}\n")
+  @print("{path}{label.text()}\t{count(record.contents.size, "byte")}")
 }
 
 // A command that only reads can also reach a file by its tags alone, if no other file has them all.

@@ -5,10 +5,13 @@
 //   'n', name, 0, number    =>  nothing
 //
 // Numbers in keys are big-endian, so that they sort.
+part store_check
+
 import cursor { Cursor }
 import ./format { Damaged, Extent }
 import ./listing { File }
 import ./names { FileId, Label, Name, Tags }
+import ./space { Run }
 import ./tag_lists { Change, Intersection }
 import ./tree { Tree }
 import ./volume { Volume }

@@ -46,3 +46,40 @@ test "numbers carry on from the last one, until they run out" {
   expect files.ids_with(["new"]) == [4, 4294967295]
   expect files.add("one too many", [], "") fails OutOfNumbers {}
 }
+
+test "a sound volume passes its check" {
+  var files = sample()
+  totals = files.check()
+  expect (totals.files, totals.tags) == (3, 3)
+}
+
+table Slip          | problem: Str {
+  missing_from_list | "the list of work doesn't match the files"
+  stray_list        | "a tag that no file has is listed"
+  missing_name      | "the index of names doesn't match the files"
+  number_reused     | "file 3 has too high a number"
+  leak              | "has no owner"
+  early_release     | "has two owners"
+}
+
+test "the check finds parts that disagree" {
+  var files = sample()
+  slip = each(Slip.all)
+  match slip {
+    :missing_from_list => files.note_change("work", Change { id: 1, has_tag: false })
+    :stray_list => files.note_change("stray", Change { id: 1, has_tag: true })
+    :missing_name => files.index.remove(edit files.disk, name_key("plan", 3))
+    :number_reused => files.last_id = 2
+    :leak => _ = files.disk.write("lost")
+    :early_release => files.disk.release(files.find(["home"], Label { name: "notes" })[0].contents)
+  }
+
+  problem = {
+    _ = files.check()
+    "none"
+  } catch Damaged(damage) {
+    damage.problem
+  }
+
+  expect problem.ends_with(slip.problem)
+}

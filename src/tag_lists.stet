@@ -5,9 +5,10 @@
 // table:
 //
 //   't', tag, 0, last number  =>  first number, extent
-import ./format { block_size }
+import ./format { Damaged, block_size }
 import ./names { FileId, Name }
 import ./skipping { Block, Ids, Span, Spans }
+import ./space { Run }
 import ./tree { Tree }
 import ./volume { Volume }
 
@@ -175,4 +176,22 @@ fn write_block(edit index: Tree, edit disk: Volume, tag: Name, ids: [FileId]) {
   value.put_le32(block.span.first)
   format.put_extent(edit value, block.extent)
   index.put(edit disk, block_key(tag, block), value)
+}
+
+// Checks that these are the only lists, and what they hold. Returns the blocks that they're in.
+pub fn check(index: Tree, disk: Volume, expected: Map<Name, List<FileId>>) -> List<Run> {
+  var runs = List<Run>()
+  for tag, ids in expected {
+    blocks = skip_table(index, disk, tag).blocks
+    if read_blocks(disk, blocks) != ids {
+      fail Damaged { problem: "the list of {tag} doesn't match the files" }
+    }
+
+    for block in blocks { runs.push(block.extent.blocks()) }
+  }
+
+  var block_count = 0
+  index.each_with_prefix(disk, "t", (_, _) => block_count += 1)
+  if block_count != runs.size { fail Damaged { problem: "a tag that no file has is listed" } }
+  runs
 }

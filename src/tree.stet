@@ -78,6 +78,18 @@ fn look_up_below<E>(disk: Volume, link: Link, keys: [List<u8>], visit: fn([u8], 
   })
 }
 
+// Visits the extent of each saved node.
+pub fn Tree.each_extent(self, disk: Volume, visit: fn(Extent)) {
+  each_extent_below(disk, @root, visit)
+}
+
+fn each_extent_below(disk: Volume, link: Link, visit: fn(Extent)) {
+  if link is :saved(extent) { visit(extent) }
+  with_node(disk, link, node => if node is :branch(children) {
+    for child in children { each_extent_below(disk, child.link, visit) }
+  })
+}
+
 fn with_node<T: Owned, E>(disk: Volume, link: Link, use: fn(Node) -> T fails E) -> T {
   match link {
     :saved(extent) => use(load(disk, extent))
