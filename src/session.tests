@@ -1,0 +1,126 @@
+// Compares the commands with a plain list of files, written from the spec's words.
+import random
+import system { FakeDisk }
+import ./volume
+
+with Fs, Disk, FileInfo, FileControl = FakeDisk.new()
+
+// The names are few, and collide with each other, with labels and with a tag.
+const some_names: List<Text> = [
+  "n", "n", "m", "n~1", "n~2", "n~1~2", "n~02", "~3", "a", "two words",
+]
+
+const some_tags: List<Text> = ["a", "ab", "b", "c"]
+
+// No two files have the same contents, so those say which file was opened.
+data ModelFile { name: Text, tags: Set<Text>, contents: Text }
+
+fn run(words: [Text]) -> Text {
+  command = commands.parse(words, () => [])
+  var files = store.open("v", command.access()), current = Session()
+  current.run(edit files, command)
+  if command.access() is :changing { files.commit() }
+  current.output.utf8_lossy()
+}
+
+fn pick(edit rng: random.Rng, choices: [Text]) -> Text { choices[rng.below(choices.size)] }
+
+fn some_of(edit rng: random.Rng, tags: [Text]) -> List<Text> {
+  var chosen = tags.filter(_ => rng.below(2) == 0)
+  rng.shuffle(edit chosen)
+  chosen
+}
+
+fn path(tags: [Text], label: Str = "") -> Text { "/" + tags.map(tag => "{tag}/").join("") + label }
+
+fn first_column(listed: Str) -> List<Text> { listed.lines().map(line => "{line.cut('\t').0}") }
+
+fn labels_in(tags: [Text]) -> List<Text> {
+  first_column(run(["ls", path(tags)])).filter(name => not name.ends_with("/"))
+}
+
+fn expect_folder(model: [ModelFile], tags: [Text], reordered: [Text]) {
+  if not tags.all(tag => model.any(file => file.tags.has(tag))) {
+    expect run(["ls", path(tags)]) fails store.UnknownTag { .. }
+    return
+  }
+
+  listed = run(["ls", path(tags)])
+  expect run(["ls", path(reordered)]) == listed
+
+  inside = model.filter(file => tags.all(tag => file.tags.has(tag)))
+  narrowing = some_tags.filter(tag => {
+    inside.any(file => file.tags.has(tag)) and inside.any(file => not file.tags.has(tag))
+  })
+
+  expect first_column(listed).filter(name => name.ends_with("/")).sorted()
+    == narrowing.map(tag => "{tag}/").sorted()
+
+  opened = labels_in(tags).map(label => run(["cat", path(reordered, label)]))
+  expect opened.sorted() == inside.map(file => file.contents).sorted()
+}
+
+// Changes a file as a user would, by a label from the listing of one of its folders.
+fn change_a_file(edit model: List<ModelFile>, edit rng: random.Rng, step: Int) {
+  from = some_of(edit rng, model[rng.below(model.size)].tags.keys())
+  file = path(from, pick(edit rng, labels_in(from)))
+  contents = run(["cat", file])
+  at = model.find_where(each => each.contents == contents) else panic("an unknown file is listed")
+  to = some_of(edit rng, some_tags)
+  match rng.below(7) {
+    0 | 1 => {
+      _ = run(["mv", file, path(to)])
+      model[at].tags = model[at].tags.difference(Set.of(from)).union(Set.of(to))
+    }
+    2 => {
+      tag = pick(edit rng, some_tags)
+      _ = run(["tag", file, tag])
+      model[at].tags.add(tag)
+    }
+    3 => if from.first() is some(tag) {
+      _ = run(["untag", file, tag])
+      _ = model[at].tags.swap_remove(tag)
+    }
+    4 => {
+      model[at].name = pick(edit rng, some_names)
+      _ = run(["rename", file, model[at].name])
+    }
+    5 => {
+      text = "rewritten at {step}. ".repeat(1 + rng.below(80))
+      _ = run(["write", file, text])
+      model[at].contents = "{text}\n"
+    }
+    else => {
+      _ = run(["rm", file])
+      model.remove(at)
+    }
+  }
+}
+
+test "every folder agrees with a plain list of files, after any commands" (seed: u64) {
+  volume.create("v")
+  var rng = random.new(seed), model = List<ModelFile>()
+  for step in 0..30 {
+    if model.is_empty() or rng.below(5) < 2 {
+      name = pick(edit rng, some_names)
+      tags = some_of(edit rng, some_tags)
+      _ = run(["put", path(tags, name), "made at {step}"])
+      model.push(ModelFile { name, tags: Set.of(tags), contents: "made at {step}\n" })
+    } else {
+      change_a_file(edit model, edit rng, step)
+    }
+
+    tags = some_of(edit rng, some_tags)
+    var reordered = tags + some_of(edit rng, tags)
+    rng.shuffle(edit reordered)
+    expect_folder(model, tags, reordered)
+    expect run(["check"]).starts_with("ok: {model.size} file")
+  }
+
+  // Each file has just the name and tags that the model gave it.
+  for label in labels_in([]) {
+    contents = run(["cat", label])
+    file = model.first_where(each => each.contents == contents) else panic("an unknown file")
+    expect run(["stat", label]).cut_last('~').0 == path(file.tags.keys().sorted(), file.name)
+  }
+}
