@@ -1,5 +1,7 @@
 // These tests run the real main on a simulated machine.
-import server/scenarios { CommandResult, read_file_bytes, run_command, write_file }
+import server/scenarios {
+  CommandResult, check_all_or_nothing, check_concurrent, read_file_bytes, run_command, write_file,
+}
 
 // Runs a command on the volume, expects it to succeed, and returns what it printed.
 fn ok(command: Str, input: [u8] = []) -> Text {
@@ -175,4 +177,33 @@ test "a damaged block never changes an answer without notice" with scenarios {
     // Four files, four lists, the tree's only node and the free list.
     expect noticed == 10
   })
+}
+
+// Between them, these show all that the sample's commands can change.
+const views: List<Text> = ["v ls", "v ls 2026", "v cat plan.md", "v stat return.pdf"]
+
+table Changing | arguments: Str {
+  put          | "v put 2026/new/plan.txt fresh"
+  write        | "v write plan.md rewritten"
+  mv           | "v mv tax/return.pdf filed/"
+  rm           | "v rm home/notes.txt"
+}
+
+test "whatever fails, a change is made completely or not at all" with scenarios {
+  change = each(Changing.all)
+  with_sample(() => check_all_or_nothing(change.arguments, reads: views))
+}
+
+test "whatever fails, init leaves a whole volume or none" with scenarios {
+  scenarios.run(main, autostart: false, () => check_all_or_nothing("v init", reads: ["v check"]))
+}
+
+test "two commands at once act as if one ran after the other" with scenarios {
+  first = each(Changing.all).arguments
+  second = each("v put 2026/other text", "v rm return.pdf", "v ls 2026")
+  with_sample(() => check_concurrent(first, second, reads: views + ["v check"]))
+}
+
+test "a reader isn't disturbed by a change that comes while it reads" with scenarios {
+  with_sample(() => check_concurrent("v cat plan.md", "v write plan.md new", reads: views))
 }

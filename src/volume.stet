@@ -55,8 +55,13 @@ pub fn open(path: Path, access: Access) -> Volume {
   header = decode_header(newest)
   if image.size() / block_size < header.end { fail Damaged { problem: "the image is cut short" } }
 
-  // After an interrupted commit, one copy may refer to blocks that are about to be reused.
-  if access is :changing and copies.any(block => block != newest) { publish(image, header) }
+  if access is :changing {
+    // After an interrupted commit, one copy may refer to blocks that are about to be reused.
+    if copies.any(block => block != newest) { publish(image, header) }
+
+    // If a sync failed as the image grew, the system may never save what's written to that part.
+    cut_at(image, header.end)
+  }
 
   space = decode_space(read_image(image, header.free_list, header.end), header.end)
   Volume { image, header, space }
@@ -123,7 +128,7 @@ pub fn Volume.commit(take self, root: Extent) {
   @image.sync()
   {
     publish(@image, Header { root, free_list, end: space.end })
-    if @image.size() > space.end * block_size { @image.resize(space.end * block_size) }
+    cut_at(@image, space.end)
   } catch cause {
     fail Unconfirmed { cause }
   }
@@ -131,6 +136,10 @@ pub fn Volume.commit(take self, root: Extent) {
 
 fn Volume.space_after_commit(self) -> Space {
   @space.after_commit() else fail Damaged { problem: "a block has two owners" }
+}
+
+fn cut_at(image: io.File, end: Size) {
+  if image.size() > end * block_size { image.resize(end * block_size) }
 }
 
 fn publish(image: io.File, header: Header) {
