@@ -1,10 +1,12 @@
 // The commands, as they're typed. They have no options, so a name may begin with a dash.
+import shlex
 import system
 import unicode
 import ./volume { Access }
 
 pub type Command =
   | ls(folder: Text)
+  | cd(folder: Text)
   | cat(file: Text)
   | stat(file: Text)
   | put(file: Text, contents: List<u8>)
@@ -19,6 +21,7 @@ pub type Command =
 
 table Verb | operands: Str | summary: Str {
   ls       | "[FOLDER]"    | "list the tags that narrow a folder, and its files"
+  cd       | "[FOLDER]"    | "choose the folder that later lines' paths start from"
   cat      | "FILE"        | "print a file, or the only file in a folder"
   stat     | "FILE"        | "show a file's number, size and tags"
   put      | "FILE [TEXT]" | "make a new file, from a line of text or standard input"
@@ -43,6 +46,8 @@ pub fn parse<E>(words: [Text], input: fn() -> List<u8> fails E) -> Command {
   match (verb, words[1..]) {
     (:ls, []) => :ls(".")
     (:ls, [folder]) => :ls(folder)
+    (:cd, []) => :cd("/")
+    (:cd, [folder]) => :cd(folder)
     (:cat, [file]) => :cat(file)
     (:stat, [file]) => :stat(file)
     (:put, [file]) => :put(file, input())
@@ -61,11 +66,22 @@ pub fn parse<E>(words: [Text], input: fn() -> List<u8> fails E) -> Command {
   }
 }
 
+// Splits a line into words, which are quoted as in a Unix shell.
+pub fn split_line(line: [u8]) -> List<Text> {
+  text = line.utf8() else fail Usage { message: "the line isn't UTF-8" }
+  shlex.split(text.trim_suffix("\r")) else fail Usage { message: "a quote isn't closed" }
+}
+
+// Parses a command that came from standard input, which therefore can't supply a file's contents.
+pub fn parse_typed(words: [Text]) -> Command {
+  parse(words, () => fail Usage { message: "usage here: {words[0]} FILE TEXT" })
+}
+
 fn line_of(text: Str) -> List<u8> { concat([system.raw_name_bytes(text), "\n"]) }
 
 pub fn Command.access(self) -> Access {
   match self {
-    :ls(_) | :cat(_) | :stat(_) | :explain(_) | :check => :reading
+    :ls(_) | :cd(_) | :cat(_) | :stat(_) | :explain(_) | :check => :reading
     :put(_, _) | :write(_, _) | :rename(_, _) | :rm(_) => :changing
     :mv(_, _) | :tag(_, _) | :untag(_, _) => :changing
   }

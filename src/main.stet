@@ -2,10 +2,10 @@
 import cli
 import io
 import system
-import ./commands { Command, Usage }
+import ./commands { Usage }
 import ./problems
+import ./runner
 import ./session { Session }
-import ./store
 import ./volume
 
 // A file system whose folders are tags. For its commands, run: tagfs VOLUME help
@@ -13,29 +13,25 @@ data Options { volume: cli.File, command: cli.Rest }
 
 Options is cli.Cli { volume as "VOLUME", command as "COMMAND" }
 
+// Standard input is read before the volume is locked, since another command may be producing it.
 fn run(path: Path, words: [Text]) {
   match words {
     [] | ["help" | "--help" | "-h"] => io.write_stdout(help())
     ["init"] => volume.create(path)
-    ["init" | "help", ..] => fail Usage { message: "usage: {words[0]}" }
+    ["batch"] => runner.run_batch(path, io.read_stdin())
+    ["init" | "batch" | "help", ..] => fail Usage { message: "usage: {words[0]}" }
     else => {
-      // The input is read before the volume is locked, since another command may be producing it.
-      command = commands.parse(words, () => io.read_stdin())
       var current = Session()
-      transact(path, edit current, command)
-      io.with_stdout(add => add(current.output))
+      runner.run(path, edit current, commands.parse(words, () => io.read_stdin()))
     }
   }
 }
 
-fn transact(path: Path, edit current: Session, command: Command) {
-  var files = store.open(path, command.access())
-  current.run(edit files, command)
-  if command.access() is :changing { files.commit() }
-}
-
 fn help() -> Text {
-  "usage: tagfs VOLUME COMMAND\n\n" + commands.help([("init", "make an empty volume")])
+  "usage: tagfs VOLUME COMMAND\n\n" + commands.help([
+    ("init", "make an empty volume"),
+    ("batch", "run the lines of standard input as one change"),
+  ])
 }
 
 fn main() -> u8 {

@@ -207,3 +207,46 @@ test "two commands at once act as if one ran after the other" with scenarios {
 test "a reader isn't disturbed by a change that comes while it reads" with scenarios {
   with_sample(() => check_concurrent("v cat plan.md", "v write plan.md new", reads: views))
 }
+
+test "each line of a batch sees the lines before it" with scenarios {
+  with_sample(() => {
+    lines = [
+      "cd work",
+      "put 'draft/to do.txt' 'call Ann'\r",
+      "",
+      "cd draft",
+      "ls",
+      "mv to\\ do.txt ../#done/",
+      "cd ..",
+      "cat #done",
+      "cd",
+      "rm home/notes.txt",
+      "ls 2026",
+    ]
+
+    expect ok("batch", input: lines.join("\n"))
+      == "to do.txt\ncall Ann\ntax/\t1 file\nnotes.txt\nreturn.pdf\n"
+    expect ok("check").starts_with("ok: 4 files, 4 tags")
+  })
+}
+
+table BadLine | line: Str    | exit_code: u8 | message: Str {
+  unknown_tag | "cd nowhere" | 1             | "no file has the tag 'nowhere'"
+  open_quote  | "put a 'b"   | 2             | "a quote isn't closed"
+  no_text     | "put a"      | 2             | "usage here: put FILE TEXT"
+}
+
+test "a batch that fails changes nothing" with scenarios {
+  bad = each(BadLine.all)
+  with_sample(() => {
+    before = ok("ls")
+    expect run_command("v batch", input: "rm plan.md\nls work\n{bad.line}\n")
+      == CommandResult { exit_code: bad.exit_code, stderr: "tagfs: line 3: {bad.message}\n" }
+    expect ok("ls") == before
+  })
+}
+
+test "whatever fails, a batch is made completely or not at all" with scenarios {
+  input = "put a/one 1\nls a\nmv work/plan.md a\nrm home/notes.txt\n"
+  with_sample(() => check_all_or_nothing("v batch", input, reads: views))
+}

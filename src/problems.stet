@@ -9,6 +9,10 @@ import ./volume { NotAVolume, Unconfirmed }
 
 pub data Problem { exit_code: u8, message: Text }
 
+pub fn Problem.on_line(self, number: Int) -> Problem {
+  Problem { ..self, message: "line {number}: {@message}" }
+}
+
 const refused = u8(1)
 const misused = u8(2)
 const faulty = u8(3)

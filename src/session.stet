@@ -14,7 +14,7 @@ pub type Refusal =
   | lacks_tag(path: Text, tag: Text)
 
 pub type Session {
-  pub here: Folder = Folder {},
+  pub readonly here: Folder = Folder {},
 
   // What the commands have printed. It's held until the volume is unlocked, so that whatever reads
   // it can run commands of its own.
@@ -26,6 +26,12 @@ pub fn Session.new() -> Session { Session {} }
 pub fn Session.run(edit self, edit files: Store, command: Command) {
   match command {
     :ls(path) => @list(edit files, @here.enter(path))
+    :cd(path) => {
+      // The user may have just moved the last file out of a tag here, and can still go up from it.
+      folder = @here.enter(path)
+      files.expect_known(folder.tags().filter(tag => not @here.trail.has(tag)))
+      @here = folder
+    }
     :cat(path) => {
       record = @file_to_open(edit files, path)
       @output.append(files.contents(record))

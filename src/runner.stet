@@ -1,0 +1,38 @@
+// Runs commands on a volume, which is locked only while they run.
+import io
+import ./commands { Command }
+import ./problems
+import ./session { Session }
+import ./store
+
+pub fn run(path: Path, edit current: Session, command: Command) {
+  {
+    var files = store.open(path, command.access())
+    current.run(edit files, command)
+    if command.access() is :changing { files.commit() }
+  }
+
+  print_output(edit current)
+}
+
+// Runs a command from each line, as one change. If any of them fails, none has any effect.
+pub fn run_batch(path: Path, lines: [u8]) {
+  var files = store.open(path, :changing), current = Session(), line_number = 0
+  for line in lines.split('\n') {
+    line_number += 1
+    problems.explained(() => {
+      words = commands.split_line(line)
+      if not words.is_empty() { current.run(edit files, commands.parse_typed(words)) }
+    }) catch problem {
+      fail problem.on_line(line_number)
+    }
+  }
+
+  files.commit()
+  print_output(edit current)
+}
+
+fn print_output(edit current: Session) {
+  output = replace(edit current.output, [])
+  io.with_stdout(add => add(output))
+}
