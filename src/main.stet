@@ -1,11 +1,11 @@
-// tagfs VOLUME COMMAND [OPERAND...]
+// tagfs VOLUME [COMMAND OPERAND...]
 import cli
 import io
-import system
 import ./commands { Usage }
 import ./problems
 import ./runner
 import ./session { Session }
+import ./shell
 import ./volume
 
 // A file system whose folders are tags. For its commands, run: tagfs VOLUME help
@@ -16,7 +16,8 @@ Options is cli.Cli { volume as "VOLUME", command as "COMMAND" }
 // Standard input is read before the volume is locked, since another command may be producing it.
 fn run(path: Path, words: [Text]) {
   match words {
-    [] | ["help" | "--help" | "-h"] => io.write_stdout(help())
+    [] => shell.run(path)
+    ["help" | "--help" | "-h"] => io.write_stdout(help())
     ["init"] => volume.create(path)
     ["batch"] => runner.run_batch(path, io.read_stdin())
     ["init" | "batch" | "help", ..] => fail Usage { message: "usage: {words[0]}" }
@@ -28,7 +29,7 @@ fn run(path: Path, words: [Text]) {
 }
 
 fn help() -> Text {
-  "usage: tagfs VOLUME COMMAND\n\n" + commands.help([
+  "usage: tagfs VOLUME [COMMAND]\n\nWith no command, it prompts for them.\n\n" + commands.help([
     ("init", "make an empty volume"),
     ("batch", "run the lines of standard input as one change"),
   ])
@@ -37,7 +38,7 @@ fn help() -> Text {
 fn main() -> u8 {
   options = cli.read<Options>("tagfs") catch e { return cli.report(e) }
   problems.explained(() => run(options.volume.path(), options.command.texts())) catch problem {
-    return io.report(problem.exit_code, "tagfs: {system.unquoted_line(problem.message)}")
+    return problem.report()
   }
 
   0

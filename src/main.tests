@@ -1,6 +1,8 @@
 // These tests run the real main on a simulated machine.
+import extra/tui
 import server/scenarios {
-  CommandResult, check_all_or_nothing, check_concurrent, read_file_bytes, run_command, write_file,
+  HostProcess, becomes_true, start_command, CommandResult, check_all_or_nothing, check_concurrent,
+  read_file_bytes, run_command, write_file,
 }
 
 // Runs a command on the volume, expects it to succeed, and returns what it printed.
@@ -249,4 +251,37 @@ test "a batch that fails changes nothing" with scenarios {
 test "whatever fails, a batch is made completely or not at all" with scenarios {
   input = "put a/one 1\nls a\nmv work/plan.md a\nrm home/notes.txt\n"
   with_sample(() => check_all_or_nothing("v batch", input, reads: views))
+}
+
+test "piped lines are separate changes, and stop at the first failure" with scenarios {
+  with_sample(() => {
+    expect run_command("v", input: "cd tax\nmv return.pdf /filed/\ncd ..\ncd tax\nrm plan.md\n")
+      == CommandResult { exit_code: 1, stderr: "tagfs: line 4: no file has the tag 'tax'\n" }
+    expect ok("", input: "ls filed\ncat plan.md\nexit\nls\n") == "return.pdf\nplan\n"
+  })
+}
+
+fn screen(shell: HostProcess) -> Text {
+  var pane = tui.Pane.new(80, 40, 0)
+  _ = pane.push(shell.terminal_output().bytes)
+  pane.frame(0).text()
+}
+
+// Types the keys, and waits for the screen to show the text.
+fn press(shell: HostProcess, keys: Str, expected: Str) {
+  shell.type_text(keys)
+  expect becomes_true(1s, () => screen(shell).contains(expected))
+}
+
+test "the prompt shows the folder, outlives mistakes, and lets other commands in" with scenarios {
+  with_sample(() => {
+    shell = start_command("v", has_terminal: true)
+    press(shell, "", "/>")
+    press(shell, "cd work/2026\r", "/work/2026/>")
+    press(shell, "cd nowhere\r", "no file has the tag 'nowhere'")
+    _ = ok("put 2026/work/late.txt 'from elsewhere'")
+    press(shell, "cat late.txt\r", "from elsewhere")
+    shell.type_text("\u{4}")
+    expect shell.wait_for_exit(1s) == 0
+  })
 }

@@ -1,5 +1,6 @@
 // What the user is told when a command fails.
 import io
+import system
 import ./commands { Usage }
 import ./folders { BadName }
 import ./format { Damaged }
@@ -11,6 +12,11 @@ pub data Problem { exit_code: u8, message: Text }
 
 pub fn Problem.on_line(self, number: Int) -> Problem {
   Problem { ..self, message: "line {number}: {@message}" }
+}
+
+// Prints the message, and returns the exit code.
+pub fn Problem.report(self) -> u8 {
+  io.report(@exit_code, "tagfs: {system.unquoted_line(@message)}")
 }
 
 const refused = u8(1)
@@ -36,6 +42,8 @@ pub fn explained(
     }
   }
 }
+
+pub fn terminal_failed() -> Problem { problem(faulty, "the terminal can't be used") }
 
 fn problem(exit_code: u8, message: Str) -> Problem { Problem { exit_code, message } }
 

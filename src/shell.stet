@@ -1,0 +1,81 @@
+// Reads commands a line at a time, and keeps a current folder between them.
+import io
+import screen_io
+import terminal
+import extra/prompt
+import ./commands
+import ./problems
+import ./runner
+import ./session { Session }
+import ./store
+
+type Next = go_on | stop
+
+pub fn run(path: Path) {
+  _ = store.open(path, :reading)  // A wrong path is reported before anything is typed.
+  var current = Session()
+  if Terminal.is_terminal(:input) and run_prompt(path, edit current) is :stop { return }
+  run_plain_lines(path, edit current)
+}
+
+// Returns :go_on if the terminal can't edit lines.
+fn run_prompt(path: Path, edit current: Session) -> Next {
+  var input = prompt.Input.new("", [])
+  loop {
+    answer = ask(edit input, current) catch e {
+      match e {
+        terminal.NoTerminal(_) => return :go_on
+        screen_io.Interrupted(_) => return :stop
+        else => fail problems.terminal_failed()
+      }
+    }
+
+    match answer {
+      :text(line) => if run_typed_line(path, edit current, line) is :stop { return :stop }
+      :interrupted => {}
+      :eof => return :stop
+    }
+  }
+}
+
+fn ask(edit input: prompt.Input, current: Session) -> prompt.LineResult {
+  input.label = prompt.Input.new("{current.here.text()}> ", []).label
+  terminal.prompt(screen => with screen_io.ScreenIo = screen { input.read() })
+}
+
+// A script stops at its first failure, since the lines after a failed `cd` would reach other files.
+fn run_plain_lines(path: Path, edit current: Session) {
+  var lines = io.stdin(), line_number = 0
+  while lines.read_line() is some(line) {
+    line_number += 1
+    next = if Terminal.is_terminal(:input) {
+      run_typed_line(path, edit current, line)
+    } else {
+      run_line(path, edit current, line) catch problem { fail problem.on_line(line_number) }
+    }
+
+    if next is :stop { return }
+  }
+}
+
+fn run_typed_line(path: Path, edit current: Session, line: [u8]) -> Next {
+  run_line(path, edit current, line) catch problem {
+    _ = problem.report()
+    :go_on
+  }
+}
+
+fn run_line(path: Path, edit current: Session, line: [u8]) -> Next {
+  var next = Next.go_on
+  problems.explained(() => {
+    words = commands.split_line(line)
+    match words {
+      [] => {}
+      ["exit"] => next = :stop
+      ["help"] => io.write_stdout(commands.help([("exit", "leave, as Ctrl-D does")]))
+      else => runner.run(path, edit current, commands.parse_typed(words))
+    }
+  })
+
+  next
+}
