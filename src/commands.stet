@@ -72,6 +72,17 @@ pub fn split_line(line: [u8]) -> List<Text> {
   shlex.split(text.trim_suffix("\r")) else fail Usage { message: "a quote isn't closed" }
 }
 
+// Writes a name as it has to be typed in a line.
+pub fn escape(name: Str) -> Text {
+  var escaped = ""
+  for c in name.chars {
+    if c is ' ' | '\\' | '\'' | '"' { escaped.push('\\') }
+    escaped.push_char(c)
+  }
+
+  escaped
+}
+
 // Parses a command that came from standard input, which therefore can't supply a file's contents.
 pub fn parse_typed(words: [Text]) -> Command {
   parse(words, () => fail Usage { message: "usage here: {words[0]} FILE TEXT" })
@@ -86,6 +97,8 @@ pub fn Command.access(self) -> Access {
     :mv(_, _) | :tag(_, _) | :untag(_, _) => :changing
   }
 }
+
+pub fn verbs() -> List<Text> { Verb.all.map(verb => "{verb.name}") }
 
 // A table of the commands, after those that only the caller knows.
 pub fn help(others: [(Str, Str)]) -> Text {

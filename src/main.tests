@@ -285,3 +285,16 @@ test "the prompt shows the folder, outlives mistakes, and lets other commands in
     expect shell.wait_for_exit(1s) == 0
   })
 }
+
+test "Tab completes tags and names" with scenarios {
+  with_sample(() => {
+    shell = start_command("v", has_terminal: true)
+    press(shell, "", "/>")
+    press(shell, "cat h\t", "cat home/")
+    press(shell, "\t", "cat home/notes.txt")
+    press(shell, "\r", "home notes")
+    press(shell, "cat nowhere/\t\r", "there's no file 'nowhere/'")
+    shell.type_text("exit\r")
+    expect shell.wait_for_exit(1s) == 0
+  })
+}

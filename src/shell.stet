@@ -3,7 +3,9 @@ import io
 import screen_io
 import terminal
 import extra/prompt
+import extra/term_ui { Completions }
 import ./commands
+import ./completion
 import ./problems
 import ./runner
 import ./session { Session }
@@ -22,7 +24,7 @@ pub fn run(path: Path) {
 fn run_prompt(path: Path, edit current: Session) -> Next {
   var input = prompt.Input.new("", [])
   loop {
-    answer = ask(edit input, current) catch e {
+    answer = ask(path, edit input, current) catch e {
       match e {
         terminal.NoTerminal(_) => return :go_on
         screen_io.Interrupted(_) => return :stop
@@ -38,9 +40,24 @@ fn run_prompt(path: Path, edit current: Session) -> Next {
   }
 }
 
-fn ask(edit input: prompt.Input, current: Session) -> prompt.LineResult {
+fn ask(path: Path, edit input: prompt.Input, current: Session) -> prompt.LineResult {
   input.label = prompt.Input.new("{current.here.text()}> ", []).label
-  terminal.prompt(screen => with screen_io.ScreenIo = screen { input.read() })
+  terminal.prompt(screen => with screen_io.ScreenIo = screen {
+    input.read(complete: before_cursor => complete(path, current, before_cursor))
+  })
+}
+
+// Tab offers nothing if the path can't be listed. Enter then says why.
+fn complete(path: Path, current: Session, before_cursor: Str) -> Completions {
+  found = {
+    var files = store.open(path, :reading)
+    completion.offer(edit files, current.here, before_cursor)
+  } catch _ {
+    none
+  }
+
+  offer = found else return term_ui.no_completions(before_cursor)
+  Completions { start: offer.start, candidates: offer.candidates }
 }
 
 // A script stops at its first failure, since the lines after a failed `cd` would reach other files.

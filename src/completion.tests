@@ -1,0 +1,33 @@
+import system { FakeDisk }
+import ./volume
+
+with Fs, Disk, FileInfo, FileControl = FakeDisk.new()
+
+// The lines that Tab could make of this one.
+fn completed(line: Str, here: Str = "/") -> List<Text> {
+  volume.create("v") catch _ {}  // Nothing is committed, so a volume that's there is still empty.
+  var files = store.open("v", :changing)
+  files.add("notes", ["all", "work"], "")
+  files.add("notes", ["all", "old stuff"], "")
+  files.add("it's here", ["all", "old stuff", "work"], "")
+  found = offer(edit files, Folder {}.enter(here), line) else return []
+  found.candidates.map(candidate => "{line[..found.start]}{candidate}")
+}
+
+test "Tab offers what a listing does" {
+  expect completed("cat ")
+    == [`cat old\ stuff/`, "cat work/", `cat it\'s\ here`, "cat notes~1", "cat notes~2"]
+  expect completed("cat work/n") == ["cat work/notes"]
+  expect completed(`cat old\ stuff/w`) == [`cat old\ stuff/work/`]
+  expect completed("cat 'old stuff'/n") == ["cat 'old stuff'/notes"]
+  expect completed("rm n", here: "work") == ["rm notes"]
+  expect completed("rm ../n", here: "work") == ["rm ../notes~1", "rm ../notes~2"]
+}
+
+test "what's offered depends on the place in the command" {
+  expect completed("r") == ["rename ", "rm "]
+  expect completed("cd work/") == [`cd work/old\ stuff/`]
+  expect completed("mv notes~2 w") == ["mv notes~2 work/"]
+  expect completed("rename notes~2 n").is_empty()
+  expect completed("cat 'it").is_empty()
+}
