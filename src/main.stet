@@ -4,7 +4,6 @@ import io
 import ./commands { Usage }
 import ./problems
 import ./runner
-import ./session { Session }
 import ./shell
 import ./volume
 
@@ -22,7 +21,7 @@ fn run(path: Path, words: [Text]) {
     ["batch"] => runner.run_batch(path, io.read_stdin())
     ["init" | "batch" | "help", ..] => fail Usage { message: "usage: {words[0]}" }
     else => {
-      var current = Session()
+      var current = runner.new_session()
       runner.run(path, edit current, commands.parse(words, () => io.read_stdin()))
     }
   }

@@ -298,3 +298,13 @@ test "Tab completes tags and names" with scenarios {
     expect shell.wait_for_exit(1s) == 0
   })
 }
+
+test "on a terminal, a listing is in columns, with names as they're typed" with scenarios {
+  with_sample(() => {
+    _ = ok("put '2026/work/to do' text")
+    command = start_command("v ls work/2026", has_terminal: true)
+    expect command.wait_for_exit(1s) == 0
+    expect screen(command).trim_end().lines()
+      == ["tax/        1 file", "notes.txt", "return.pdf", `to\ do`]
+  })
+}

@@ -5,6 +5,10 @@ import ./problems
 import ./session { Session }
 import ./store
 
+pub fn new_session() -> Session {
+  Session(if Terminal.is_terminal(:output) { :columns } else { :tabs })
+}
+
 pub fn run(path: Path, edit current: Session, command: Command) {
   {
     var files = store.open(path, command.access())
@@ -17,7 +21,7 @@ pub fn run(path: Path, edit current: Session, command: Command) {
 
 // Runs a command from each line, as one change. If any of them fails, none has any effect.
 pub fn run_batch(path: Path, lines: [u8]) {
-  var files = store.open(path, :changing), current = Session(), line_number = 0
+  var files = store.open(path, :changing), current = new_session(), line_number = 0
   for line in lines.split('\n') {
     line_number += 1
     problems.explained(() => {

@@ -1,4 +1,5 @@
 // Carries out commands on a store, from a current folder.
+import unicode
 import ./commands { Command }
 import ./folders { Folder }
 import ./format
@@ -13,7 +14,12 @@ pub type Refusal =
   | unclear_destination(path: Text)
   | lacks_tag(path: Text, tag: Text)
 
+// For people, a listing is in columns, with names as they're typed. For programs, it has exact
+// names, and a tab before any note.
+pub type Layout = columns | tabs
+
 pub type Session {
+  layout: Layout,
   pub readonly here: Folder = Folder {},
 
   // What the commands have printed. It's held until the volume is unlocked, so that whatever reads
@@ -21,7 +27,7 @@ pub type Session {
   pub output: List<u8> = [],
 }
 
-pub fn Session.new() -> Session { Session {} }
+pub fn Session.new(layout: Layout) -> Session { Session { layout } }
 
 pub fn Session.run(edit self, edit files: Store, command: Command) {
   match command {
@@ -116,23 +122,38 @@ fn Session.destination(self, edit files: Store, path: Str) -> Folder {
   @here.enter(path)
 }
 
+data Row { name: Text, note: Text }
+
 fn Session.list(edit self, edit files: Store, folder: Folder) {
   tags = folder.tags()
   matches = files.files_with(tags)
-  for offered in listing.subfolders(matches) {
-    @print("{offered.tag}/\t{count(offered.file_count, "file")}")
-  }
+  var rows = listing.subfolders(matches)
+    .map(offered => Row { name: "{offered.tag}/", note: count(offered.file_count, "file") })
 
   // A number tells equal names apart, but it's the other tags that say which one is wanted.
   labels = listing.labels(matches)
   for at in listing.by_name(matches) {
-    @output.extend(labels[at])
-    if labels[at] != matches[at].name {
-      others = matches[at].tags.filter(tag => not tags.has(tag))
-      if not others.is_empty() { @output.extend("\tin {others.join("/")}") }
+    file = matches[at]
+    var note = ""
+    if labels[at] != file.name and file.tags.size > tags.size {
+      note = "in {file.tags.filter(tag => not tags.has(tag)).join("/")}"
     }
 
-    @output.push('\n')
+    rows.push(Row { name: labels[at], note })
+  }
+
+  @print_rows(rows)
+}
+
+fn Session.print_rows(edit self, rows: [Row]) {
+  match @layout {
+    :columns => {
+      cells: List<List<Text>> = rows.map(row => [commands.escape(row.name), row.note])
+      @output.extend(unicode.format_table(cells, []))
+    }
+    :tabs => for row in rows {
+      @print(if row.note.is_empty() { row.name } else { "{row.name}\t{row.note}" })
+    }
   }
 }
 

@@ -17,7 +17,7 @@ data ModelFile { name: Text, tags: Set<Text>, contents: Text }
 
 fn run(words: [Text]) -> Text {
   command = commands.parse(words, () => [])
-  var files = store.open("v", command.access()), current = Session()
+  var files = store.open("v", command.access()), current = Session(:tabs)
   current.run(edit files, command)
   if command.access() is :changing { files.commit() }
   current.output.utf8_lossy()

@@ -15,7 +15,7 @@ type Next = go_on | stop
 
 pub fn run(path: Path) {
   _ = store.open(path, :reading)  // A wrong path is reported before anything is typed.
-  var current = Session()
+  var current = runner.new_session()
   if Terminal.is_terminal(:input) and run_prompt(path, edit current) is :stop { return }
   run_plain_lines(path, edit current)
 }
