@@ -39,8 +39,8 @@ pub fn Session.run(edit self, edit files: Store, command: Command) {
       @here = folder
     }
     :cat(path) => {
-      record = @file_to_open(edit files, path)
-      @output.append(files.contents(record))
+      contents = files.contents(@file_to_open(edit files, path))
+      if @output.is_empty() { @output = contents } else { @output.append(contents) }
     }
     :stat(path) => @describe(@file_to_open(edit files, path))
     :put(path, contents) => {

@@ -76,7 +76,7 @@ pub fn Store.is_tag(edit self, tag: Name) -> Bool {
   tag_lists.is_used(@index, @disk, tag)
 }
 
-pub fn Store.expect_known(edit self, tags: Tags) {
+pub fn Store.expect_known(edit self, tags: [Name]) {
   for tag in tags {
     if not @is_tag(tag) { fail UnknownTag { tag } }
   }

@@ -94,6 +94,18 @@ pub fn Volume.write(edit self, bytes: [u8]) -> Extent {
 }
 
 fn Volume.write_at(edit self, start: Size, bytes: [u8]) -> Extent {
+  if bytes.size > write_size {
+    padding = List.filled(bytes.size.round_up(block_size) - bytes.size, u8(0))
+    @image.write_at(start * block_size, bytes)
+    @image.write_at(start * block_size + bytes.size, padding)
+  } else {
+    @gather(start, bytes)
+  }
+
+  Extent { start, size: bytes.size, checksum: format.checksum(bytes) }
+}
+
+fn Volume.gather(edit self, start: Size, bytes: [u8]) {
   if start != @unwritten_start + @unwritten.size / block_size or @unwritten.size >= write_size {
     @flush()
     @unwritten_start = start
@@ -101,7 +113,6 @@ fn Volume.write_at(edit self, start: Size, bytes: [u8]) -> Extent {
 
   @unwritten.extend(bytes)
   @unwritten.grow_to(@unwritten.size.round_up(block_size), 0)
-  Extent { start, size: bytes.size, checksum: format.checksum(bytes) }
 }
 
 fn Volume.flush(edit self) {
