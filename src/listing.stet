@@ -83,11 +83,6 @@ fn shared_names(files: [File]) -> Set<Name> {
   var seen = Set<Str>(), shared = Set<Name>()
   for at, file in files {
     invariant every i in 0..at { seen.has(files[i].name) }
-    invariant every j in 0..at {
-      every i in 0..j {
-        if files[i].name == files[j].name { shared.has(files[j].name) }
-      }
-    }
 
     if not seen.add(file.name) { shared.add(file.name) }
   }

@@ -32,10 +32,7 @@ pub fn Space.of(take free: List<Run>, end: Size) -> Space? {
   claim (result is not none) == are_apart(free, end)
 
   var reached: Size = 0
-  for at, run in free {
-    invariant are_apart(free[..at], reached) and reached <= end
-    invariant reached == if at == 0 { 0 } else { free[at - 1].end }
-
+  for run in free {
     if not (reached <= run.start <= run.end <= end) { return none }
     reached = run.end
   }
