@@ -64,6 +64,7 @@ pub fn Space.allocate(edit self, count: Size) -> Size {
 }
 
 pub fn Space.release(edit self, run: Run) {
+  claim @released == old @released + [run]
   claim every block: Int { @is_free(block) == (old self).is_free(block) }
 
   @released.push(run)

@@ -55,6 +55,18 @@ test "either copy of the header is enough" {
   expect Fs.files["v"][..block_size] == Fs.files["v"][8 * block_size..9 * block_size]
 }
 
+test "a copy of the header that an interrupted commit left behind is mended before any change" {
+  create("v")
+  save("old")
+  stale = copy Fs.files["v"][..block_size]
+  save("new")
+  Fs.files["v"][8 * block_size..9 * block_size].copy_from(stale)
+  _ = open("v", :changing)
+
+  Fs.files["v"][20] ^= 1
+  expect load() == "new".bytes
+}
+
 test "damage is reported" {
   create("v")
   save("contents")
