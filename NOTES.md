@@ -13,3 +13,21 @@
 5. I get back the bytes that I stored, or I'm told that the volume is damaged.
 6. A command happens completely or not at all, even if the power fails or another command runs beside it.
 7. A list block that can't hold a match isn't read.
+
+## Other rules
+- Names and tags are case-sensitive, and the two ways to type an accented letter are the same. They can't be empty, `.` or `..`, or have a slash or a control character.
+- A tag exists while some file has it. Listing or entering an unknown tag is refused, but known tags with no file in common make an empty folder.
+- `..` drops the last tag that was typed, so it's the one place where order matters. `cd` by itself goes to the root.
+- `put` never replaces a file, and neither does `mv` or `rename`. Equal names just get numbers.
+- TEXT is stored with a line break after it. At the prompt and in a batch it's required.
+- A file's number never changes and is never reused, so `name~7` works even where the listing shows the bare name. A volume has 4,294,967,295 numbers.
+- A name that itself ends like a label, such as `draft~2`, is always listed and opened with its own number too, as `draft~2~9`.
+- If a path's last component is both a file's name there and a tag, `cat` and `stat` take the file. A slash after it means the tag.
+- A command that changes a file needs its name, and never goes by tags alone.
+- If `mv`'s destination ends in a tag that doesn't exist yet, it needs a slash after it, so that `mv a.txt b.txt` doesn't make a tag.
+- `untag` is refused if the file lacks one of the tags.
+- Files are listed in the byte order of their names, and then by number. Equally useful tags are in byte order too.
+- On a terminal, a listing has a backslash before each space, quote or backslash in a name, as it's typed. In a pipe, names are exact, and a tab comes before any note.
+- Lines are quoted as in a Unix shell, and `#` is an ordinary character.
+- Lines that are piped in without `batch` are separate changes, and stop at the first failure. A batch that fails prints only its error.
+- If the disk fails in the last step of a change, the message says that the change may have been saved.
