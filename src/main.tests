@@ -192,6 +192,7 @@ table Changing | arguments: Str {
 }
 
 test "whatever fails, a change is made completely or not at all" with scenarios {
+  set_time_limit(120s)
   change = each(Changing.all)
   with_sample(() => check_all_or_nothing(change.arguments, reads: views))
 }
