@@ -7,6 +7,11 @@ pub data Subfolder { tag: Name, file_count: Int }
 
 pub fn narrows(file_count: Int, total: Int) -> Bool { 0 < file_count < total }
 
+// The most files that can be left, once it's known whether the wanted one has the tag.
+spec fn larger_side(offered: Subfolder, total: Int) -> Int {
+  max(offered.file_count, total - offered.file_count)
+}
+
 // The tags that some of the files have, but not all. Those that come closest to halving the files
 // are first, since they leave the fewest to choose from whether or not the wanted file has them.
 pub fn subfolders(files: [File]) -> List<Subfolder> {
@@ -19,6 +24,16 @@ pub fn subfolders(files: [File]) -> List<Subfolder> {
     if 0 < files.count(file => file.tags.has(tag)) < files.size {
       any offered in result { offered.tag == tag }
     }
+  }
+
+  // No tag is offered twice.
+  claim every j in 0..result.size {
+    every i in 0..j { result[i].tag != result[j].tag }
+  }
+
+  claim every i in 1..result.size {
+    (larger_side(result[i - 1], files.size), result[i - 1].tag)
+      < (larger_side(result[i], files.size), result[i].tag)
   }
 
   var offered = List<Subfolder>()
@@ -103,6 +118,12 @@ fn label(file: File, is_shared: Bool) -> Text {
 
 // The positions of the files, in the order that they're listed. Equal names keep their order.
 pub fn by_name(files: [File]) -> List<Int> {
+  // Each file is listed once.
+  claim is_permutation(result, range_list(0, files.size))
+  claim every i in 1..result.size {
+    (files[result[i - 1]].name, result[i - 1]) < (files[result[i]].name, result[i])
+  }
+
   var order = List.filled_by(files.size, i => i)
   order.sort_by(i => files[i].name[..])
   order

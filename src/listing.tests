@@ -24,3 +24,8 @@ test "only equal names get numbers" {
 test "a name can't pass for another file's label" {
   expect labels([file(1, "a"), file(2, "a"), file(3, "a~1")]) == ["a~1", "a~2", "a~1~3"]
 }
+
+test "files are listed by name, and equal names keep their order" {
+  expect by_name([file(1, "b"), file(2, "a"), file(3, "b"), file(4, "B")]) == [3, 1, 0, 2]
+  expect by_name([]).is_empty()
+}
