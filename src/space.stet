@@ -23,13 +23,18 @@ spec fn are_apart(runs: [Run], end: Int) -> Bool {
   }
 }
 
-pub spec fn Space.is_free(self, block: Int) -> Bool {
-  block >= @end or any run in @free { run.start <= block < run.end }
+pub spec fn covers(runs: [Run], block: Int) -> Bool {
+  any run in runs { run.start <= block < run.end }
 }
+
+pub spec fn Space.is_free(self, block: Int) -> Bool { block >= @end or covers(@free, block) }
 
 // Returns none unless the runs are in order, don't overlap, and come before `end`.
 pub fn Space.of(take free: List<Run>, end: Size) -> Space? {
   claim (result is not none) == are_apart(free, end)
+  claim if result is some(space) {
+    space.free == free and space.end == end and space.released.is_empty()
+  }
 
   var reached: Size = 0
   for run in free {
@@ -47,6 +52,8 @@ pub fn Space.allocate(edit self, count: Size) -> Size {
   claim every block: Int {
     result <= block < result + count or @is_free(block) == (old self).is_free(block)
   }
+
+  claim @released == old @released
 
   var at = @too_short.get(count) else 0
   while at < @free.size and @free[at].end - @free[at].start < count { at += 1 }
@@ -70,24 +77,76 @@ pub fn Space.release(edit self, run: Run) {
   @released.push(run)
 }
 
-// The space once the released blocks are free too. Returns none if one of them was free already.
+// The space once the released blocks are free too.
 pub fn Space.after_commit(self) -> Space? {
-  var runs = (@free + @released).filter(run => run.start < run.end)
-  runs.sort_by_int(run => run.start)
-
-  var joined = List<Run>()
-  for run in runs {
-    if edit joined.last() is some(last) and last.end == run.start {
-      last.end = run.end
-    } else {
-      joined.push(run)
+  // No block that's in use is freed, and none that was free or released is lost.
+  claim if result is some(after) {
+    every block: Int {
+      after.is_free(block) == (@is_free(block) or covers(@released, block))
     }
   }
 
+  claim if result is some(after) { after.released.is_empty() and after.end <= @end }
+
+  // It's refused exactly if a block would be freed twice, or is past the end.
+  claim (result is not none) == can_be_freed(@free + @released, @end)
+
+  joined = join(in_order(@free + @released))
   _ = try Space.of(joined, @end)
   if joined.last() is some(last) and last.end == @end {
     return Space.of(joined[..joined.size - 1], last.start)
   }
 
   Space.of(joined, @end)
+}
+
+spec fn share_a_block(a: Run, b: Run) -> Bool { max(a.start, b.start) < min(a.end, b.end) }
+
+spec fn can_be_freed(runs: [Run], end: Int) -> Bool {
+  (every run in runs { run.start >= run.end or run.end <= end }) and every j in 0..runs.size {
+    every i in 0..j { not share_a_block(runs[i], runs[j]) }
+  }
+}
+
+// Sorts the runs, and leaves out the empty ones.
+fn in_order(runs: [Run]) -> List<Run> {
+  claim every run in result { run.start < run.end }
+  claim every block: Int { covers(result, block) == covers(runs, block) }
+  claim every end: Size { can_be_freed(runs, end) == are_apart(result, end) }
+
+  var sorted = runs.filter(run => run.start < run.end)
+  sorted.sort_by_int(run => run.start)
+  sorted
+}
+
+// Makes one run of those that follow each other with no gap.
+fn join(runs: [Run]) -> List<Run> {
+  proved require every run in runs { run.start < run.end }
+  claim every block: Int { covers(result, block) == covers(runs, block) }
+  claim every end: Size { are_apart(result, end) == are_apart(runs, end) }
+
+  var joined = List<Run>()
+  for at, run in runs {
+    invariant every each in joined { each.start < each.end }
+    invariant every block: Int { covers(joined, block) == covers(runs[..at], block) }
+    invariant every end: Size { are_apart(joined, end) == are_apart(runs[..at], end) }
+    invariant joined.last()?.end == runs[..at].last()?.end
+
+    spec before = joined
+    if edit joined.last() is some(last) and last.end == run.start {
+      last.end = run.end
+    } else {
+      joined.push(run)
+    }
+
+    prove every block: Int {
+      covers(joined, block) == (covers(before, block) or run.start <= block < run.end)
+    }
+
+    prove every block: Int {
+      covers(runs[..at + 1], block) == (covers(runs[..at], block) or run.start <= block < run.end)
+    }
+  }
+
+  joined
 }

@@ -24,6 +24,13 @@ test "releasing a free block is noticed" {
   expect space.after_commit() is none
 }
 
+test "releasing a block twice, or one past the end, is noticed" {
+  var space = try Space.of([], 10)
+  space.release(run(3, 5))
+  space.release(each(run(3, 5), run(4, 6), run(9, 11)))
+  expect space.after_commit() is none
+}
+
 type Count = Int where 1 <= it <= 4
 type Step = allocate(Count) | release(u8) | commit
 
