@@ -25,7 +25,7 @@ const faulty = u8(3)
 
 // Runs `work`, and turns any failure into a Problem.
 pub fn explained(
-  work: fn() fails Problem | Usage | BadName | Refusal | UnknownTag | OutOfNumbers | NotAVolume | Damaged | Unconfirmed | io.Error,
+  work: fn() fails Problem | Usage | BadName | Refusal | UnknownTag | OutOfNumbers | NotAVolume | Damaged | TooDeep | Unconfirmed | io.Error,
 ) {
   work() catch failure {
     fail match failure {
@@ -37,6 +37,7 @@ pub fn explained(
       OutOfNumbers(_) => problem(refused, "this volume has used all of its file numbers")
       NotAVolume(_) => problem(faulty, "that isn't a volume. 'init' makes one")
       Damaged(damage) => problem(faulty, "the volume is damaged: {damage.problem}")
+      TooDeep(_) => problem(faulty, "the volume is damaged: the tree is too deep")
       Unconfirmed(late) => problem(faulty, "{late.cause}. The change may have been saved")
       io.Error(error) => problem(faulty, "{error}")
     }

@@ -15,6 +15,12 @@ data Child { low: List<u8>, link: Link }
 type Node = leaf(List<Entry>) | branch(List<Child>)
 type Link = saved(Extent) | changed(Node)
 
+// The keys that may be below a link: those from `low` up to, but not including, `high`.
+data Bounds { low: [u8], high: [u8]? }
+
+// Each level takes twice as many puts as the one before it, so only a damaged tree is taller.
+const max_height = 64
+
 pub type Tree { root: Link, max_node_size: Size } where max_node_size >= 3
 
 // `max_node_size` is how many entries or children a node may have. Tests make it small.
@@ -24,7 +30,7 @@ pub fn Tree.new(root: Extent, max_node_size: Size = 128) -> Tree {
 
 // Visits the entries from the key `from` on, in order, until `visit` returns false.
 pub fn Tree.scan<E>(self, disk: Volume, from: [u8], visit: fn([u8], [u8]) -> Bool fails E) {
-  _ = scan_below(disk, @root, from, visit)
+  _ = scan_below(disk, @root, unbounded(), from, visit)
 }
 
 // Visits the entries whose keys begin with `prefix`, in order, and passes the rest of each key.
@@ -39,23 +45,41 @@ pub fn Tree.each_with_prefix<E>(self, disk: Volume, prefix: [u8], visit: fn([u8]
 fn scan_below<E>(
   disk: Volume,
   link: Link,
+  bounds: Bounds,
   from: [u8],
   visit: fn([u8], [u8]) -> Bool fails E,
 ) -> Bool {
-  with_node(disk, link, node => match node {
+  max_depth max_height
+
+  with_node(disk, link, bounds, node => match node {
     :leaf(entries) => entries[position(entries, from)..].all(entry => visit(entry.key, entry.value))
-    :branch(children) =>
-      children[child_for(children, from)..].all(child => scan_below(disk, child.link, from, visit))
+    :branch(children) => {
+      for at in child_for(children, from)..children.size {
+        if not scan_below(disk, children[at].link, bounds.of_child(children, at), from, visit) {
+          return false
+        }
+      }
+
+      true
+    }
   })
 }
 
 // Visits the entries that have these keys, which are in order. It reads each node at most once.
 pub fn Tree.look_up<E>(self, disk: Volume, keys: [List<u8>], visit: fn([u8], [u8]) fails E) {
-  look_up_below(disk, @root, keys, visit)
+  look_up_below(disk, @root, unbounded(), keys, visit)
 }
 
-fn look_up_below<E>(disk: Volume, link: Link, keys: [List<u8>], visit: fn([u8], [u8]) fails E) {
-  with_node(disk, link, node => match node {
+fn look_up_below<E>(
+  disk: Volume,
+  link: Link,
+  bounds: Bounds,
+  keys: [List<u8>],
+  visit: fn([u8], [u8]) fails E,
+) {
+  max_depth max_height
+
+  with_node(disk, link, bounds, node => match node {
     :leaf(entries) => for key in keys {
       if entries.get(position(entries, key)) is some(entry) and entry.key == key {
         visit(entry.key, entry.value)
@@ -71,7 +95,7 @@ fn look_up_below<E>(disk: Volume, link: Link, keys: [List<u8>], visit: fn([u8], 
           rest.size
         }
 
-        look_up_below(disk, children[at].link, rest[..count], visit)
+        look_up_below(disk, children[at].link, bounds.of_child(children, at), rest[..count], visit)
         rest = rest[count..]
       }
     }
@@ -80,21 +104,60 @@ fn look_up_below<E>(disk: Volume, link: Link, keys: [List<u8>], visit: fn([u8], 
 
 // Visits the extent of each saved node.
 pub fn Tree.each_extent(self, disk: Volume, visit: fn(Extent)) {
-  each_extent_below(disk, @root, visit)
+  each_extent_below(disk, @root, unbounded(), visit)
 }
 
-fn each_extent_below(disk: Volume, link: Link, visit: fn(Extent)) {
+fn each_extent_below(disk: Volume, link: Link, bounds: Bounds, visit: fn(Extent)) {
+  max_depth max_height
+
   if link is :saved(extent) { visit(extent) }
-  with_node(disk, link, node => if node is :branch(children) {
-    for child in children { each_extent_below(disk, child.link, visit) }
+  with_node(disk, link, bounds, node => if node is :branch(children) {
+    for at, child in children {
+      each_extent_below(disk, child.link, bounds.of_child(children, at), visit)
+    }
   })
 }
 
-fn with_node<T: Owned, E>(disk: Volume, link: Link, use: fn(Node) -> T fails E) -> T {
+// A node that's in the wrong place would hide keys from a search, and one that's in many places
+// could keep a scan going forever. Its bounds rule out both.
+fn with_node<T: Owned, E>(
+  disk: Volume,
+  link: Link,
+  bounds: Bounds,
+  use: fn(Node) -> T fails E,
+) -> T {
   match link {
-    :saved(extent) => use(load(disk, extent))
+    :saved(extent) => {
+      node = load(disk, extent)
+      if not bounds.fit(node) { fail format.malformed("the tree") }
+      use(node)
+    }
     :changed(node) => use(node)
   }
+}
+
+fn unbounded() -> Bounds { Bounds { low: [], high: none } }
+
+fn Bounds.of_child(self, children: [Child], at: Size) -> Bounds {
+  require at < children.size
+
+  Bounds {
+    low: if at == 0 { @low } else { children[at].low[..] },
+    high: if at + 1 == children.size { @high } else { children[at + 1].low[..] },
+  }
+}
+
+// A node's keys are in order, so it's enough to look at its ends.
+fn Bounds.fit(self, node: Node) -> Bool {
+  match node {
+    :leaf(entries) => entries.is_empty() or @include(entries[0].key, entries[entries.size - 1].key)
+    :branch(children) =>
+      children.size < 2 or @include(children[1].low, children[children.size - 1].low)
+  }
+}
+
+fn Bounds.include(self, first: [u8], last: [u8]) -> Bool {
+  not first.less(@low) and (if @high is some(high) { last.less(high) } else { true })
 }
 
 fn position(entries: [Entry], key: [u8]) -> Int {
@@ -113,6 +176,8 @@ pub fn Tree.put(edit self, edit disk: Volume, key: [u8], value: [u8]) {
 
 // If the node overflows, returns its upper half.
 fn put_below(edit disk: Volume, edit link: Link, key: [u8], value: [u8], max_size: Size) -> Child? {
+  max_depth max_height
+
   match edit link.for_change(edit disk) {
     :leaf(entries) => {
       at = position(entries, key)
@@ -144,6 +209,8 @@ pub fn Tree.remove(edit self, edit disk: Volume, key: [u8]) {
 
 // Returns true if the node is left empty.
 fn remove_below(edit disk: Volume, edit link: Link, key: [u8]) -> Bool {
+  max_depth max_height
+
   match edit link.for_change(edit disk) {
     :leaf(entries) => {
       at = position(entries, key)
@@ -204,7 +271,17 @@ fn save_below(edit disk: Volume, link: Link) -> Extent {
 
 fn load(disk: Volume, extent: Extent) -> Node {
   if extent.size == 0 { return :leaf([]) }
-  format.decode(disk.read(extent), "a tree node", read_node)
+  node = format.decode(disk.read(extent), "a tree node", read_node)
+  if not node.is_in_order() { fail format.malformed("a tree node") }
+  node
+}
+
+// The first child's `low` isn't used, and may be out of date.
+fn Node.is_in_order(self) -> Bool {
+  match self {
+    :leaf(entries) => every i in 1..entries.size { entries[i - 1].key.less(entries[i].key) }
+    :branch(children) => every i in 2..children.size { children[i - 1].low.less(children[i].low) }
+  }
 }
 
 fn read_node(edit from: Cursor) -> Node {

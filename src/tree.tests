@@ -33,12 +33,21 @@ fn expect_same(tree: Tree, disk: Volume, model: Map<Text, Text>, from: Str) {
   expect found == wanted.filter(key => model.has(key)).map(key => model[key])
 }
 
+// This visits every saved node, so it also shows that a sound tree is never taken for a damaged
+// one.
+fn expect_no_block_lost(tree: Tree, disk: Volume) {
+  var runs = disk.space.free + [volume.header_blocks, disk.header.free_list.blocks()]
+  tree.each_extent(disk, extent => runs.push(extent.blocks()))
+  expect runs.sum(run => run.end - run.start) == disk.header.end
+}
+
 test "a tree agrees with a map as it grows and shrinks" (seed: u64) {
   volume.create("v")
   var rng = random.new(seed), model = Map<Text, Text>()
   for percent_puts in [90, 90, 50, 10, 0, 60] {
     change((edit tree, edit disk) => {
       expect_same(tree, disk, model, "")
+      expect_no_block_lost(tree, disk)
       for step in 0..60 {
         key = "{rng.below(120)}"
         if rng.below(100) < percent_puts {
@@ -63,4 +72,91 @@ test "a tree that's emptied gives back all of its blocks" {
   disk = volume.open("v", :reading)
   expect disk.header.root == format.nothing
   expect disk.header.end == volume.header_blocks.end + 1
+}
+
+// The trees below are forged: their checksums are right, but no puts could have made them.
+
+fn leaf(keys: [Text]) -> Link {
+  :changed(:leaf(keys.map(key => Entry { key: copy key.bytes, value: [] })))
+}
+
+fn branch(children: [(Text, Link)]) -> Link {
+  :changed(:branch(children.map(((low, link)) => Child { low: copy low.bytes, link })))
+}
+
+fn empty_volume() -> Volume {
+  volume.create("v")
+  volume.open("v", :changing)
+}
+
+type Walk = scan | look_up | each_extent | put | remove
+
+fn walk(edit disk: Volume, root: Extent, how: Walk) {
+  var tree = Tree(root)
+  match how {
+    :scan => tree.scan(disk, [], (_, _) => true)
+    :look_up => tree.look_up(disk, [['a'], ['z']], (_, _) => {})
+    :each_extent => tree.each_extent(disk, _ => {})
+    :put => tree.put(edit disk, "a", "value")
+    :remove => tree.remove(edit disk, "a")
+  }
+}
+
+test "a tree that's too tall is refused, and doesn't run the stack out" {
+  var disk = empty_volume()
+  height = each(64, 65, 1000)
+  var root = save_below(edit disk, leaf(["a"]))
+  for _ in 1..height { root = save_below(edit disk, branch([("", :saved(root))])) }
+
+  how = each(Walk.all)
+  if height <= 64 {
+    expect walk(edit disk, root, how) succeeds
+  } else {
+    expect walk(edit disk, root, how) fails TooDeep {}
+  }
+}
+
+test "a node that can't be read, or is out of order, is damage" {
+  var disk = empty_volume()
+  root = match each(0..8) {
+    0 => disk.write("B")
+    1 => disk.write(['X', 0, 0, 0, 0, 0, 0, 0])
+    2 => disk.write(['L', 5, 'a'])
+    3 => disk.write(['B', 0, 16, 1, 0])
+    4 => save_below(edit disk, leaf(["b", "a"]))
+    5 => save_below(edit disk, leaf(["a", "a"]))
+    6 => save_below(edit disk, branch([("", leaf(["a"])), ("n", leaf(["n"])), ("m", leaf(["m"]))]))
+    else => save_below(edit disk, branch([("", leaf(["a"])), ("m", leaf([])), ("m", leaf(["m"]))]))
+  }
+
+  expect walk(edit disk, root, each(Walk.all)) fails format.Damaged {
+    problem: "a tree node is malformed",
+  }
+}
+
+test "a key that a search wouldn't find is damage" {
+  var disk = empty_volume()
+  misplaced = match each(0..5) {
+    0 => branch([("", leaf(["a", "m"])), ("m", leaf(["z"]))])
+    1 => branch([("", leaf(["a"])), ("m", leaf(["l", "z"]))])
+    2 => branch([("", branch([("", leaf(["a", "m"]))])), ("m", leaf(["z"]))])
+    3 => branch([("", leaf(["a"])), ("m", branch([("", leaf(["l", "z"]))]))])
+    else => branch([("", branch([("", leaf(["a"])), ("n", leaf(["n"]))])), ("m", leaf(["z"]))])
+  }
+
+  root = save_below(edit disk, misplaced)
+  expect walk(edit disk, root, each(Walk.scan, :look_up, :each_extent)) fails format.Damaged {
+    problem: "the tree is malformed",
+  }
+}
+
+test "nodes that share their children can't keep a scan going" {
+  var disk = empty_volume(), root = format.nothing
+  for _ in 0..60 {
+    root = save_below(edit disk, branch([("", :saved(root)), ("m", :saved(root))]))
+  }
+
+  expect walk(edit disk, root, each(Walk.scan, :each_extent)) fails format.Damaged {
+    problem: "the tree is malformed",
+  }
 }
