@@ -11,6 +11,8 @@ pub type Spans = List<Span> where every i in 1..it.size { it[i - 1].last < it[i]
 // What's known of a list's block without reading it: its lowest and highest numbers, and its place.
 pub data Block { span: Span, extent: Extent }
 
+pub type Blocks = List<Block> where every i in 1..it.size { it[i - 1].span.last < it[i].span.first }
+
 spec fn holds(span: Span, id: Int) -> Bool { span.first <= id <= span.last }
 
 spec fn covers(spans: [Span], id: Int) -> Bool {

@@ -7,7 +7,7 @@
 //   't', tag, 0, last number  =>  first number, extent
 import ./format { Damaged, block_size }
 import ./names { FileId, Name }
-import ./skipping { Block, Ids, Span, Spans }
+import ./skipping { Block, Blocks, Ids, Span, Spans }
 import ./space { Run }
 import ./tree { Tree }
 import ./volume { Volume }
@@ -24,13 +24,11 @@ pub data Effort { tag: Name, file_count: Int, block_count: Int, blocks_read: Int
 
 pub data Intersection { ids: Ids, efforts: List<Effort> }
 
-pub data SkipTable { tag: Name, blocks: List<Block> }
+pub data SkipTable { tag: Name, blocks: Blocks }
 
 fn SkipTable.file_count(self) -> Int { @blocks.sum(block => block.extent.size / 4) }
 
-fn SkipTable.spans(self) -> Spans {
-  Spans.of(@blocks.map(block => block.span)) else fail format.malformed("the list of {@tag}")
-}
+fn SkipTable.spans(self) -> Spans { @blocks.map(block => block.span) }
 
 fn key_prefix(tag: Name) -> List<u8> { concat(["t", tag, [0]]) }
 
@@ -55,14 +53,14 @@ pub fn skip_table(index: Tree, disk: Volume, tag: Name) -> SkipTable {
     blocks.push(decode_block(last, value))
   })
 
-  SkipTable { tag, blocks }
+  SkipTable { tag, blocks: Blocks.of(blocks) else fail format.malformed("the list of {tag}") }
 }
 
 fn decode_block(last_bytes: [u8], value: [u8]) -> Block {
   format.decode(value, "a skip table", (edit from) => {
     first = from.le32()
     last = last_bytes.be32(0) else fail format.malformed("a skip table")
-    if first > last { fail format.malformed("a skip table") }
+    if last_bytes.size > 4 or first > last { fail format.malformed("a skip table") }
     Block { span: Span { first, last }, extent: format.read_extent(edit from) }
   })
 }

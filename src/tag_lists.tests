@@ -97,3 +97,54 @@ test "lists agree with plain sets, through changes that come in clumps" (seed: u
     expect lists.find(chosen.map(tag => tags[tag])).ids.map(id => Int(id)) == expected
   }
 }
+
+// Adds a block to the list of "a", with a right checksum but whatever span and contents it's given.
+fn Fixture.forge(edit self, first: u32, last: [u8], contents: [u8]) {
+  var value = List<u8>()
+  value.put_le32(first)
+  format.put_extent(edit value, @disk.write(contents))
+  @index.put(edit @disk, concat([key_prefix("a"), last]), value)
+}
+
+fn packed(ids: [u32]) -> List<u8> { ids.flat_map(id => id.le_bytes().list()) }
+
+table Forgery    | problem: Str {
+  short_key      | "a skip table is malformed"
+  long_key       | "a skip table is malformed"
+  short_entry    | "a skip table is malformed"
+  backward_span  | "a skip table is malformed"
+  spans_overlap  | "the list of a is malformed"
+  empty_block    | "a list block is malformed"
+  partial_number | "a list block is malformed"
+  wrong_first    | "a list block is malformed"
+  wrong_last     | "a list block is malformed"
+  out_of_order   | "a list block is malformed"
+  repeated       | "a list block is malformed"
+}
+
+test "a malformed list is reported, whether it's being read or changed" {
+  var lists = fixture()
+  forgery = each(Forgery.all)
+  match forgery {
+    :short_key => lists.forge(1, [0, 0, 9], packed([1, 9]))
+    :long_key => lists.forge(1, [0, 0, 0, 9, 0], packed([1, 9]))
+    :short_entry => lists.index.put(edit lists.disk, concat([key_prefix("a"), [0, 0, 0, 9]]), [1])
+    :backward_span => lists.forge(10, [0, 0, 0, 9], packed([10, 9]))
+    :spans_overlap => {
+      lists.forge(5, [0, 0, 0, 6], packed([5, 6]))
+      lists.forge(1, [0, 0, 0, 9], packed([1, 9]))
+    }
+    :empty_block => lists.forge(1, [0, 0, 0, 9], [])
+    :partial_number => lists.forge(1, [0, 0, 0, 9], concat([packed([1]), [0], packed([9])]))
+    :wrong_first => lists.forge(1, [0, 0, 0, 9], packed([2, 9]))
+    :wrong_last => lists.forge(1, [0, 0, 0, 9], packed([1, 8]))
+    :out_of_order => lists.forge(1, [0, 0, 0, 9], packed([1, 12, 9]))
+    :repeated => lists.forge(1, [0, 0, 0, 9], packed([1, 1, 9]))
+  }
+
+  if each(false, true) {
+    expect lists.find(["a"]) fails Damaged { problem: forgery.problem }
+  } else {
+    expect lists.add("a", [5]) fails Damaged { problem: forgery.problem }
+  }
+}
