@@ -13,9 +13,9 @@ pub data Block { span: Span, extent: Extent }
 
 pub type Blocks = List<Block> where every i in 1..it.size { it[i - 1].span.last < it[i].span.first }
 
-spec fn holds(span: Span, id: Int) -> Bool { span.first <= id <= span.last }
+pub spec fn holds(span: Span, id: Int) -> Bool { span.first <= id <= span.last }
 
-spec fn covers(spans: [Span], id: Int) -> Bool {
+pub spec fn covers(spans: [Span], id: Int) -> Bool {
   any span in spans { holds(span, id) }
 }
 

@@ -7,7 +7,7 @@
 //   't', tag, 0, last number  =>  first number, extent
 import ./format { Damaged, block_size }
 import ./names { FileId, Name }
-import ./skipping { Block, Blocks, Ids, Span, Spans }
+import ./skipping { Block, Blocks, Ids, Span, Spans, covers, holds }
 import ./space { Run }
 import ./tree { Tree }
 import ./volume { Volume }
@@ -28,7 +28,39 @@ pub data SkipTable { tag: Name, blocks: Blocks }
 
 fn SkipTable.file_count(self) -> Int { @blocks.sum(block => block.extent.size / 4) }
 
-fn SkipTable.spans(self) -> Spans { @blocks.map(block => block.span) }
+fn SkipTable.spans(self) -> Spans {
+  claim every id: FileId { covers(result, id) == has_block_for(@blocks, id) }
+
+  @blocks.map(block => block.span)
+}
+
+spec fn has_block_for(blocks: [Block], id: FileId) -> Bool {
+  any block in blocks { holds(block.span, id) }
+}
+
+// A proof can't see the volume, so claims are about any `stored` that the reads so far agree with.
+spec fn reads_agree(stored: Map<Block, Ids>) -> Bool {
+  every read_block(_, block) returned ids { stored.get(block) == ids }
+}
+
+spec fn is_listed(stored: Map<Block, Ids>, blocks: [Block], id: FileId) -> Bool {
+  any block in blocks {
+    holds(block.span, id) and stored.get(block) is some(ids) and ids.has(id)
+  }
+}
+
+// Whether a block that would have had the file has been read, and didn't have it.
+spec fn is_ruled_out(id: FileId) -> Bool {
+  any read_block(_, block) returned ids { holds(block.span, id) and not ids.has(id) }
+}
+
+spec fn could_hold_match(block: Block, tables: [SkipTable]) -> Bool {
+  any id: FileId {
+    holds(block.span, id)
+      and not is_ruled_out(id)
+      and every table in tables { has_block_for(table.blocks, id) }
+  }
+}
 
 fn key_prefix(tag: Name) -> List<u8> { concat(["t", tag, [0]]) }
 
@@ -65,21 +97,52 @@ fn decode_block(last_bytes: [u8], value: [u8]) -> Block {
   })
 }
 
-// Reads blocks of one list, which are in order, and joins their numbers.
-pub fn read_blocks(disk: Volume, blocks: [Block]) -> Ids {
-  var ids = List<FileId>()
-  for block in blocks {
-    bytes = disk.read(block.extent)
-    if bytes.size % 4 != 0
-        or bytes.le32(0) != block.span.first
-        or bytes.le32(bytes.size - 4) != block.span.last {
-      fail format.malformed("a list block")
-    }
-
-    ids.append(bytes.load_le32s(id => id))
+fn read_block(disk: Volume, block: Block) -> Ids {
+  claim if succeeds {
+    every id in result { holds(block.span, id) }
   }
 
-  Ids.of(ids) else fail format.malformed("a list block")
+  bytes = disk.read(block.extent)
+  if bytes.size % 4 == 0
+      and Ids.of(bytes.load_le32s(id => id)) is some(ids)
+      and ids.first() == block.span.first
+      and ids.last() == block.span.last {
+    return ids
+  }
+
+  fail format.malformed("a list block")
+}
+
+// Reads blocks of one list, and joins their numbers.
+fn read_blocks(disk: Volume, blocks: Blocks) -> Ids {
+  claim every stored: Map<Block, Ids> {
+    if succeeds and reads_agree(stored) {
+      every id: FileId { result.has(id) == is_listed(stored, blocks, id) }
+    }
+  }
+
+  claim if succeeds {
+    every id in result { not is_ruled_out(id) }
+  }
+
+  claim before read_block(_, block) { blocks.has(block) }
+  claim never uses Volume.read except [read_block]
+
+  var ids = List<FileId>()
+  for at, block in blocks {
+    invariant every stored: Map<Block, Ids> {
+      if reads_agree(stored) {
+        every id: FileId { ids.has(id) == is_listed(stored, blocks[..at], id) }
+      }
+    }
+
+    invariant every id in ids { has_block_for(blocks[..at], id) and not is_ruled_out(id) }
+    invariant every read_block(_, earlier) returned _ { blocks[..at].has(earlier) }
+
+    ids.append(read_block(disk, block))
+  }
+
+  ids
 }
 
 // The files that are in all of these lists. The shortest list supplies candidates, and each of the
@@ -87,17 +150,59 @@ pub fn read_blocks(disk: Volume, blocks: [Block]) -> Ids {
 pub fn intersect(disk: Volume, take tables: List<SkipTable>) -> Intersection {
   require not tables.is_empty()
 
+  claim every stored: Map<Block, Ids> {
+    if succeeds and reads_agree(stored) {
+      every id: FileId {
+        result.ids.has(id) == every table in old tables { is_listed(stored, table.blocks, id) }
+      }
+    }
+  }
+
+  // A block is read only for a file that, for all that's known so far, could be in every list.
+  claim before read_blocks(_, wanted) {
+    every block in wanted { could_hold_match(block, old tables) }
+  }
+
+  claim never uses Volume.read except [read_blocks]
+
   tables.sort_by_int(table => table.file_count())
-  var possible: Spans = tables[0].spans()
-  for table in tables[1..] { possible = skipping.overlap(possible, table.spans()) }
+  possible = common_spans(tables)
 
   var ids: Ids = [], efforts = List<Effort>()
   for at, table in tables {
+    invariant every stored: Map<Block, Ids> {
+      if at > 0 and reads_agree(stored) {
+        every id: FileId {
+          ids.has(id)
+            == (covers(possible, id)
+              and every done in tables[..at] { is_listed(stored, done.blocks, id) })
+        }
+      }
+    }
+
+    invariant every id in ids { covers(possible, id) and not is_ruled_out(id) }
+    invariant at > 0 or read_block never called
+
     wanted = table.blocks.filter(block => if at == 0 {
       skipping.touches_any(block.span, possible)
     } else {
       skipping.may_hold_any(block.span, ids)
     })
+
+    prove every block in wanted {
+      any id: FileId {
+        holds(block.span, id) and covers(possible, id) and not is_ruled_out(id)
+      }
+    } by {
+      if at == 0 {
+        prove every other in possible {
+          if other.first <= block.span.last and block.span.first <= other.last {
+            holds(block.span, max(other.first, block.span.first))
+              and covers(possible, max(other.first, block.span.first))
+          }
+        }
+      }
+    }
 
     found = read_blocks(disk, wanted)
     ids = if at == 0 { skipping.inside(found, possible) } else { skipping.intersect(ids, found) }
@@ -110,6 +215,25 @@ pub fn intersect(disk: Volume, take tables: List<SkipTable>) -> Intersection {
   }
 
   Intersection { ids, efforts }
+}
+
+// The ranges that every list has a block for.
+fn common_spans(tables: [SkipTable]) -> Spans {
+  require not tables.is_empty()
+  claim every id: FileId {
+    covers(result, id) == every table in tables { has_block_for(table.blocks, id) }
+  }
+
+  var common = tables[0].spans()
+  for at in 1..tables.size {
+    invariant every id: FileId {
+      covers(common, id) == every table in tables[..at] { has_block_for(table.blocks, id) }
+    }
+
+    common = skipping.overlap(common, tables[at].spans())
+  }
+
+  common
 }
 
 // Rewrites the blocks that the changes fall in. Of two changes to a file, the later one counts.
@@ -132,7 +256,7 @@ pub fn update(edit index: Tree, edit disk: Volume, tag: Name, take changes: List
       continue
     }
 
-    merge(read_blocks(disk, [block]), rest[..count], edit run)
+    merge(read_block(disk, block), rest[..count], edit run)
     rest = rest[count..]
     index.remove(edit disk, block_key(tag, block))
     disk.release(block.extent)
