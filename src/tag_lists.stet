@@ -19,6 +19,9 @@ const sparse_size = ids_per_block / 4
 
 pub data Change { id: FileId, has_tag: Bool }
 
+// At most one change to each file, in order.
+type Changes = List<Change> where every i in 1..it.size { it[i - 1].id < it[i].id }
+
 // How much of one tag's list an intersection had to read.
 pub data Effort { tag: Name, file_count: Int, block_count: Int, blocks_read: Int }
 
@@ -238,11 +241,11 @@ fn common_spans(tables: [SkipTable]) -> Spans {
 
 // Rewrites the blocks that the changes fall in. Of two changes to a file, the later one counts.
 pub fn update(edit index: Tree, edit disk: Volume, tag: Name, take changes: List<Change>) {
-  changes.sort_by_int(change => Int(change.id))
+  latest = latest_of(changes)
   blocks = skip_table(index, disk, tag).blocks
 
   // `run` has the new contents of a row of neighboring blocks.
-  var rest = changes[..], run = List<FileId>()
+  var rest = latest[..], run = List<FileId>()
   for at, block in blocks {
     count = if at == blocks.size - 1 {
       rest.size
@@ -256,28 +259,83 @@ pub fn update(edit index: Tree, edit disk: Volume, tag: Name, take changes: List
       continue
     }
 
-    merge(read_block(disk, block), rest[..count], edit run)
+    run.append(merge(read_block(disk, block), rest[..count]))
     rest = rest[count..]
     index.remove(edit disk, block_key(tag, block))
     disk.release(block.extent)
   }
 
   // New files have the highest numbers, so only the last block needs room to spare.
-  merge([], rest, edit run)
+  run.append(merge([], rest))
   for ids in run.chunks(ids_per_block) { write_block(edit index, edit disk, tag, ids) }
 }
 
-fn merge(ids: [FileId], changes: [Change], edit out: List<FileId>) {
-  var rest = ids
-  for at, change in changes {
-    if changes.get(at + 1)?.id == change.id { continue }
-    count = rest.partition_point(id => id < change.id)
-    out.extend(rest[..count])
-    rest = rest[count + Int(rest.get(count) == change.id)..]
-    if change.has_tag { out.push(change.id) }
+// Whether a file has the tag once the changes are made, one after another.
+spec fn has_tag_after(changes: [Change], id: FileId, had_tag: Bool) -> Bool {
+  if changes.last_where(change => change.id == id) is some(last) { last.has_tag } else { had_tag }
+}
+
+// The same, for changes that are each to a different file.
+spec fn is_kept_or_added(changes: [Change], id: FileId, had_tag: Bool) -> Bool {
+  changes.has(Change { id, has_tag: true })
+    or (had_tag and not changes.has(Change { id, has_tag: false }))
+}
+
+// The last change to each file.
+fn latest_of(take changes: List<Change>) -> Changes {
+  claim every id: FileId {
+    every had_tag: Bool {
+      is_kept_or_added(result, id, had_tag) == has_tag_after(old changes, id, had_tag)
+    }
   }
 
-  out.extend(rest)
+  changes.sort_by_int(change => Int(change.id))
+  prove every id: FileId {
+    changes.last_where(change => change.id == id)
+      == (old changes).last_where(change => change.id == id)
+  }
+
+  var latest = List<Change>()
+  for at, change in changes {
+    invariant every each: Change {
+      latest.has(each) == any i in 0..at {
+        changes[i] == each and (i + 1 == changes.size or changes[i + 1].id != each.id)
+      }
+    }
+
+    if changes.get(at + 1)?.id != change.id { latest.push(change) }
+  }
+
+  prove every each: Change {
+    latest.has(each) == (changes.last_where(change => change.id == each.id) == each)
+  }
+
+  latest
+}
+
+fn merge(ids: Ids, changes: Changes) -> Ids {
+  claim every id: FileId { result.has(id) == is_kept_or_added(changes, id, ids.has(id)) }
+
+  var merged = List<FileId>(), i = 0, j = 0
+  while j < changes.size {
+    invariant every id: FileId {
+      (merged.has(id) or is_kept_or_added(changes[j..], id, ids[i..].has(id)))
+        == is_kept_or_added(changes, id, ids.has(id))
+    }
+
+    change = changes[j]
+    if i < ids.size and ids[i] < change.id {
+      merged.push(ids[i])
+      i += 1
+    } else {
+      if ids.get(i) == change.id { i += 1 }
+      if change.has_tag { merged.push(change.id) }
+      j += 1
+    }
+  }
+
+  merged.extend(ids[i..])
+  merged
 }
 
 fn write_evenly(edit index: Tree, edit disk: Volume, tag: Name, ids: [FileId]) {
