@@ -5,6 +5,8 @@
 // table:
 //
 //   't', tag, 0, last number  =>  first number, extent
+part tag_lists_plan
+
 import ./format { Damaged, block_size }
 import ./names { FileId, Name }
 import ./skipping { Block, Blocks, Ids, Span, Spans, covers, holds }
@@ -13,14 +15,6 @@ import ./tree { Tree }
 import ./volume { Volume }
 
 const ids_per_block = block_size / 4
-
-// A block with fewer numbers than this is joined to the next when it's rewritten.
-const sparse_size = ids_per_block / 4
-
-pub data Change { id: FileId, has_tag: Bool }
-
-// At most one change to each file, in order.
-type Changes = List<Change> where every i in 1..it.size { it[i - 1].id < it[i].id }
 
 // How much of one tag's list an intersection had to read.
 pub data Effort { tag: Name, file_count: Int, block_count: Int, blocks_read: Int }
@@ -241,113 +235,35 @@ fn common_spans(tables: [SkipTable]) -> Spans {
 
 // Rewrites the blocks that the changes fall in. Of two changes to a file, the later one counts.
 pub fn update(edit index: Tree, edit disk: Volume, tag: Name, take changes: List<Change>) {
-  latest = latest_of(changes)
-  blocks = skip_table(index, disk, tag).blocks
-
-  // `run` has the new contents of a row of neighboring blocks.
-  var rest = latest[..], run = List<FileId>()
-  for at, block in blocks {
-    count = if at == blocks.size - 1 {
-      rest.size
-    } else {
-      rest.partition_point(change => change.id <= block.span.last)
-    }
-
-    if count == 0 and not (0 < run.size < sparse_size) {
-      write_evenly(edit index, edit disk, tag, run)
-      run.clear()
-      continue
-    }
-
-    run.append(merge(read_block(disk, block), rest[..count]))
-    rest = rest[count..]
-    index.remove(edit disk, block_key(tag, block))
-    disk.release(block.extent)
+  // It carries out the whole plan, and no more.
+  claim before drop_block(_, _, list, block) {
+    list == tag and last plan returned rewrite and rewrite.dropped.has(block)
   }
 
-  // New files have the highest numbers, so only the last block needs room to spare.
-  run.append(merge([], rest))
-  for ids in run.chunks(ids_per_block) { write_block(edit index, edit disk, tag, ids) }
+  claim before write_block(_, _, list, ids) {
+    list == tag and last plan returned rewrite and rewrite.added.has(ids)
+  }
+
+  claim if succeeds {
+    last plan returned rewrite
+      and (every block in rewrite.dropped { drop_block(block: block) returned _ })
+      and every ids in rewrite.added { write_block(ids: ids) returned _ }
+  }
+
+  // A new block may have the same key as one that it replaces.
+  claim before drop_block(_, _, _, _) { write_block never called }
+
+  rewrite = plan(disk, skip_table(index, disk, tag).blocks, latest_of(changes))
+  for block in rewrite.dropped { drop_block(edit index, edit disk, tag, block) }
+  for ids in rewrite.added { write_block(edit index, edit disk, tag, ids) }
 }
 
-// Whether a file has the tag once the changes are made, one after another.
-spec fn has_tag_after(changes: [Change], id: FileId, had_tag: Bool) -> Bool {
-  if changes.last_where(change => change.id == id) is some(last) { last.has_tag } else { had_tag }
+fn drop_block(edit index: Tree, edit disk: Volume, tag: Name, block: Block) {
+  index.remove(edit disk, block_key(tag, block))
+  disk.release(block.extent)
 }
 
-// The same, for changes that are each to a different file.
-spec fn is_kept_or_added(changes: [Change], id: FileId, had_tag: Bool) -> Bool {
-  changes.has(Change { id, has_tag: true })
-    or (had_tag and not changes.has(Change { id, has_tag: false }))
-}
-
-// The last change to each file.
-fn latest_of(take changes: List<Change>) -> Changes {
-  claim every id: FileId {
-    every had_tag: Bool {
-      is_kept_or_added(result, id, had_tag) == has_tag_after(old changes, id, had_tag)
-    }
-  }
-
-  changes.sort_by_int(change => Int(change.id))
-  prove every id: FileId {
-    changes.last_where(change => change.id == id)
-      == (old changes).last_where(change => change.id == id)
-  }
-
-  var latest = List<Change>()
-  for at, change in changes {
-    invariant every each: Change {
-      latest.has(each) == any i in 0..at {
-        changes[i] == each and (i + 1 == changes.size or changes[i + 1].id != each.id)
-      }
-    }
-
-    if changes.get(at + 1)?.id != change.id { latest.push(change) }
-  }
-
-  prove every each: Change {
-    latest.has(each) == (changes.last_where(change => change.id == each.id) == each)
-  }
-
-  latest
-}
-
-fn merge(ids: Ids, changes: Changes) -> Ids {
-  claim every id: FileId { result.has(id) == is_kept_or_added(changes, id, ids.has(id)) }
-
-  var merged = List<FileId>(), i = 0, j = 0
-  while j < changes.size {
-    invariant every id: FileId {
-      (merged.has(id) or is_kept_or_added(changes[j..], id, ids[i..].has(id)))
-        == is_kept_or_added(changes, id, ids.has(id))
-    }
-
-    change = changes[j]
-    if i < ids.size and ids[i] < change.id {
-      merged.push(ids[i])
-      i += 1
-    } else {
-      if ids.get(i) == change.id { i += 1 }
-      if change.has_tag { merged.push(change.id) }
-      j += 1
-    }
-  }
-
-  merged.extend(ids[i..])
-  merged
-}
-
-fn write_evenly(edit index: Tree, edit disk: Volume, tag: Name, ids: [FileId]) {
-  count = ids.size.ceil_div(ids_per_block)
-  for i in 0..count {
-    write_block(edit index, edit disk, tag, ids[ids.size * i / count..ids.size * (i + 1) / count])
-  }
-}
-
-fn write_block(edit index: Tree, edit disk: Volume, tag: Name, ids: [FileId]) {
-  require 1 <= ids.size <= ids_per_block
-
+fn write_block(edit index: Tree, edit disk: Volume, tag: Name, ids: Contents) {
   var bytes = List<u8>()
   for id in ids { bytes.put_le32(id) }
   block = Block { span: Span { first: ids[0], last: ids[ids.size - 1] }, extent: disk.write(bytes) }

@@ -70,6 +70,19 @@ test "blocks are split evenly, and a sparse one joins the next" {
   expect lists.block_sizes("a") == [79, 128, 44]
 }
 
+test "the lowest and highest numbers are kept, and the later of two changes counts" {
+  highest = Int(FileId.max_value())
+  var lists = fixture()
+  lists.add("a", numbers(highest - 199, 200))
+  changes = [(highest, false), (0, false), (highest, true), (0, true), (7, true), (7, false)]
+  update(edit lists.index, edit lists.disk, "a", changes.map(((id, has_tag)) => Change {
+    id: u32(id),
+    has_tag,
+  }))
+
+  expect lists.find(["a"]).ids.map(id => Int(id)) == [0] + numbers(highest - 199, 200)
+}
+
 test "a tag isn't confused with a longer one" {
   var lists = fixture()
   lists.add("ab", [1])
