@@ -1,5 +1,5 @@
 // Paths. Each component is a tag, and a folder holds the files that have all of its tags.
-import ./names { Name, Tags }
+import ./names { Label, Name, Tags }
 
 // The tags in the order that they were typed, which matters only to `..` and the prompt.
 pub data Folder { trail: List<Name> = [] }
@@ -25,9 +25,33 @@ pub fn Folder.enter(self, path: Str) -> Folder {
 
 // Splits a path into a folder and its last component, or none if the path can only be a folder.
 pub fn Folder.locate(self, path: Str) -> (Folder, Name?) {
+  (above, last) = split_last(path) else return (@enter(path), none)
+  (@enter(above), name_of(last))
+}
+
+// A file, as a path names it.
+pub data Target { folder: Folder, label: Label }
+
+// Returns none if the path can only be a folder.
+pub fn Folder.target(self, path: Str) -> Target? {
+  (above, last) = try split_last(path)
+  Target { folder: @enter(above), label: names.parse_label(last) }
+}
+
+fn split_last(path: Str) -> (Str, Str)? {
   last = path.cut_last('/').1 else path
-  if last is "" | "." | ".." { return (@enter(path), none) }
-  (@enter(path[..path.size - last.size]), name_of(last))
+  if last is "" | "." | ".." { return none }
+  (path[..path.size - last.size], last)
+}
+
+// A label that's typed by itself is looked for in the current folder, and one that's typed after a
+// folder's path is looked for there.
+pub proof fn label_is_the_target(here: Folder, above: Str, label: Str, path: Str) {
+  require above.is_empty() or above.ends_with("/")
+  require names.is_component(label), path == above + label
+  claim if here.enter(above) returns folder {
+    here.target(path) == Target { folder, label: names.parse_label(label) }
+  }
 }
 
 // The folder's tags, sorted and without repeats. Files are looked up by these alone.

@@ -23,6 +23,14 @@ test "the last component may name a file" {
   expect here.locate("..") == (folder("/"), none)
 }
 
+test "the last component may be a file's label" {
+  here = folder("/work")
+  expect here.target("tax/a~7")
+    == Target { folder: folder("/work/tax"), label: Label { name: "a", id: 7 } }
+  expect here.target("/a") == Target { folder: folder("/"), label: Label { name: "a" } }
+  expect here.target(each("", ".", "..", "a/", "a/..")) is none
+}
+
 test "a move swaps the tags that were named, and keeps the rest" {
   expect tags_after_move(["2026", "inbox"], folder("inbox"), folder("done")) == ["2026", "done"]
   expect tags_after_move(["a"], folder("/"), folder("b/a")) == ["a", "b"]

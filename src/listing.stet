@@ -1,4 +1,5 @@
 // What a folder shows: the tags that narrow it, and a label for each file that no other answers to.
+import ./folders { Folder }
 import ./names { FileId, Label, Name, Tags }
 
 pub data File { id: FileId, name: Name, tags: Tags }
@@ -36,12 +37,27 @@ pub fn subfolders(files: [File]) -> List<Subfolder> {
       < (larger_side(result[i], files.size), result[i].tag)
   }
 
-  var offered = List<Subfolder>()
-  for tag, file_count in count_tags(files) {
-    if narrows(file_count, files.size) { offered.push(Subfolder { tag, file_count }) }
+  var offered = narrowing(count_tags(files), files.size)
+  offered.sort_by(each => ((2 * each.file_count - files.size).abs(), each.tag[..]))
+  offered
+}
+
+fn narrowing(counts: Map<Name, Int>, total: Size) -> List<Subfolder> {
+  claim every offered in result {
+    counts.get(offered.tag) == offered.file_count and 0 < offered.file_count < total
   }
 
-  offered.sort_by(each => ((2 * each.file_count - files.size).abs(), each.tag[..]))
+  claim every tag, file_count in counts {
+    if 0 < file_count < total { result.has(Subfolder { tag, file_count }) }
+  }
+
+  claim result.all_distinct(offered => offered.tag)
+
+  var offered = List<Subfolder>()
+  for tag, file_count in counts {
+    if narrows(file_count, total) { offered.push(Subfolder { tag, file_count }) }
+  }
+
   offered
 }
 
@@ -84,8 +100,27 @@ pub fn labels(files: [File]) -> List<Text> {
     }
   }
 
+  claim every text in result { names.is_component(text) }
+
   shared = shared_names(files)
   files.map(file => label(file, is_shared: shared.has(file.name)))
+}
+
+// The whole way from a listing to a typed path: each label leads to its own file, and to no other.
+pub proof fn label_opens_one_file(files: [File], at: Size, here: Folder, above: Str, path: Str) {
+  require every j in 0..files.size {
+    every i in 0..j { files[i].id != files[j].id }
+  }
+
+  require at < files.size, above.is_empty() or above.ends_with("/")
+  require path == above + labels(files)[at]
+  claim if here.enter(above) returns folder {
+    here.target(path) is some(target)
+      and target.folder == folder
+      and every i, file in files { answers_to(file, target.label) == (i == at) }
+  }
+
+  folders.label_is_the_target(here, above, labels(files)[at], path)
 }
 
 fn shared_names(files: [File]) -> Set<Name> {
@@ -109,6 +144,8 @@ fn label(file: File, is_shared: Bool) -> Text {
   claim names.parse_label(result).name == file.name
   claim names.parse_label(result).id == file.id
     or (not is_shared and names.parse_label(result).id is none)
+
+  claim names.is_component(result)
 
   needs_number = is_shared or names.looks_numbered(file.name)
   chosen = Label { name: file.name, id: if needs_number { file.id } else { none } }

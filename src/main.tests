@@ -74,6 +74,16 @@ test "a file's name comes before a tag that's spelled the same" with scenarios {
   })
 }
 
+test "an accent may be typed either way, in a tag, a name or a label" with scenarios {
+  with_empty_volume(() => {
+    _ = ok("put e\u{301}te\u{301}/cafe\u{301} first")
+    _ = ok("put \u{e9}t\u{e9}/caf\u{e9} second")
+    expect ok("ls") == "caf\u{e9}~1\tin \u{e9}t\u{e9}\ncaf\u{e9}~2\tin \u{e9}t\u{e9}\n"
+    expect ok("cat \u{e9}t\u{e9}/caf\u{e9}~1") == "first\n"
+    expect ok("cat e\u{301}te\u{301}/cafe\u{301}~2") == "second\n"
+  })
+}
+
 test "a path that doesn't pick out one file is refused" with scenarios {
   with_sample(() => {
     expect_failure("cat notes.txt", 1, "'notes.txt' matches 2 files: notes.txt~1, notes.txt~2")
@@ -138,6 +148,7 @@ test "a change that may not be what was meant is refused" with scenarios {
     expect_failure("rm tax", 1, "there's no file 'tax'")
     expect_failure("rm tax/", 1, "'tax/' is a folder. Add a file's name")
     expect_failure("untag plan.md work home", 1, "'plan.md' doesn't have the tag 'home'")
+    expect_failure("rm 'a\tb'", 1, "'a\tb' can't be a name or a tag")
     expect_failure("rename plan.md a/b", 1, "'a/b' can't be a name or a tag")
     expect_failure("tag plan.md", 2, "usage: tag FILE TAG...")
     expect_failure(

@@ -6,18 +6,27 @@ pub type FileId = u32
 
 pub type Name = Text where is_name(it)
 
+// A name is stored normalized, since otherwise nothing that's typed would be equal to it.
 pub fn is_name(text: Str) -> Bool {
-  if text.is_empty() or text == "." or text == ".." { return false }
-  not text.chars.any(c => c == '/' or c.is_unsafe_to_print())
+  is_component(text)
+    and not text.chars.any(c => c.is_unsafe_to_print())
+    and (text.is_ascii() or text == unicode.nfc(text))
+}
+
+// Whether a path would take this as one step, and not as several or as none.
+pub fn is_component(text: Str) -> Bool {
+  not (text.is_empty() or text == "." or text == ".." or text.has('/'))
 }
 
 // A set of tags, in order.
 pub type Tags = List<Name> where every i in 1..it.size { it[i - 1] < it[i] }
 
 // Keyboards can send an accented letter in two ways that look the same, so only one is kept.
-pub fn parse_name(typed: Str) -> Name? {
-  if typed.is_ascii() { Name.of(typed) } else { Name.of(unicode.nfc(typed)) }
+fn normalized(typed: Str) -> Text {
+  if typed.is_ascii() { typed } else { unicode.nfc(typed) }
 }
+
+pub fn parse_name(typed: Str) -> Name? { Name.of(normalized(typed)) }
 
 // What a listing calls a file: "notes.txt", or "notes.txt~7" to pick out file 7.
 pub data Label { name: Text, id: FileId? = none }
@@ -26,17 +35,24 @@ pub fn Label.text(self) -> Text {
   if @id is some(id) { "{@name}~{id}" } else { @name }
 }
 
-pub fn parse_label(text: Str) -> Label {
-  (name, some(digits)) = text.cut_last('~') else return Label { name: text }
-  number = digits.parse_digits(10) else return Label { name: text }
-  id = FileId.of(number) else return Label { name: text }
-  Label { name, id }
+pub fn parse_label(typed: Str) -> Label {
+  (name, id) = split_number(typed)
+  Label { name: normalized(name), id }
+}
+
+fn split_number(text: Str) -> (Str, FileId?) {
+  (name, some(digits)) = text.cut_last('~') else return (text, none)
+  number = digits.parse_digits(10) else return (text, none)
+  id = FileId.of(number) else return (text, none)
+  (name, id)
 }
 
 // A name such as "draft~2" would be read as the label of another file, so it needs a number too.
-pub fn looks_numbered(name: Str) -> Bool { parse_label(name).id is not none }
+pub fn looks_numbered(name: Str) -> Bool { split_number(name).1 is not none }
 
 pub proof fn label_reads_back(label: Label) {
+  require is_name(label.name)
   require label.id is not none or not looks_numbered(label.name)
   claim parse_label(label.text()) == label
+  claim is_component(label.text())
 }

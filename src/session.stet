@@ -179,13 +179,14 @@ fn Session.file_to_open(self, edit files: Store, path: Str) -> Record {
 }
 
 fn Session.file_to_change(self, files: Store, path: Str) -> Record {
+  if @find_named(files, path) is some(record) { return record }
   if @here.locate(path).1 is none { fail Refusal.not_a_file(path) }
-  @find_named(files, path) else fail Refusal.no_such_file(path)
+  fail Refusal.no_such_file(path)
 }
 
 fn Session.find_named(self, files: Store, path: Str) -> Record? {
-  (folder, last) = @here.locate(path)
-  var found = files.find(folder.tags(), names.parse_label(try last))
+  target = try @here.target(path)
+  var found = files.find(target.folder.tags(), target.label)
   if found.size > 1 {
     fail Refusal.ambiguous(path, listing.labels(found.map(record => record.file)))
   }

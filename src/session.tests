@@ -124,3 +124,52 @@ test "every folder agrees with a plain list of files, after any commands" (seed:
     expect run(["stat", label]).cut_last('~').0 == path(file.tags.keys().sorted(), file.name)
   }
 }
+
+// Characters that a line, a label, a terminal or the normalizing of accents treats specially.
+const awkward: List<Text> = [
+  "e",
+  "~",
+  "1",
+  ".",
+  " ",
+  "'",
+  "\"",
+  "\\",
+  "$",
+  "#",
+  "-",
+  "\u{301}",
+  "\u{338}",
+  "\u{e9}",
+  "\u{212a}",
+  "\u{1112}",
+  "\u{1161}",
+  "\u{a0}",
+  "\u{3000}",
+  "\u{feff}",
+  "\u{200b}",
+  "\u{200e}",
+  "\u{2028}",
+]
+
+test "whatever a file is called, typing what a terminal lists opens it" (seed: u64) {
+  volume.create("v")
+  var rng = random.new(seed), stored = List<Text>()
+  for step in 0..12 {
+    name = List.filled_by(1 + rng.below(4), _ => pick(edit rng, awkward)).join("")
+    if names.parse_name(name) is none { continue }
+    for n in 0..1 + rng.below(2) {
+      _ = run(["put", name, "{step}.{n}"])
+      stored.push("{step}.{n}\n")
+    }
+  }
+
+  var files = store.open("v", :reading), current = Session(:columns)
+  current.run(edit files, :ls("/"))
+  listed = replace(edit current.output, []).utf8_lossy()
+  for label in listed.split('\n').filter(line => not line.is_empty()) {
+    current.run(edit files, commands.parse_typed(commands.split_line("cat {label}")))
+  }
+
+  expect current.output.utf8_lossy().lines().map(line => "{line}\n").sorted() == stored.sorted()
+}
