@@ -4,6 +4,8 @@ import ./names { FileId, Label, Name, Tags }
 
 pub data File { id: FileId, name: Name, tags: Tags }
 
+pub fn File.is_in(self, folder: Tags) -> Bool { folder.all(tag => @tags.has(tag)) }
+
 pub data Subfolder { tag: Name, file_count: Int }
 
 pub fn narrows(file_count: Int, total: Int) -> Bool { 0 < file_count < total }

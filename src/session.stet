@@ -2,7 +2,6 @@
 import unicode
 import ./commands { Command }
 import ./folders { Folder }
-import ./format
 import ./listing
 import ./names
 import ./store { Record, Store }
@@ -175,7 +174,7 @@ fn Session.file_to_open(self, edit files: Store, path: Str) -> Record {
   }
 
   files.find(tags, names.Label { name: only.name, id: only.id }).first()
-    else fail format.Damaged { problem: "the indexes disagree about file {only.id}" }
+    else fail store.disagreement(only.id)
 }
 
 fn Session.file_to_change(self, files: Store, path: Str) -> Record {

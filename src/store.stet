@@ -41,7 +41,23 @@ pub fn open(path: Path, access: volume.Access) -> Store {
     last_id = value.le32(0) else fail format.malformed("the last file number")
   })
 
+  if access is :changing { expect_none_after(index, disk, last_id) }
   Store { disk, index, last_id }
+}
+
+// A new file would be given the number of such a file, and would replace it.
+fn expect_none_after(index: Tree, disk: Volume, last_id: FileId) {
+  next = last_id.checked_add(1) else return
+  index.scan(disk, record_key(next), (key, _) => {
+    rest = key.strip_prefix("f") else return false
+    fail too_high(id_in(rest))
+  })
+}
+
+fn too_high(id: FileId) -> Damaged { Damaged { problem: "file {id} has too high a number" } }
+
+pub fn disagreement(id: FileId) -> Damaged {
+  Damaged { problem: "the indexes disagree about file {id}" }
 }
 
 pub fn Store.commit(take self) {
@@ -53,6 +69,12 @@ pub fn Store.commit(take self) {
 
 // The files that have all of the tags, in order of their numbers.
 pub fn Store.files_with(edit self, tags: Tags) -> List<File> {
+  claim if succeeds {
+    every file in result {
+      every tag in tags { file.tags.has(tag) }
+    }
+  }
+
   var files = List<File>()
   if tags.is_empty() {
     @each_record(record => files.push(take record.file))
@@ -60,6 +82,7 @@ pub fn Store.files_with(edit self, tags: Tags) -> List<File> {
     @each_record_of(@intersect(tags).ids, record => files.push(take record.file))
   }
 
+  if files.first_where(file => not file.is_in(tags)) is some(stray) { fail disagreement(stray.id) }
   files
 }
 
@@ -93,9 +116,7 @@ pub fn Store.find(self, tags: Tags, label: Label) -> List<Record> {
 
   var found = List<Record>()
   @each_record_of(ids, record => {
-    if listing.answers_to(record.file, label) and tags.all(tag => record.file.tags.has(tag)) {
-      found.push(record)
-    }
+    if listing.answers_to(record.file, label) and record.file.is_in(tags) { found.push(record) }
   })
 
   found
@@ -175,7 +196,10 @@ fn name_prefix(name: Str) -> List<u8> { concat(["n", name, [0]]) }
 
 fn name_key(name: Str, id: FileId) -> List<u8> { concat([name_prefix(name), id.be_bytes()]) }
 
-fn id_in(end_of_key: [u8]) -> FileId { end_of_key.be32(0) else fail format.malformed("a key") }
+fn id_in(end_of_key: [u8]) -> FileId {
+  if end_of_key.size == 4 and end_of_key.be32(0) is some(id) { return id }
+  fail format.malformed("a key")
+}
 
 fn Store.put_record(edit self, record: Record) {
   var value = List<u8>()

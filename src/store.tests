@@ -83,3 +83,78 @@ test "the check finds parts that disagree" {
 
   expect problem.ends_with(slip.problem)
 }
+
+// The record of a file with no contents, whose name and tags may be any bytes.
+fn forged_record(name_and_tags: [Text]) -> List<u8> {
+  var value = List<u8>()
+  format.put_extent(edit value, format.nothing)
+  for name in name_and_tags { cursor.put_length_prefixed(edit value, name) }
+  value
+}
+
+table Forgery     | problem: Str {
+  cut_short       | "a file's record is malformed"
+  huge_extent     | "an extent is malformed"
+  name_not_utf8   | "a name is malformed"
+  name_with_slash | "a name is malformed"
+  not_normalized  | "a name is malformed"
+  tags_unsorted   | "a file's list of tags is malformed"
+  tag_repeated    | "a file's list of tags is malformed"
+  tag_missing     | "the indexes disagree about file 3"
+}
+
+test "a record that's malformed, or lacks the folder's tag, is reported and not listed" {
+  var files = sample()
+  forgery = each(Forgery.all)
+  value: List<u8> = match forgery {
+    :cut_short => forged_record([])
+    :huge_extent => concat([List.filled(7, u8(0x80)), [1], forged_record(["plan", "work"])[1..]])
+    :name_not_utf8 => concat([forged_record([]), [1, 0xff]])
+    :name_with_slash => forged_record(["a/b", "work"])
+    :not_normalized => forged_record(["cafe\u{301}", "work"])
+    :tags_unsorted => forged_record(["plan", "work", "home"])
+    :tag_repeated => forged_record(["plan", "work", "work"])
+    :tag_missing => forged_record(["plan", "home"])
+  }
+
+  files.index.put(edit files.disk, record_key(3), value)
+  expect files.files_with(["work"]) fails Damaged { problem: forgery.problem }
+}
+
+test "a file that's indexed but has no record is reported" {
+  var files = sample()
+  files.index.remove(edit files.disk, record_key(3))
+  problem = "a file is indexed, but has no record"
+  expect files.files_with(["work"]) fails Damaged { problem }
+  expect files.find([], Label { name: "plan" }) fails Damaged { problem }
+}
+
+test "a key of the wrong length isn't taken for a file's" {
+  var files = sample()
+  number: List<u8> = if each(false, true) { [0, 0, 3] } else { [0, 0, 0, 3, 0] }
+  files.index.put(edit files.disk, concat(["f", number]), forged_record(["plan"]))
+  files.index.put(edit files.disk, concat([name_prefix("plan"), number]), [])
+  expect files.files_with([]) fails Damaged { problem: "a key is malformed" }
+  expect files.find([], Label { name: "plan" }) fails Damaged { problem: "a key is malformed" }
+}
+
+// Saves the sample with other bytes for its last file number.
+fn forge_last_id(value: [u8]) {
+  sample().commit()
+  var disk = volume.open("v", :changing)
+  var index = Tree(disk.header.root)
+  index.put(edit disk, last_id_key, value)
+  root = index.save(edit disk)
+  disk.commit(root)
+}
+
+test "a last file number that can't be read is reported" {
+  forge_last_id([3])
+  expect open("v", :reading) fails Damaged { problem: "the last file number is malformed" }
+}
+
+test "a new file never replaces an old one, even if the last file number is too low" {
+  forge_last_id([2, 0, 0, 0])
+  expect open("v", :changing) fails Damaged { problem: "file 3 has too high a number" }
+  expect open("v", :reading).find([], Label { name: "plan" }).size == 1
+}

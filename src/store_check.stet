@@ -12,9 +12,7 @@ pub fn Store.check(edit self) -> Totals {
   var name_keys = List<List<u8>>(), lists = Map<Name, List<FileId>>()
   @each_record(record => {
     file = record.file
-    if file.id > @last_id {
-      fail Damaged { problem: "file {file.id} has too high a number" }
-    }
+    if file.id > @last_id { fail too_high(file.id) }
 
     _ = @contents(record) catch Damaged(damage) {
       fail Damaged { problem: "in {file.name}~{file.id}, {damage.problem}" }
