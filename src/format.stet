@@ -7,9 +7,16 @@ import ./space { Run }
 
 pub const block_size = 512
 
+// The blocks before this one are the header's.
+pub const first_block = 16
+
+// With these limits, the offset of any byte on a volume is a Size.
+pub type BlockNumber = Int where 0 <= it <= 1 << 46
+type ExtentSize = Int where 0 <= it < 1 << 55
+
 // Where some bytes are kept: in consecutive blocks, from block `start`. Whatever refers to them
 // keeps their checksum, so a block that's stale or misplaced is noticed, as a corrupt one is.
-pub data Extent { start: Size, size: Size, checksum: u32 }
+pub data Extent { start: BlockNumber, size: ExtentSize, checksum: u32 }
 
 // No bytes, which take no blocks.
 pub const nothing = Extent { start: 0, size: 0, checksum: 0 }
@@ -31,10 +38,9 @@ pub fn put_extent(edit out: List<u8>, extent: Extent) {
 }
 
 pub fn read_extent(edit from: Cursor) -> Extent {
-  // With these limits, the offset of an extent's last byte is a Size.
-  start = from.varint_size()
-  size = from.varint_size()
-  if start >= 1 << 46 or size >= 1 << 55 { fail malformed("an extent") }
+  start = BlockNumber.of(from.varint_size()) else fail malformed("an extent")
+  size = ExtentSize.of(from.varint_size()) else fail malformed("an extent")
+  if size > 0 and start < first_block { fail malformed("an extent") }
   Extent { start, size, checksum: from.le32() }
 }
 

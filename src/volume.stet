@@ -7,12 +7,12 @@
 // A change never writes over a block that's in use. It writes to free ones, and takes effect all at
 // once when `commit` replaces the header.
 import io
-import ./format { Damaged, Extent, block_size }
+import ./format { BlockNumber, Damaged, Extent, block_size }
 import ./space { Run, Space }
 
 const magic = "tagfs volume 1\n"
 const header_offsets = [0, 8 * block_size]
-pub const header_blocks = Run { start: 0, end: 16 }
+pub const header_blocks = Run { start: 0, end: format.first_block }
 
 // Neighboring extents are written together, in pieces of about this many bytes.
 const write_size = 1 << 20
@@ -24,7 +24,7 @@ pub data Unconfirmed { cause: io.Error }
 
 pub type Access = reading | changing
 
-pub data Header { root: Extent, free_list: Extent, end: Size }
+pub data Header { root: Extent, free_list: Extent, end: BlockNumber }
 
 pub type Volume {
   image: io.File,
@@ -33,7 +33,7 @@ pub type Volume {
 
   // Whole blocks that haven't reached the image yet, and the number of the first.
   unwritten: List<u8> = [],
-  unwritten_start: Size = 0,
+  unwritten_start: BlockNumber = 0,
 }
 
 pub fn create(path: Path) {
@@ -90,10 +90,16 @@ fn verified(take bytes: List<u8>, extent: Extent) -> List<u8> {
 
 pub fn Volume.write(edit self, bytes: [u8]) -> Extent {
   if bytes.is_empty() { return format.nothing }
-  @write_at(@space.allocate(format.blocks_for(bytes.size)), bytes)
+  @write_at(@allocate(bytes.size), bytes)
 }
 
-fn Volume.write_at(edit self, start: Size, bytes: [u8]) -> Extent {
+fn Volume.allocate(edit self, size: Size) -> BlockNumber {
+  count = format.blocks_for(size)
+  if BlockNumber.of(@space.end + count) is none { fail @image.error(:too_large) }
+  @space.allocate(count)
+}
+
+fn Volume.write_at(edit self, start: BlockNumber, bytes: [u8]) -> Extent {
   if bytes.size > write_size {
     padding = List.filled(bytes.size.round_up(block_size) - bytes.size, u8(0))
     @image.write_at(start * block_size, bytes)
@@ -105,7 +111,7 @@ fn Volume.write_at(edit self, start: Size, bytes: [u8]) -> Extent {
   Extent { start, size: bytes.size, checksum: format.checksum(bytes) }
 }
 
-fn Volume.gather(edit self, start: Size, bytes: [u8]) {
+fn Volume.gather(edit self, start: BlockNumber, bytes: [u8]) {
   if start != @unwritten_start + @unwritten.size / block_size or @unwritten.size >= write_size {
     @flush()
     @unwritten_start = start
@@ -129,7 +135,7 @@ pub fn Volume.commit(take self, root: Extent) {
   // The new free list needs blocks of its own. Taking them can add one run to it.
   @release(@header.free_list)
   size = encode_space(@space_after_commit()).size + 32
-  start = @space.allocate(format.blocks_for(size))
+  start = @allocate(size)
   space = @space_after_commit()
   var encoded = encode_space(space)
   encoded.grow_by(size - encoded.size, 0)
@@ -149,7 +155,7 @@ fn Volume.space_after_commit(self) -> Space {
   @space.after_commit() else fail Damaged { problem: "a block has two owners" }
 }
 
-fn cut_at(image: io.File, end: Size) {
+fn cut_at(image: io.File, end: BlockNumber) {
   if image.size() > end * block_size { image.resize(end * block_size) }
 }
 
@@ -179,7 +185,7 @@ fn decode_header(block: [u8]) -> Header {
   format.decode(block[magic.size..], "the header", (edit from) => Header {
     root: format.read_extent(edit from),
     free_list: format.read_extent(edit from),
-    end: from.varint_size(),
+    end: BlockNumber.of(from.varint_size()) else fail format.malformed("the header"),
   })
 }
 

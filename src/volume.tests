@@ -99,3 +99,46 @@ test "a power cut during a commit leaves the old contents or the new" {
   Disk.restart(each(0..10))
   expect load() == "new".bytes or (not was_saved and load() == "old".bytes)
 }
+
+// Replaces the header with one whose checksum is right. A free list, if any, goes in block 16.
+fn forge(root: Extent = format.nothing, free_list: [u8] = [], end: BlockNumber = 20) {
+  create("v")
+  Fs.files["v"].grow_to(20 * block_size, 0)
+  Fs.files["v"][16 * block_size..][..free_list.size].copy_from(free_list)
+  start = if free_list.is_empty() { 0 } else { 16 }
+  extent = Extent { start, size: free_list.size, checksum: format.checksum(free_list) }
+  header = encode_header(Header { root, free_list: extent, end })
+  for at in header_offsets { Fs.files["v"][at..at + block_size].copy_from(header) }
+}
+
+test "a free list that's malformed is reported" {
+  // Each run is a length and a first block.
+  lists: List<List<u8>> = [[1], [1, 15], [2, 19], [2, 17, 1, 18], [1, 19, 1, 17]]
+  forge(free_list: each(lists))
+  expect load() fails Damaged { problem: "the free list is malformed" }
+}
+
+test "an extent in the header, or past the end, is reported" {
+  (start, size) = each((0, 1), (15, 1), (20, 1), (19, 513), (1 << 46, (1 << 55) - 1))
+  forge(root: Extent { start, size, checksum: 0 })
+  expect load() fails Damaged { problem: "an extent is malformed" }
+}
+
+test "a volume that ends inside its own header is reported" {
+  forge(end: 15)
+  expect load() fails Damaged { problem: "the header is malformed" }
+}
+
+test "a change that would free a block twice isn't committed" {
+  forge(root: Extent { start: 19, size: 1, checksum: 0 }, free_list: [3, 17])
+  before = copy Fs.files["v"]
+  expect save("new") fails Damaged { problem: "a block has two owners" }
+  expect Fs.files["v"] == before
+}
+
+test "a volume stops growing at its last block number" {
+  create("v")
+  var disk = open("v", :changing)
+  disk.space = try Space.of([], 1 << 46)
+  expect disk.write("one more") fails io.Error { reason: :too_large, .. }
+}
