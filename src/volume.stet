@@ -142,6 +142,10 @@ pub fn Volume.commit(take self, root: Extent) {
   free_list = @write_at(start, encoded)
 
   @flush()
+
+  // The second copy has to stand in for the first while that's replaced. If its last sync failed,
+  // it reads as it should, but the disk has an older header until it's written again.
+  write_header(@image, header_offsets[1], @header)
   @image.sync()
   {
     publish(@image, Header { root, free_list, end: space.end })
@@ -161,9 +165,13 @@ fn cut_at(image: io.File, end: BlockNumber) {
 
 fn publish(image: io.File, header: Header) {
   for at in header_offsets {
-    image.write_at(at, encode_header(header))
+    write_header(image, at, header)
     image.sync()
   }
+}
+
+fn write_header(image: io.File, at: Size, header: Header) {
+  image.write_at(at, encode_header(header))
 }
 
 fn encode_header(header: Header) -> List<u8> {

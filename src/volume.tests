@@ -100,6 +100,24 @@ test "a power cut during a commit leaves the old contents or the new" {
   expect load() == "new".bytes or (not was_saved and load() == "old".bytes)
 }
 
+test "a failed sync, and then a power cut in the next commit, leave a whole volume" {
+  create("v")
+  save("first")
+  good_syncs = each(0..3)
+  Disk.syncs_before_failure = good_syncs
+  expect save("second") fails _
+  Disk.syncs_before_failure = none
+  before = load()
+
+  Disk.garbles_torn_writes = true
+  Disk.power_loss_after = each(0..14)
+  save("third") catch _ {}
+  Disk.restart(each(0..40))
+
+  // The second change is safe once one copy of its header is. Before that, it may yet be lost.
+  expect load() == before or load() == "third".bytes or (good_syncs < 2 and load() == "first".bytes)
+}
+
 // Replaces the header with one whose checksum is right. A free list, if any, goes in block 16.
 fn forge(root: Extent = format.nothing, free_list: [u8] = [], end: BlockNumber = 20) {
   create("v")
