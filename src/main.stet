@@ -7,6 +7,22 @@ import ./runner
 import ./shell
 import ./volume
 
+// The claims in volume.stet cover every way that an image is changed.
+claim never uses files except [
+  files.read,
+  io.open_to_write,
+  io.File.lock,
+  io.File.sync,
+  volume.create,
+  volume.write_spare,
+  volume.write_header,
+  volume.cut_at,
+]
+
+claim never uses volume.write_header except [volume.open, volume.Volume.commit]
+claim never uses volume.cut_at except [volume.open, volume.Volume.commit]
+claim never uses volume.Volume.commit except [runner.run, runner.run_batch]
+
 // A file system whose folders are tags. For its commands, run: tagfs VOLUME help
 data Options { volume: cli.File, command: cli.Rest }
 

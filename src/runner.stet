@@ -10,6 +10,10 @@ pub fn new_session() -> Session {
 }
 
 pub fn run(path: Path, edit current: Session, command: Command) {
+  // A command that fails saves nothing, and one that's said to have worked has been saved.
+  claim before store.Store.commit(_) { Session.run returned _ and Session.run never failed }
+  claim if succeeds and command.access() is :changing { store.Store.commit returned _ }
+
   {
     var files = store.open(path, command.access())
     current.run(edit files, command)
@@ -21,6 +25,14 @@ pub fn run(path: Path, edit current: Session, command: Command) {
 
 // Runs a command from each line, as one change. If any of them fails, none has any effect.
 pub fn run_batch(path: Path, lines: [u8]) {
+  claim before store.Store.commit(_) {
+    Session.run never failed and problems.explained never failed and store.Store.commit never called
+  }
+
+  claim before Session.run(_, _, _) { store.Store.commit never called }
+  claim before print_output(_) { store.Store.commit returned _ }
+  claim if succeeds { store.Store.commit returned _ }
+
   var files = store.open(path, :changing), current = new_session(), line_number = 0
   for line in lines.split('\n') {
     line_number += 1

@@ -54,6 +54,7 @@ pub fn Space.allocate(edit self, count: Size) -> Size {
   }
 
   claim @released == old @released
+  claim result + count <= @end <= old @end + count
 
   var at = @too_short.get(count) else 0
   while at < @free.size and @free[at].end - @free[at].start < count { at += 1 }

@@ -34,6 +34,24 @@ pub type Volume {
   // Whole blocks that haven't reached the image yet, and the number of the first.
   unwritten: List<u8> = [],
   unwritten_start: BlockNumber = 0,
+
+  // The space as the last commit left it.
+  committed: ProofOnly<Space>,
+}
+  claim every block: Int {
+    if @space.is_free(block) { @committed.is_free(block) }
+  }
+  claim @unwritten.size % block_size == 0
+  claim is_spare(@committed, @unwritten_start * block_size, @unwritten.size)
+  claim every method { identical(@committed, old @committed) }
+
+// Whether these bytes of the image are all in blocks that are free.
+spec fn is_spare(space: Space, offset: Int, size: Int) -> Bool {
+  every block: Int {
+    if size > 0 and offset < (block + 1) * block_size and block * block_size < offset + size {
+      space.is_free(block)
+    }
+  }
 }
 
 pub fn create(path: Path) {
@@ -45,6 +63,17 @@ pub fn create(path: Path) {
 
 // Waits until nobody else is changing the volume. To change it, waits for readers too.
 pub fn open(path: Path, access: Access) -> Volume {
+  claim before io.File.read_exact(_, _, _) { io.File.lock(shared: access is :reading) returned _ }
+
+  // It changes nothing for a reader, and for a writer it only tidies up after the newest header.
+  claim before publish(_, header) {
+    access is :changing and last decode_header returned found and header == found
+  }
+
+  claim before cut_at(_, end) {
+    access is :changing and last decode_header returned header and end == header.end
+  }
+
   image = if access is :changing { io.open_to_write(path, create: false) } else { io.open(path) }
   image.lock(shared: access is :reading)
 
@@ -64,10 +93,14 @@ pub fn open(path: Path, access: Access) -> Volume {
   }
 
   space = decode_space(read_image(image, header.free_list, header.end), header.end)
-  Volume { image, header, space }
+  Volume { image, header, space, committed: proof_only(space) }
 }
 
 pub fn Volume.read(self, extent: Extent) -> List<u8> {
+  claim if succeeds {
+    result.size == extent.size and format.checksum(result) == extent.checksum
+  }
+
   at = (extent.start - @unwritten_start) * block_size
   if @unwritten.slice(at, at + extent.size) is some(bytes) { return verified(bytes, extent) }
   read_image(@image, extent, @space.end)
@@ -89,6 +122,17 @@ fn verified(take bytes: List<u8>, extent: Extent) -> List<u8> {
 }
 
 pub fn Volume.write(edit self, bytes: [u8]) -> Extent {
+  claim if succeeds and not bytes.is_empty() {
+    result.size == bytes.size and result.checksum == format.checksum(bytes)
+  }
+
+  // It doesn't go over anything that this change wrote earlier, and nothing later goes over it.
+  claim if succeeds {
+    every block in result.blocks().start..result.blocks().end {
+      (old self).space.is_free(block) and not @space.is_free(block)
+    }
+  }
+
   if bytes.is_empty() { return format.nothing }
   @write_at(@allocate(bytes.size), bytes)
 }
@@ -100,10 +144,12 @@ fn Volume.allocate(edit self, size: Size) -> BlockNumber {
 }
 
 fn Volume.write_at(edit self, start: BlockNumber, bytes: [u8]) -> Extent {
+  proved require is_spare(@committed, start * block_size, bytes.size)
+
   if bytes.size > write_size {
     padding = List.filled(bytes.size.round_up(block_size) - bytes.size, u8(0))
-    @image.write_at(start * block_size, bytes)
-    @image.write_at(start * block_size + bytes.size, padding)
+    write_spare(@image, @committed, start * block_size, bytes)
+    write_spare(@image, @committed, start * block_size + bytes.size, padding)
   } else {
     @gather(start, bytes)
   }
@@ -112,6 +158,8 @@ fn Volume.write_at(edit self, start: BlockNumber, bytes: [u8]) -> Extent {
 }
 
 fn Volume.gather(edit self, start: BlockNumber, bytes: [u8]) {
+  proved require is_spare(@committed, start * block_size, bytes.size)
+
   if start != @unwritten_start + @unwritten.size / block_size or @unwritten.size >= write_size {
     @flush()
     @unwritten_start = start
@@ -122,9 +170,18 @@ fn Volume.gather(edit self, start: BlockNumber, bytes: [u8]) {
 }
 
 fn Volume.flush(edit self) {
+  claim if succeeds { @unwritten.is_empty() }
+
   if @unwritten.is_empty() { return }
-  @image.write_at(@unwritten_start * block_size, @unwritten)
+  write_spare(@image, @committed, @unwritten_start * block_size, @unwritten)
   @unwritten.clear()
+}
+
+// Nothing that the last commit uses is written over, so a change can be abandoned at any point.
+fn write_spare(image: io.File, committed: ProofOnly<Space>, offset: Size, bytes: [u8]) {
+  proved require is_spare(committed, offset, bytes.size)
+
+  image.write_at(offset, bytes)
 }
 
 // The extent can still be read until the commit, after which its blocks are free.
@@ -132,13 +189,27 @@ pub fn Volume.release(edit self, extent: Extent) { @space.release(extent.blocks(
 
 // Makes all that's been written permanent, with `root` as the way to reach it.
 pub fn Volume.commit(take self, root: Extent) {
+  // The header is replaced only when all that was written is on the disk.
+  claim before publish(_, header) {
+    header.root == root
+      and (after Volume.write_at returned _ { Volume.flush returned _ })
+      and after io.File.write_at returned _ { io.File.sync returned _ }
+  }
+
+  claim before cut_at(_, end) { last publish(_, header) returned _ and end == header.end }
+  claim if succeeds { publish returned _ }
+
+  // A change that may have been made is never reported as one that wasn't.
+  claim if fails and not fails Unconfirmed(_) { publish never called }
+
   // The new free list needs blocks of its own. Taking them can add one run to it.
   @release(@header.free_list)
   size = encode_space(@space_after_commit()).size + 32
   start = @allocate(size)
   space = @space_after_commit()
   var encoded = encode_space(space)
-  encoded.grow_by(size - encoded.size, 0)
+  if encoded.size > size { panic("the free list grew by more than one run") }
+  encoded.grow_to(size, 0)
   free_list = @write_at(start, encoded)
 
   @flush()
@@ -164,6 +235,17 @@ fn cut_at(image: io.File, end: BlockNumber) {
 }
 
 fn publish(image: io.File, header: Header) {
+  // One copy is on the disk before the other is touched, so they can't both be torn.
+  claim before write_header(_, _, _) {
+    after write_header returned _ { io.File.sync returned _ }
+  }
+
+  claim if succeeds {
+    write_header(at: header_offsets[0], header: header) returned _
+      and write_header(at: header_offsets[1], header: header) returned _
+      and after write_header returned _ { io.File.sync returned _ }
+  }
+
   for at in header_offsets {
     write_header(image, at, header)
     image.sync()
