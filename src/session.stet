@@ -4,7 +4,8 @@ import ./commands { Command }
 import ./folders { Folder }
 import ./listing
 import ./names
-import ./store { Record, Store }
+import ./records { Record }
+import ./store { Store }
 
 pub type Refusal =
   | no_such_file(path: Text)

@@ -7,18 +7,16 @@
 // Numbers in keys are big-endian, so that they sort.
 part store_check
 
-import cursor { Cursor }
-import ./format { Damaged, Extent }
+import ./format { Damaged }
 import ./listing { File }
 import ./names { FileId, Label, Name, Tags }
+import ./records { Record }
 import ./space { Run }
 import ./tag_lists { Change, Intersection }
 import ./tree { Tree }
 import ./volume { Volume }
 
 const last_id_key = "#"
-
-pub data Record { file: File, contents: Extent }
 
 pub data UnknownTag { tag: Name }
 
@@ -175,13 +173,13 @@ fn Store.update_list(edit self, tag: Name) {
 }
 
 fn Store.each_record<E>(self, visit: fn(take Record) fails E) {
-  @index.each_with_prefix(@disk, "f", (rest, value) => visit(decode_record(id_in(rest), value)))
+  @index.each_with_prefix(@disk, "f", (rest, value) => visit(records.decode(id_in(rest), value)))
 }
 
 fn Store.each_record_of<E>(self, ids: [FileId], visit: fn(take Record) fails E) {
   var found = 0
   @index.look_up(@disk, ids.map(record_key), (key, value) => {
-    visit(decode_record(id_in(key[1..]), value))
+    visit(records.decode(id_in(key[1..]), value))
     found += 1
   })
 
@@ -202,25 +200,5 @@ fn id_in(end_of_key: [u8]) -> FileId {
 }
 
 fn Store.put_record(edit self, record: Record) {
-  var value = List<u8>()
-  format.put_extent(edit value, record.contents)
-  cursor.put_length_prefixed(edit value, record.file.name)
-  for tag in record.file.tags { cursor.put_length_prefixed(edit value, tag) }
-  @index.put(edit @disk, record_key(record.file.id), value)
-}
-
-fn decode_record(id: FileId, value: [u8]) -> Record {
-  format.decode(value, "a file's record", (edit from) => {
-    contents = format.read_extent(edit from)
-    name = read_name(edit from)
-    var listed = List<Name>()
-    while not from.is_at_end() { listed.push(read_name(edit from)) }
-    tags = Tags.of(listed) else fail format.malformed("a file's list of tags")
-    Record { file: File { id, name, tags }, contents }
-  })
-}
-
-fn read_name(edit from: Cursor) -> Name {
-  text = from.length_prefixed().utf8() else fail format.malformed("a name")
-  Name.of(text) else fail format.malformed("a name")
+  @index.put(edit @disk, record_key(record.file.id), records.encode(record))
 }

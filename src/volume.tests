@@ -136,8 +136,14 @@ test "a free list that's malformed is reported" {
   expect load() fails Damaged { problem: "the free list is malformed" }
 }
 
-test "an extent in the header, or past the end, is reported" {
-  (start, size) = each((0, 1), (15, 1), (20, 1), (19, 513), (1 << 46, (1 << 55) - 1))
+test "an extent in the header is reported" {
+  expect format.decode([each(u8(0), 15), 1, 0, 0, 0, 0], "it", format.read_extent) fails Damaged {
+    problem: "an extent is malformed",
+  }
+}
+
+test "an extent past the end is reported" {
+  (start, size) = each((20, 1), (19, 513), (1 << 46, (1 << 55) - 1))
   forge(root: Extent { start, size, checksum: 0 })
   expect load() fails Damaged { problem: "an extent is malformed" }
 }
