@@ -30,6 +30,28 @@ pub type Session {
 pub fn Session.new(layout: Layout) -> Session { Session { layout } }
 
 pub fn Session.run(edit self, edit files: Store, command: Command) {
+  // A move changes the tags of at most one file, and nothing else.
+  claim if command is :mv(_, _) | :tag(_, _) | :untag(_, _) {
+    changes_only_tags() and Store.set_tags.calls.size <= 1
+  }
+
+  // That's the file that was named, and it trades just the tags that were named.
+  claim before move(_, record, from, to) {
+    last Session.file_to_change(path: named) returned found and record == found and match command {
+      :mv(path, destination) => named == path
+        and (old @here).target(path)?.folder == from
+        and to == (old @here).enter(destination)
+      :tag(path, tags) => named == path and from.trail.is_empty() and to == folder_of(tags)
+      :untag(path, tags) => named == path and from == folder_of(tags) and to.trail.is_empty()
+      else => false
+    }
+  }
+
+  claim never uses Store.set_tags except [move]
+
+  // A command that isn't committed has nothing to commit.
+  claim if command.access() is :reading { changes_only_tags() and Store.set_tags never called }
+
   match command {
     :ls(path) => @list(edit files, @here.enter(path))
     :cd(path) => {
@@ -49,13 +71,9 @@ pub fn Session.run(edit self, edit files: Store, command: Command) {
     }
     :write(path, contents) => files.set_contents(@file_to_change(files, path), contents)
     :mv(path, destination) => {
+      target = @here.target(path) else fail Refusal.not_a_file(path)
       record = @file_to_change(files, path)
-      move(
-        edit files,
-        record,
-        from: @here.locate(path).0,
-        to: @destination(edit files, destination),
-      )
+      move(edit files, record, from: target.folder, to: @destination(edit files, destination))
     }
     :tag(path, tags) => {
       move(edit files, @file_to_change(files, path), from: Folder {}, to: folder_of(tags))
@@ -80,6 +98,13 @@ pub fn Session.run(edit self, edit files: Store, command: Command) {
       )
     }
   }
+}
+
+spec fn changes_only_tags() -> Bool {
+  Store.add never called
+    and Store.remove never called
+    and Store.set_name never called
+    and Store.set_contents never called
 }
 
 fn Session.print(edit self, line: Str) {
@@ -110,6 +135,12 @@ fn Session.explain(edit self, edit files: Store, folder: Folder) {
 fn folder_of(tags: [Text]) -> Folder { Folder { trail: tags.map(tag => folders.name_of(tag)) } }
 
 fn move(edit files: Store, record: Record, from: Folder, to: Folder) {
+  claim before Store.set_tags(_, changed, tags) {
+    changed == record and tags == folders.tags_after_move(record.file.tags, from, to)
+  }
+
+  claim if succeeds { Store.set_tags returned _ }
+
   files.set_tags(record, folders.tags_after_move(record.file.tags, from, to))
 }
 
@@ -179,12 +210,27 @@ fn Session.file_to_open(self, edit files: Store, path: Str) -> Record {
 }
 
 fn Session.file_to_change(self, files: Store, path: Str) -> Record {
+  claim if succeeds {
+    last Session.find_named(path: named) returned found and named == path and found == result
+  }
+
   if @find_named(files, path) is some(record) { return record }
   if @here.locate(path).1 is none { fail Refusal.not_a_file(path) }
   fail Refusal.no_such_file(path)
 }
 
 fn Session.find_named(self, files: Store, path: Str) -> Record? {
+  claim if succeeds and result is some(record) {
+    @here.target(path) is some(target)
+      and listing.answers_to(record.file, target.label)
+      and every tag in target.folder.trail { record.file.tags.has(tag) }
+  }
+
+  // A path that several files answer to opens none of them.
+  claim if succeeds {
+    every Store.find returned found { found.size == Int(result is not none) }
+  }
+
   target = try @here.target(path)
   var found = files.find(target.folder.tags(), target.label)
   if found.size > 1 {

@@ -59,7 +59,17 @@ pub fn disagreement(id: FileId) -> Damaged {
 }
 
 pub fn Store.commit(take self) {
-  for tag in @pending.keys() { @update_list(tag) }
+  // No list is saved without its changes.
+  claim before Volume.commit(_, _) {
+    every tag, changes in (old self).pending {
+      tag_lists.update(tag: tag, changes: changes) returned _
+    }
+  }
+
+  for tag, changes in replace(edit @pending, Map()) {
+    tag_lists.update(edit @index, edit @disk, tag, changes)
+  }
+
   @index.put(edit @disk, last_id_key, @last_id.le_bytes())
   root = (take @index).save(edit @disk)
   (take @disk).commit(root)
@@ -105,6 +115,12 @@ pub fn Store.expect_known(edit self, tags: [Name]) {
 
 // The files that have all of the tags and answer to the label.
 pub fn Store.find(self, tags: Tags, label: Label) -> List<Record> {
+  claim if succeeds {
+    every record in result {
+      listing.answers_to(record.file, label) and every tag in tags { record.file.tags.has(tag) }
+    }
+  }
+
   var ids = List<FileId>()
   if label.id is some(id) {
     @index.look_up(@disk, [name_key(label.name, id)], (_, _) => ids.push(id))
@@ -113,10 +129,8 @@ pub fn Store.find(self, tags: Tags, label: Label) -> List<Record> {
   }
 
   var found = List<Record>()
-  @each_record_of(ids, record => {
-    if listing.answers_to(record.file, label) and record.file.is_in(tags) { found.push(record) }
-  })
-
+  @each_record_of(ids, record => found.push(record))
+  found.retain(record => listing.answers_to(record.file, label) and record.file.is_in(tags))
   found
 }
 
@@ -127,7 +141,7 @@ pub fn Store.add(edit self, name: Name, tags: Tags, contents: [u8]) {
   @last_id = id
   @put_record(Record { file: File { id, name, tags }, contents: @disk.write(contents) })
   @index.put(edit @disk, name_key(name, id), [])
-  for tag in tags { @note_change(tag, Change { id, has_tag: true }) }
+  @note_changes(id, from: [], to: tags)
 }
 
 // These take a record that was just found.
@@ -143,27 +157,76 @@ pub fn Store.set_name(edit self, record: Record, name: Name) {
 }
 
 pub fn Store.set_tags(edit self, record: Record, tags: Tags) {
-  id = record.file.id
-  for tag in record.file.tags {
-    if not tags.has(tag) { @note_change(tag, Change { id, has_tag: false }) }
+  // It saves just this file's record, with the same name and contents.
+  claim before Tree.put(_, _, key, value) {
+    key == record_key(record.file.id)
+      and value == records.record_bytes(Record { ..record, file: File { ..record.file, tags } })
   }
 
-  for tag in tags {
-    if not record.file.tags.has(tag) { @note_change(tag, Change { id, has_tag: true }) }
+  claim if succeeds { Tree.put returned _ }
+  claim never uses Tree.remove
+  claim never uses Volume.write
+  claim never uses Volume.release except [Tree.put]
+  claim @last_id == old @last_id
+
+  claim every tag: Name {
+    queued(@pending, tag)
+      == queued(old @pending, tag) + change_to(tag, record.file.id, record.file.tags, tags)
   }
 
+  @note_changes(record.file.id, from: record.file.tags, to: tags)
   @put_record(Record { ..record, file: File { ..record.file, tags } })
 }
 
 pub fn Store.remove(edit self, record: Record) {
   id = record.file.id
-  for tag in record.file.tags { @note_change(tag, Change { id, has_tag: false }) }
+  @note_changes(id, from: record.file.tags, to: [])
   @index.remove(edit @disk, name_key(record.file.name, id))
   @index.remove(edit @disk, record_key(id))
   @disk.release(record.contents)
 }
 
+spec fn queued(pending: Map<Name, List<Change>>, tag: Name) -> List<Change> {
+  pending.get(tag) else []
+}
+
+// What a tag's list has to be told, when a file's tags change.
+spec fn change_to(tag: Name, id: FileId, from: [Name], to: [Name]) -> List<Change> {
+  if from.has(tag) == to.has(tag) { [] } else { [Change { id, has_tag: to.has(tag) }] }
+}
+
+fn Store.note_changes(edit self, id: FileId, from: Tags, to: Tags) {
+  claim every tag: Name {
+    queued(@pending, tag) == queued(old @pending, tag) + change_to(tag, id, from, to)
+  }
+
+  for at, tag in from {
+    invariant every each: Name {
+      queued(@pending, each)
+        == queued(old @pending, each)
+          + if from[..at].has(each) { change_to(each, id, from, to) } else { [] }
+    }
+
+    if not to.has(tag) { @note_change(tag, Change { id, has_tag: false }) }
+  }
+
+  for at, tag in to {
+    invariant every each: Name {
+      queued(@pending, each)
+        == queued(old @pending, each)
+          + if from.has(each) or to[..at].has(each) { change_to(each, id, from, to) } else { [] }
+    }
+
+    if not from.has(tag) { @note_change(tag, Change { id, has_tag: true }) }
+  }
+}
+
 fn Store.note_change(edit self, tag: Name, change: Change) {
+  claim queued(@pending, tag) == queued(old @pending, tag) + [change]
+  claim every other: Name {
+    other == tag or queued(@pending, other) == queued(old @pending, other)
+  }
+
   @pending.get_or_insert(tag, []).push(change)
 }
 
@@ -189,6 +252,11 @@ fn Store.each_record_of<E>(self, ids: [FileId], visit: fn(take Record) fails E) 
 }
 
 fn record_key(id: FileId) -> List<u8> { concat(["f", id.be_bytes()]) }
+
+// So saving one file's record can't replace another's.
+pub proof fn record_keys_differ(a: FileId, b: FileId) {
+  claim (record_key(a) == record_key(b)) == (a == b)
+}
 
 fn name_prefix(name: Str) -> List<u8> { concat(["n", name, [0]]) }
 
