@@ -1,4 +1,5 @@
 import cursor
+import random
 import system { FakeDisk }
 
 with Fs, Disk, FileInfo, FileControl = FakeDisk.new()
@@ -52,6 +53,84 @@ test "a sound volume passes its check" {
   var files = sample()
   totals = files.check()
   expect (totals.files, totals.tags) == (3, 3)
+}
+
+data ModelFile { file: File, contents: List<u8> }
+
+const some_names: List<Name> = ["a", "ab", "b"]
+
+// With small nodes, even a few files make a tall tree.
+fn open_with_small_nodes() -> Store {
+  var files = open("v", :changing)
+  files.index = Tree(files.disk.header.root, max_node_size: 3)
+  files
+}
+
+fn change_something(edit files: Store, edit model: List<ModelFile>, edit rng: random.Rng) {
+  name = some_names[rng.below(3)]
+  tags: Tags = some_names.filter(_ => rng.below(2) == 0)
+  contents = List.filled_by(rng.below(3) * 400, _ => u8(rng.below(256)))
+  if model.is_empty() or rng.below(3) == 0 {
+    files.add(name, tags, contents)
+    model.push(ModelFile { file: File { id: files.last_id, name, tags }, contents })
+    return
+  }
+
+  at = rng.below(model.size)
+  record = files.find([], Label { name: model[at].file.name, id: model[at].file.id })[0]
+  match rng.below(5) {
+    0 | 1 => {
+      files.set_tags(record, tags)
+      model[at].file.tags = tags
+    }
+    2 => {
+      files.set_name(record, name)
+      model[at].file.name = name
+    }
+    3 => {
+      files.set_contents(record, contents)
+      model[at].contents = contents
+    }
+    else => {
+      files.remove(record)
+      model.remove(at)
+    }
+  }
+}
+
+fn expect_same(edit files: Store, model: [ModelFile], tags: Tags) {
+  if not tags.all(tag => model.any(each => each.file.tags.has(tag))) {
+    expect files.files_with(tags) fails UnknownTag { .. }
+    return
+  }
+
+  inside = model.filter(each => tags.all(tag => each.file.tags.has(tag)))
+  expect files.files_with(tags) == inside.map(each => each.file)
+  for name in some_names {
+    expect files.find(tags, Label { name }).map(record => files.contents(record))
+      == inside.filter(each => each.file.name == name).map(each => each.contents)
+  }
+}
+
+test "changes pile up as in a batch, and are kept or abandoned together" (seed: u64) {
+  volume.create("v")
+  var rng = random.new(seed), saved = List<ModelFile>()
+  for _ in 0..6 {
+    var files = open_with_small_nodes(), model = copy saved
+    expect files.check().files == model.size
+    expect_same(edit files, model, [])
+    for _ in 0..rng.below(25) {
+      change_something(edit files, edit model, edit rng)
+      if rng.below(4) == 0 {
+        expect_same(edit files, model, some_names.filter(_ => rng.below(2) == 0))
+      }
+    }
+
+    if rng.below(4) > 0 {
+      files.commit()
+      saved = model
+    }
+  }
 }
 
 table Slip          | problem: Str {
