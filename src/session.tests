@@ -1,6 +1,9 @@
 // Compares the commands with a plain list of files, written from the spec's words.
 import random
 import system { FakeDisk }
+import ./format
+import ./problems
+import ./tree { Tree }
 import ./volume
 
 with Fs, Disk, FileInfo, FileControl = FakeDisk.new()
@@ -172,4 +175,71 @@ test "whatever a file is called, typing what a terminal lists opens it" (seed: u
   }
 
   expect current.output.utf8_lossy().lines().map(line => "{line}\n").sorted() == stored.sorted()
+}
+
+fn garbled(edit rng: random.Rng, take bytes: List<u8>) -> List<u8> {
+  if bytes.is_empty() { return [0] }
+  at = rng.below(bytes.size)
+  match rng.below(5) {
+    0 => bytes.truncate(at)
+    1 => bytes.insert(at, u8(rng.below(256)))
+    2 => bytes[at] = u8(rng.below(256))
+    else => bytes[at] ^= u8(1) << rng.below(3)
+  }
+
+  bytes
+}
+
+// Garbles or removes an entry of the tree, and saves it with the right checksums.
+fn forge_an_entry(edit rng: random.Rng) {
+  var disk = volume.open("v", :changing)
+  var index = Tree(disk.header.root), entries = List<(List<u8>, List<u8>)>()
+  index.each_with_prefix(disk, [], (key, value) => entries.push((copy key, copy value)))
+  (key, value) = entries[rng.below(entries.size)]
+  index.remove(edit disk, key)
+  match rng.below(5) {
+    0 => {}
+    1 => index.put(edit disk, garbled(edit rng, key), value)
+    2 => index.put(edit disk, key, entries[rng.below(entries.size)].1)
+    else => index.put(edit disk, key, garbled(edit rng, value))
+  }
+
+  root = index.save(edit disk)
+  disk.commit(root)
+}
+
+// Returns none if the command fails with a message.
+fn attempt(line: Str) -> Text? {
+  var output = ""
+  problems.explained(() => output = run(commands.split_line(line))) catch _ { return none }
+  output
+}
+
+test "a forged volume never gives wrong bytes, and works if it passes its check" (seed: u64) {
+  volume.create("v")
+  for line in ["put a/b/n one", "put a/n two", "put b/c/m three", "put k four"] {
+    expect attempt(line) == ""
+  }
+
+  var rng = random.new(seed)
+  forge_an_entry(edit rng)
+
+  changes = ["put a/c/new five", "mv a/n~2 c/", "write m six", "rename n~1 o", "rm k", "rm m"]
+  written = ["one", "two", "three", "four", "five", "six"].map(text => "{text}\n")
+  for change in changes {
+    is_sound = attempt("check") is not none
+    for folder in ["", "a/", "b/", "b/a/", "c/"] {
+      _ = attempt("explain /{folder}")
+      for label in first_column(attempt("ls /{folder}") else "") {
+        if label.ends_with("/") { continue }
+        match attempt("cat /{folder}{commands.escape(label)}") {
+          some(contents) => expect written.has(contents)
+          none => expect not is_sound
+        }
+      }
+    }
+
+    _ = attempt(change)
+    expect not is_sound or attempt("check") is not none
+  }
 }
