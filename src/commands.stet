@@ -85,6 +85,8 @@ pub fn escape(name: Str) -> Text {
 
 // Parses a command that came from standard input, which therefore can't supply a file's contents.
 pub fn parse_typed(words: [Text]) -> Command {
+  require not words.is_empty()
+
   parse(words, () => fail Usage { message: "usage here: {words[0]} FILE TEXT" })
 }
 

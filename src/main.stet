@@ -1,4 +1,6 @@
 // tagfs VOLUME [COMMAND OPERAND...]
+must only panic explicitly
+
 import cli
 import io
 import ./commands { Usage }

@@ -1,7 +1,6 @@
 // Compares the commands with a plain list of files, written from the spec's words.
 import random
 import system { FakeDisk }
-import ./format
 import ./problems
 import ./tree { Tree }
 import ./volume

@@ -1,5 +1,5 @@
 // Intersects sorted lists of file numbers, and chooses which of their blocks are worth reading.
-import ./format { Extent }
+import ./format { Extent, block_size }
 import ./names { FileId }
 
 pub type Ids = List<FileId> where every i in 1..it.size { it[i - 1] < it[i] }
@@ -9,7 +9,7 @@ pub data Span { first: FileId, last: FileId } where first <= last
 pub type Spans = List<Span> where every i in 1..it.size { it[i - 1].last < it[i].first }
 
 // What's known of a list's block without reading it: its lowest and highest numbers, and its place.
-pub data Block { span: Span, extent: Extent }
+pub data Block { span: Span, extent: Extent } where extent.size <= block_size
 
 pub type Blocks = List<Block> where every i in 1..it.size { it[i - 1].span.last < it[i].span.first }
 
@@ -42,6 +42,11 @@ pub fn overlap(a: Spans, b: Spans) -> Spans {
     invariant every id: FileId {
       (covers(shared, id) or (covers(a[i..], id) and covers(b[j..], id)))
         == (covers(a, id) and covers(b, id))
+    }
+
+    invariant every k in 1..shared.size { shared[k - 1].last < shared[k].first }
+    invariant if shared.last() is some(span) and i < a.size and j < b.size {
+      span.last < max(a[i].first, b[j].first)
     }
 
     first = max(a[i].first, b[j].first)

@@ -47,6 +47,8 @@ pub fn Space.of(take free: List<Run>, end: Size) -> Space? {
 
 // Takes `count` blocks in a row, from the first place that has them, and returns the first one.
 pub fn Space.allocate(edit self, count: Size) -> Size {
+  require @end + count <= 1 << 56
+
   // No block is handed out while it's in use, and none is lost.
   claim every block in result..result + count { (old self).is_free(block) and not @is_free(block) }
   claim every block: Int {

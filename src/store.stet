@@ -242,7 +242,7 @@ fn Store.each_record<E>(self, visit: fn(take Record) fails E) {
 fn Store.each_record_of<E>(self, ids: [FileId], visit: fn(take Record) fails E) {
   var found = 0
   @index.look_up(@disk, ids.map(record_key), (key, value) => {
-    visit(records.decode(id_in(key[1..]), value))
+    visit(records.decode(id_in(key.last_items(4)), value))
     found += 1
   })
 

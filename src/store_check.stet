@@ -33,7 +33,8 @@ pub fn Store.check(edit self) -> Totals {
     files,
     tags: lists.size,
     blocks: @disk.space.end,
-    free_blocks: free.sum(run => run.end - run.start),
+    free_blocks: Size.of(free.sum(run => i128(run.end - run.start)))
+      else panic("runs with one owner fit in the volume"),
   }
 }
 

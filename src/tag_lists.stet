@@ -89,8 +89,12 @@ fn decode_block(last_bytes: [u8], value: [u8]) -> Block {
   format.decode(value, "a skip table", (edit from) => {
     first = from.le32()
     last = last_bytes.be32(0) else fail format.malformed("a skip table")
-    if last_bytes.size > 4 or first > last { fail format.malformed("a skip table") }
-    Block { span: Span { first, last }, extent: format.read_extent(edit from) }
+    extent = format.read_extent(edit from)
+    if last_bytes.size > 4 or first > last or extent.size > block_size {
+      fail format.malformed("a skip table")
+    }
+
+    Block { span: Span { first, last }, extent }
   })
 }
 
@@ -135,6 +139,9 @@ fn read_blocks(disk: Volume, blocks: Blocks) -> Ids {
 
     invariant every id in ids { has_block_for(blocks[..at], id) and not is_ruled_out(id) }
     invariant every read_block(_, earlier) returned _ { blocks[..at].has(earlier) }
+
+    invariant every i in 1..ids.size { ids[i - 1] < ids[i] }
+    invariant every id in ids { at > 0 and id <= blocks[at - 1].span.last }
 
     ids.append(read_block(disk, block))
   }

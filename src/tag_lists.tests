@@ -127,6 +127,7 @@ table Forgery    | problem: Str {
   short_entry    | "a skip table is malformed"
   backward_span  | "a skip table is malformed"
   spans_overlap  | "the list of a is malformed"
+  long_block     | "a skip table is malformed"
   empty_block    | "a list block is malformed"
   partial_number | "a list block is malformed"
   wrong_first    | "a list block is malformed"
@@ -147,6 +148,7 @@ test "a malformed list is reported, whether it's being read or changed" {
       lists.forge(5, [0, 0, 0, 6], packed([5, 6]))
       lists.forge(1, [0, 0, 0, 9], packed([1, 9]))
     }
+    :long_block => lists.forge(1, [0, 0, 0, 129], packed(numbers(1, 129).map(id => u32(id))))
     :empty_block => lists.forge(1, [0, 0, 0, 9], [])
     :partial_number => lists.forge(1, [0, 0, 0, 9], concat([packed([1]), [0], packed([9])]))
     :wrong_first => lists.forge(1, [0, 0, 0, 9], packed([2, 9]))

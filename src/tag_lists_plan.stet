@@ -250,6 +250,11 @@ fn merge(ids: Ids, changes: Changes) -> Ids {
         == is_kept_or_added(changes, id, ids.has(id))
     }
 
+    invariant every k in 1..merged.size { merged[k - 1] < merged[k] }
+    invariant if merged.last() is some(id) {
+      (i >= ids.size or id < ids[i]) and (j >= changes.size or id < changes[j].id)
+    }
+
     change = changes[j]
     if i < ids.size and ids[i] < change.id {
       merged.push(ids[i])

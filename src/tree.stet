@@ -12,7 +12,8 @@ data Entry { key: List<u8>, value: List<u8> }
 // A child has the keys from its `low` up to the next child's. The first also has any lower ones.
 data Child { low: List<u8>, link: Link }
 
-type Node = leaf(List<Entry>) | branch(List<Child>)
+type Children = List<Child> where not it.is_empty()
+type Node = leaf(List<Entry>) | branch(Children)
 type Link = saved(Extent) | changed(Node)
 
 // The keys that may be below a link: those from `low` up to, but not including, `high`.
@@ -21,10 +22,12 @@ data Bounds { low: [u8], high: [u8]? }
 // Each level takes twice as many puts as the one before it, so only a damaged tree is taller.
 const max_height = 64
 
-pub type Tree { root: Link, max_node_size: Size } where max_node_size >= 3
+type NodeSize = Size where it >= 3
+
+pub type Tree { root: Link, max_node_size: NodeSize }
 
 // `max_node_size` is how many entries or children a node may have. Tests make it small.
-pub fn Tree.new(root: Extent, max_node_size: Size = 128) -> Tree {
+pub fn Tree.new(root: Extent, max_node_size: NodeSize = 128) -> Tree {
   Tree { root: :saved(root), max_node_size }
 }
 
@@ -164,7 +167,7 @@ fn position(entries: [Entry], key: [u8]) -> Int {
   entries.partition_point(entry => entry.key.less(key))
 }
 
-fn child_for(children: [Child], key: [u8]) -> Int {
+fn child_for(children: Children, key: [u8]) -> Int {
   children[1..].partition_point(child => not key.less(child.low))
 }
 
@@ -175,7 +178,13 @@ pub fn Tree.put(edit self, edit disk: Volume, key: [u8], value: [u8]) {
 }
 
 // If the node overflows, returns its upper half.
-fn put_below(edit disk: Volume, edit link: Link, key: [u8], value: [u8], max_size: Size) -> Child? {
+fn put_below(
+  edit disk: Volume,
+  edit link: Link,
+  key: [u8],
+  value: [u8],
+  max_size: NodeSize,
+) -> Child? {
   max_depth max_height
 
   match edit link.for_change(edit disk) {
@@ -207,7 +216,7 @@ pub fn Tree.remove(edit self, edit disk: Volume, key: [u8]) {
   while @root is :changed(:branch([only])) { @root = copy only.link }
 }
 
-// Returns true if the node is left empty.
+// Returns true if no key is left below the node, which the caller then drops.
 fn remove_below(edit disk: Volume, edit link: Link, key: [u8]) -> Bool {
   max_depth max_height
 
@@ -219,8 +228,10 @@ fn remove_below(edit disk: Volume, edit link: Link, key: [u8]) -> Bool {
     }
     :branch(children) => {
       at = child_for(children, key)
-      if remove_below(edit disk, edit children[at].link, key) { children.remove(at) }
-      children.is_empty()
+      if not remove_below(edit disk, edit children[at].link, key) { return false }
+      if children.size == 1 { return true }
+      children.remove(at)
+      false
     }
   }
 }

@@ -41,6 +41,7 @@ pub type Volume {
   claim every block: Int {
     if @space.is_free(block) { @committed.is_free(block) }
   }
+  claim every block in header_blocks.start..header_blocks.end { not @committed.is_free(block) }
   claim @unwritten.size % block_size == 0
   claim is_spare(@committed, @unwritten_start * block_size, @unwritten.size)
   claim every method { identical(@committed, old @committed) }
@@ -154,6 +155,7 @@ fn Volume.write_at(edit self, start: BlockNumber, bytes: [u8]) -> Extent {
     @gather(start, bytes)
   }
 
+  prove bytes.is_empty() or @committed.is_free(start)
   Extent { start, size: bytes.size, checksum: format.checksum(bytes) }
 }
 
@@ -267,11 +269,14 @@ fn encode_header(header: Header) -> List<u8> {
 }
 
 fn is_intact(block: [u8]) -> Bool {
-  block.starts_with(magic)
+  block.size == block_size
+    and block.starts_with(magic)
     and block.le32(block_size - 4) == format.checksum(block[..block_size - 4])
 }
 
 fn decode_header(block: [u8]) -> Header {
+  require block.starts_with(magic)
+
   format.decode(block[magic.size..], "the header", (edit from) => Header {
     root: format.read_extent(edit from),
     free_list: format.read_extent(edit from),
@@ -291,6 +296,10 @@ fn encode_space(space: Space) -> List<u8> {
 }
 
 fn decode_space(bytes: [u8], end: Size) -> Space {
+  claim if succeeds {
+    every block in header_blocks.start..header_blocks.end { not result.is_free(block) }
+  }
+
   var runs = List<Run>()
   format.decode(
     bytes,
