@@ -32,7 +32,7 @@ pub fn Session.new(layout: Layout) -> Session { Session { layout } }
 pub fn Session.run(edit self, edit files: Store, command: Command) {
   // A move changes the tags of at most one file, and nothing else.
   claim if command is :mv(_, _) | :tag(_, _) | :untag(_, _) {
-    changes_only_tags() and Store.set_tags.calls.size <= 1
+    changes_only_tags() and Store.set_tags.calls.size <= 1 and (fails or move returned _)
   }
 
   // That's the file that was named, and it trades just the tags that were named.
@@ -156,10 +156,29 @@ fn Session.destination(self, edit files: Store, path: Str) -> Folder {
 data Row { name: Text, note: Text }
 
 fn Session.list(edit self, edit files: Store, folder: Folder) {
-  tags = folder.tags()
-  matches = files.files_with(tags)
+  claim before Session.print_rows(_, rows) {
+    last Store.files_with(tags: tags) returned matches
+      and tags == folder.tags()
+      and rows == rows_for(matches, tags)
+  }
+
+  claim if succeeds { Session.print_rows returned _ }
+
+  looked_up = folder.tags()
+  @print_rows(rows_for(files.files_with(looked_up), looked_up))
+}
+
+fn rows_for(matches: [listing.File], tags: names.Tags) -> List<Row> {
+  // There's a row for each subfolder, and then one with each file's label.
+  spec offered = listing.subfolders(matches)
+  claim result.size == offered.size + matches.size
+  claim every i, each in offered { result[i].name == "{each.tag}/" }
+  claim every i, at in listing.by_name(matches) {
+    result[offered.size + i].name == listing.labels(matches)[at]
+  }
+
   var rows = listing.subfolders(matches)
-    .map(offered => Row { name: "{offered.tag}/", note: count(offered.file_count, "file") })
+    .map(each => Row { name: "{each.tag}/", note: count(each.file_count, "file") })
 
   // A number tells equal names apart, but it's the other tags that say which one is wanted.
   labels = listing.labels(matches)
@@ -173,7 +192,7 @@ fn Session.list(edit self, edit files: Store, folder: Folder) {
     rows.push(Row { name: labels[at], note })
   }
 
-  @print_rows(rows)
+  rows
 }
 
 fn Session.print_rows(edit self, rows: [Row]) {

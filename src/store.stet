@@ -97,8 +97,21 @@ pub fn Store.files_with(edit self, tags: Tags) -> List<File> {
 pub fn Store.intersect(edit self, tags: Tags) -> Intersection {
   require not tags.is_empty()
 
+  // It intersects the lists of just these tags, once each is up to date.
+  claim before tag_lists.intersect(_, tables) {
+    tables.map(table => table.tag) == tags
+      and every tag in tags { Store.update_list(tag: tag) returned _ }
+  }
+
   @expect_known(tags)
-  tag_lists.intersect(@disk, tags.map(tag => tag_lists.skip_table(@index, @disk, tag)))
+  var loaded = List<tag_lists.SkipTable>()
+  for at, tag in tags {
+    invariant loaded.map(table => table.tag) == tags[..at]
+
+    loaded.push(tag_lists.skip_table(@index, @disk, tag))
+  }
+
+  tag_lists.intersect(@disk, loaded)
 }
 
 // A tag exists for as long as some file has it.
@@ -137,6 +150,13 @@ pub fn Store.find(self, tags: Tags, label: Label) -> List<Record> {
 pub fn Store.contents(self, record: Record) -> List<u8> { @disk.read(record.contents) }
 
 pub fn Store.add(edit self, name: Name, tags: Tags, contents: [u8]) {
+  // The file gets a number that no other has had, and joins the lists of just its tags.
+  claim if succeeds {
+    @last_id == old @last_id + 1 and every tag: Name {
+      queued(@pending, tag) == queued(old @pending, tag) + change_to(tag, @last_id, [], tags)
+    }
+  }
+
   id = @last_id.checked_add(1) else fail OutOfNumbers {}
   @last_id = id
   @put_record(Record { file: File { id, name, tags }, contents: @disk.write(contents) })
@@ -179,6 +199,11 @@ pub fn Store.set_tags(edit self, record: Record, tags: Tags) {
 }
 
 pub fn Store.remove(edit self, record: Record) {
+  claim every tag: Name {
+    queued(@pending, tag)
+      == queued(old @pending, tag) + change_to(tag, record.file.id, record.file.tags, [])
+  }
+
   id = record.file.id
   @note_changes(id, from: record.file.tags, to: [])
   @index.remove(edit @disk, name_key(record.file.name, id))

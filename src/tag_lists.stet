@@ -77,6 +77,8 @@ pub fn is_used(index: Tree, disk: Volume, tag: Name) -> Bool {
 }
 
 pub fn skip_table(index: Tree, disk: Volume, tag: Name) -> SkipTable {
+  claim if succeeds { result.tag == tag }
+
   var blocks = List<Block>()
   index.each_with_prefix(disk, key_prefix(tag), (last, value) => {
     blocks.push(decode_block(last, value))
