@@ -101,7 +101,7 @@ fn plan(disk: Volume, blocks: Blocks, changes: Changes) -> Rewrite {
       prove is_clear_of(run, block)
 
       // allow(slow-guard): Each number is in just one run, so it is checked once.
-      added = with_blocks(added, replace(edit run, []), :even)
+      if not run.is_empty() { added = with_blocks(added, replace(edit run, []), :even) }
     } else {
       run.append(revised(disk, blocks, at, changes))
       dropped.push(block)
@@ -165,8 +165,10 @@ fn start_of(blocks: Blocks, at: Int) -> Int {
   if at <= 0 { 0 } else if at < blocks.size { Int(blocks[at - 1].span.last) + 1 } else { 1 << 32 }
 }
 
-fn changes_in(blocks: Blocks, at: Size, changes: Changes) -> Changes {
+fn changes_in(blocks: Blocks, at: Size, changes: Changes) -> [Change] {
+  from changes
   require at < blocks.size
+  claim every i in 1..result.size { result[i - 1].id < result[i].id }
   claim every change: Change {
     result.has(change)
       == (changes.has(change) and start_of(blocks, at) <= change.id < start_of(blocks, at + 1))
