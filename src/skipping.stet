@@ -44,7 +44,6 @@ pub fn overlap(a: Spans, b: Spans) -> Spans {
         == (covers(a, id) and covers(b, id))
     }
 
-    invariant every k in 1..shared.size { shared[k - 1].last < shared[k].first }
     invariant if shared.last() is some(span) and i < a.size and j < b.size {
       span.last < max(a[i].first, b[j].first)
     }

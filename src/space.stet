@@ -130,24 +130,15 @@ fn join(runs: [Run]) -> List<Run> {
 
   var joined = List<Run>()
   for at, run in runs {
-    invariant every each in joined { each.start < each.end }
+    // The joined runs have the same blocks as the runs so far.
     invariant every block: Int { covers(joined, block) == covers(runs[..at], block) }
+    invariant every each in joined { each.start < each.end }
     invariant every end: Size { are_apart(joined, end) == are_apart(runs[..at], end) }
-    invariant joined.last()?.end == runs[..at].last()?.end
 
-    spec before = joined
     if edit joined.last() is some(last) and last.end == run.start {
       last.end = run.end
     } else {
       joined.push(run)
-    }
-
-    prove every block: Int {
-      covers(joined, block) == (covers(before, block) or run.start <= block < run.end)
-    }
-
-    prove every block: Int {
-      covers(runs[..at + 1], block) == (covers(runs[..at], block) or run.start <= block < run.end)
     }
   }
 

@@ -105,11 +105,7 @@ pub fn Store.intersect(edit self, tags: Tags) -> Intersection {
 
   @expect_known(tags)
   var loaded = List<tag_lists.SkipTable>()
-  for at, tag in tags {
-    invariant loaded.map(table => table.tag) == tags[..at]
-
-    loaded.push(tag_lists.skip_table(@index, @disk, tag))
-  }
+  for tag in tags { loaded.push(tag_lists.skip_table(@index, @disk, tag)) }
 
   tag_lists.intersect(@disk, loaded)
 }

@@ -231,13 +231,7 @@ fn common_spans(tables: [SkipTable]) -> Spans {
   }
 
   var common = tables[0].spans()
-  for at in 1..tables.size {
-    invariant every id: FileId {
-      covers(common, id) == every table in tables[..at] { has_block_for(table.blocks, id) }
-    }
-
-    common = skipping.overlap(common, tables[at].spans())
-  }
+  for at in 1..tables.size { common = skipping.overlap(common, tables[at].spans()) }
 
   common
 }

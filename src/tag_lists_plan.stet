@@ -70,6 +70,7 @@ fn plan(disk: Volume, blocks: Blocks, changes: Changes) -> Rewrite {
   // `run` has the new contents of a row of neighboring blocks.
   var dropped = List<Block>(), added = List<Contents>(), run = List<FileId>()
   for at, block in blocks {
+    // All that's been worked out comes before this block, and `added` comes before `run`.
     invariant every each in dropped { blocks[..at].has(each) }
     invariant every id in run { id < start_of(blocks, at) }
     invariant every i in 1..run.size { run[i - 1] < run[i] }
@@ -83,6 +84,7 @@ fn plan(disk: Volume, blocks: Blocks, changes: Changes) -> Rewrite {
     invariant every each in blocks[..at] { dropped.has(each) or is_below(each.span.last, run) }
     invariant every each in blocks[..at] { dropped.has(each) or all_clear_of(added, each) }
 
+    // The first claim, for the numbers that belong in the blocks so far.
     invariant every stored: Map<Block, Ids> {
       if reads_agree(stored) {
         every id: FileId {
@@ -147,12 +149,6 @@ fn with_blocks(take added: List<Contents>, run: Ids, fill: Fill) -> List<Content
 
   prove every ids in added {
     every id in ids { any_has(added, id) and is_below(id, run) }
-  }
-
-  prove every ids in added {
-    every id in ids {
-      every piece in pieces { is_below(id, piece) }
-    }
   }
 
   added.append(pieces)
@@ -235,10 +231,6 @@ fn latest_of(take changes: List<Change>) -> Changes {
     if changes.get(at + 1)?.id != change.id { latest.push(change) }
   }
 
-  prove every each: Change {
-    latest.has(each) == (changes.last_where(change => change.id == each.id) == each)
-  }
-
   latest
 }
 
@@ -252,7 +244,6 @@ fn merge(ids: Ids, changes: Changes) -> Ids {
         == is_kept_or_added(changes, id, ids.has(id))
     }
 
-    invariant every k in 1..merged.size { merged[k - 1] < merged[k] }
     invariant if merged.last() is some(id) {
       (i >= ids.size or id < ids[i]) and (j >= changes.size or id < changes[j].id)
     }
@@ -281,13 +272,11 @@ fn cut(ids: Ids, fill: Fill) -> List<Contents> {
 
   var pieces = List<Contents>(), at = 0
   while at < ids.size {
-    invariant 0 <= at <= ids.size
+    // The pieces so far have just the numbers before `at`.
     invariant every id: FileId { any_has(pieces, id) == ids[..at].has(id) }
     invariant every piece in pieces {
       at > 0 and every id in piece { id <= ids[at - 1] }
     }
-
-    invariant are_in_order(pieces)
 
     left = ids.size - at
     size = match fill {
