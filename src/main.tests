@@ -4,6 +4,7 @@ import server/scenarios {
   HostProcess, becomes_true, start_command, CommandResult, check_all_or_nothing, check_concurrent,
   read_file_bytes, run_command, write_file,
 }
+import ./format
 
 // Runs a command on the volume, expects it to succeed, and returns what it printed.
 fn ok(command: Str, input: [u8] = []) -> Text {
@@ -148,6 +149,7 @@ test "a change that may not be what was meant is refused" with scenarios {
     expect_failure("rm tax", 1, "there's no file 'tax'")
     expect_failure("rm tax/", 1, "'tax/' is a folder. Add a file's name")
     expect_failure("untag plan.md work home", 1, "'plan.md' doesn't have the tag 'home'")
+    expect_failure("mv tax/ home/", 1, "'tax/' is a folder. Add a file's name")
     expect_failure("rm 'a\tb'", 1, "'a\tb' can't be a name or a tag")
     expect_failure("rename plan.md a/b", 1, "'a/b' can't be a name or a tag")
     expect_failure("tag plan.md", 2, "usage: tag FILE TAG...")
@@ -189,6 +191,33 @@ test "a damaged block never changes an answer without notice" with scenarios {
 
     // Four files, four lists, the tree's only node and the free list.
     expect noticed == 10
+  })
+}
+
+test "a tree that's too deep is reported as damage, by every kind of command" with scenarios {
+  with_empty_volume(() => {
+    // A chain of branches with one child each, in blocks 16 and up.
+    var image = read_file_bytes("v") else panic("the volume is missing"), root = format.nothing
+    for start in 16..116 {
+      var node: List<u8> = ['B', 0]
+      format.put_extent(edit node, root)
+      root = format.Extent { start, size: node.size, checksum: format.checksum(node) }
+      image.extend(node)
+      image.grow_to((start + 1) * 512, 0)
+    }
+
+    var header = copy "tagfs volume 1\n".bytes
+    format.put_extent(edit header, root)
+    format.put_extent(edit header, format.nothing)
+    format.put_size(edit header, 116)
+    header.grow_to(508, 0)
+    header.put_le32(format.checksum(header))
+    for at in [0, 4096] { image[at..at + 512].copy_from(header) }
+    write_file("v", image)
+
+    for command in ["ls", "cat a", "put a b", "check"] {
+      expect_failure(command, 3, "the volume is damaged: the tree is too deep")
+    }
   })
 }
 

@@ -47,6 +47,11 @@ test "numbers carry on from the last one, until they run out" {
   files.add("last", ["new"], "")
   expect files.ids_with(["new"]) == [4, 4294967295]
   expect files.add("one too many", [], "") fails OutOfNumbers {}
+
+  files.commit()
+  var reopened = open("v", :changing)
+  expect reopened.ids_with(["new"]) == [4, 4294967295]
+  expect reopened.add("one too many", [], "") fails OutOfNumbers {}
 }
 
 test "a sound volume passes its check" {

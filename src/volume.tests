@@ -142,6 +142,34 @@ test "an extent in the header is reported" {
   }
 }
 
+test "a number that's too large for a volume is reported" {
+  var huge_size: List<u8> = [16]
+  format.put_size(edit huge_size, 1 << 55)
+  huge_size.put_le32(0)
+  expect format.decode(huge_size, "it", format.read_extent) fails Damaged {
+    problem: "an extent is malformed",
+  }
+
+  var header = copy magic.bytes
+  for _ in 0..2 { format.put_extent(edit header, format.nothing) }
+  format.put_size(edit header, (1 << 46) + 1)
+  expect decode_header(header) fails Damaged { problem: "the header is malformed" }
+}
+
+test "a volume with many gaps keeps its free list, even one of several blocks" {
+  create("v")
+  var disk = open("v", :changing)
+  extents = List.filled_by(each(4, 300, 360, 400, 1000), _ => disk.write("x"))
+  for at in 0..extents.size by 2 { disk.release(extents[at]) }
+  disk.commit(extents[1])
+
+  save("y")
+  save("z")
+  expect load() == "z".bytes
+  reopened = open("v", :reading)
+  for at in 3..extents.size by 2 { expect reopened.read(extents[at]) == "x".bytes }
+}
+
 test "an extent past the end is reported" {
   (start, size) = each((20, 1), (19, 513), (1 << 46, (1 << 55) - 1))
   forge(root: Extent { start, size, checksum: 0 })
