@@ -252,6 +252,14 @@ fn Store.note_change(edit self, tag: Name, change: Change) {
 }
 
 fn Store.update_list(edit self, tag: Name) {
+  claim if succeeds and (old @pending).get(tag) is some(waiting) {
+    tag_lists.update(tag: tag, changes: waiting) returned _ and not @pending.has(tag)
+  }
+
+  claim every other: Name {
+    other == tag or queued(@pending, other) == queued(old @pending, other)
+  }
+
   changes = @pending.swap_remove(tag) else return
   tag_lists.update(edit @index, edit @disk, tag, changes)
 }

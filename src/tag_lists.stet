@@ -238,6 +238,12 @@ fn common_spans(tables: [SkipTable]) -> Spans {
 
 // Rewrites the blocks that the changes fall in. Of two changes to a file, the later one counts.
 pub fn update(edit index: Tree, edit disk: Volume, tag: Name, take changes: List<Change>) {
+  claim before plan(_, blocks, latest) {
+    last skip_table(tag: tag) returned table
+      and blocks == table.blocks
+      and latest == latest_of(old changes)
+  }
+
   // It carries out the whole plan, and no more.
   claim before drop_block(_, _, list, block) {
     list == tag and last plan returned rewrite and rewrite.dropped.has(block)
