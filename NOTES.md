@@ -31,3 +31,4 @@
 - Lines are quoted as in a Unix shell, and `#` is an ordinary character.
 - Lines that are piped in without `batch` are separate changes, and stop at the first failure. A batch that fails prints only its error.
 - If the disk fails in the last step of a change, the message says that the change may have been saved.
+- A volume whose parts disagree is reported as damaged, even if its checksums are right. If a file's number is above the volume's last one, every change is refused, but files can still be read.

@@ -55,33 +55,76 @@ It exits with 1 if a command is refused, 2 if it's mistyped, and 3 if the volume
 - The volume has 512-byte blocks, and checksums on all that's stored. A change goes to free blocks,
   and takes effect when the header is replaced (src/volume.stet, src/space.stet).
 - A B+ tree holds the files' records, an index of names and the skip tables (src/tree.stet,
-  src/store.stet).
+  src/store.stet, src/records.stet).
 - Each tag has a sorted list of file numbers, 128 to a block. Its skip table has each block's lowest
   and highest number. Entering a folder starts from the shortest list, and reads a block only if its
-  range could still hold a match (src/tag_lists.stet, src/skipping.stet).
+  range could still hold a match (src/tag_lists.stet, src/skipping.stet). A change rewrites the
+  blocks that it falls in, and leaves most others alone (src/tag_lists_plan.stet).
 
 With a million files, a batch that stored them all took 2 s. Opening one, moving one or listing a
 folder of 20 took under 10 ms, and listing them all took 0.8 s and 400 MB. A file is held in memory
 while it's stored or printed.
 
 ## What's proved
-- Two paths with the same tags, in any order and with any repeats, look up the same set of tags.
-- Given a folder's files, a tag is offered exactly when some of them have it but not all, and the
-  count beside it is right.
-- Given a folder's files, each one's label, when it's parsed again, matches that file and none with
-  another number.
-- The tags worked out for a move include the destination's, leave out the rest of the source's, and
-  are otherwise as they were.
-- The steps of an intersection: two lists give exactly their common files, two skip tables give
-  exactly their common ranges, and a block is wanted exactly when its range could hold a candidate.
-- The allocator hands out only free blocks, and releasing a block doesn't make it free at once.
+The numbers are those of the rules in NOTES.md. No proof sees inside the B+ tree or the disk, so
+each one starts from what those return, and ends at what they're given.
 
-## What's only tested, or checked as it runs
-- That those pieces add up: finding a folder's files on the volume, opening a file by its label, and
-  saving a move. Random commands are compared with a plain list of files, and the built program is
-  compared with awk on 200,000 files. The tree and the tag lists have plain models of their own.
-- That skipped blocks really aren't read, and that released blocks come back after a commit.
-- That a change is made completely or not at all, under simulated kills, power cuts and failing
-  disks, and beside another command.
-- The order of a listing, the prompt and Tab.
-- Checksums are checked on every read, and so is the order of a list's numbers.
+**Which files a folder has (1, 7)**
+- Two paths with the same tags, in any order and with any repeats, look up the same set of tags.
+- Given the tags' skip tables and what their blocks hold, an intersection has exactly the files that
+  are in every list.
+- It reads a block only if some number in the block's range is in range for every list, and no list
+  that was read before has ruled it out.
+- Adding, moving or deleting a file queues a change for just the tags that it gains or loses. A
+  list's changes are made before it's intersected or committed.
+- The blocks that an update leaves and writes have exactly the files that should have the tag, and
+  don't overlap. Of two changes to a file, the later one counts.
+
+**Listings (2, 3)**
+- Given a folder's files, a tag is offered exactly when some of them have it but not all. It's
+  offered once, with the right count, and the most even splits are first.
+- Each file gets one row, with its label, in order of name.
+- If the files' numbers differ, then a label that's typed as a path, alone or after a folder, matches
+  its own file and no other. That includes the normalizing of accents.
+- A file that's found by its label has that name, any number that was given, and the path's tags.
+  That it's always found is only tested.
+
+**Moves (4)**
+- `mv`, `tag` and `untag` change the tags of the one file that was found for the path, and add,
+  delete, rename or rewrite none.
+- Its new tags include the destination's, leave out the rest of the source's, and are otherwise as
+  they were.
+- Just that file's record is saved, with the same name and contents, under a key that no other
+  file's record has. A record's bytes decode to the same record.
+
+**The volume (5, 6)**
+- Apart from the header, a change writes only to blocks that the last commit left free, and is never
+  given the same block twice. A commit frees exactly the blocks that were released.
+- The header is replaced only after all that was written has been synced, and each copy of it is
+  synced before the other is replaced. The image is locked before it's read.
+- A command or batch that fails before its commit is never committed, and a change that succeeds
+  has been.
+- Whatever the image holds, no index, sum or conversion in this program's own code can fail, short
+  of a 64-bit counter overflowing. Three `panic` calls remain, for things that should never happen.
+
+## What's checked as it runs
+If one of these fails, the volume is reported as damaged.
+- Every read has to match its size and checksum. It's proved that no read returns without that.
+- A tree node's keys have to be in order, and the tree can have at most 64 levels. A node that's
+  searched or listed also has to be within the range that its parents give it.
+- Skip tables, list blocks, records, names and the free list have to be well formed.
+- Every file that's listed in a folder has to have its tags.
+- A change is refused if it would free a block twice, or if a file's number is above the last one.
+
+Only `check` notices a file that's missing from an index, or a block with no owner.
+
+## What's only tested
+- The B+ tree: that it finds what was put, leaves other keys alone and loses no block. It's compared
+  with a map.
+- That all the pieces add up, including how nodes, list blocks and the header are laid out, and that
+  the right blocks are released. Random commands and batches are compared with a plain list of
+  files, and the built program is compared with awk on 200,000 files.
+- That the order of writes is enough for a change to be made completely or not at all, under
+  simulated kills, power cuts and failing disks, and beside another command.
+- That a volume with a corrupt block or a forged entry never gives wrong bytes.
+- Following a path's `.` and `..`, reaching a file by its tags alone, quoting, the prompt and Tab.
