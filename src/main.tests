@@ -327,6 +327,22 @@ test "the prompt shows the folder, outlives mistakes, and lets other commands in
   })
 }
 
+// Pastes the text at the prompt, as a terminal does, and then presses Enter and leaves.
+fn paste(text: Str) {
+  shell = start_command("v", has_terminal: true)
+  press(shell, "", "/>")
+  shell.type_text("\u{1b}[200~{text}\u{1b}[201~\r\u{4}")
+  expect shell.wait_for_exit(1s) == 0
+}
+
+test "lines that are pasted together are separate commands" with scenarios {
+  with_sample(() => {
+    paste("tag plan.md urgent\nrm return.pdf\n")
+    expect ok("stat plan.md") == "/urgent/work/plan.md~4\t5 bytes\n"
+    expect_failure("cat return.pdf", 1, "there's no file 'return.pdf'")
+  })
+}
+
 test "Tab completes tags and names" with scenarios {
   with_sample(() => {
     shell = start_command("v", has_terminal: true)
