@@ -343,6 +343,30 @@ test "lines that are pasted together are separate commands" with scenarios {
   })
 }
 
+table SampleLine | typed: Str {
+  blank          | ""
+  enter          | "cd work"
+  lose_the_way   | "cd nowhere"
+  make           | "put 'a b' \"it's\""
+  tag            | "tag plan.md urgent"
+  delete         | "rm plan.md"
+  mistyped       | "cat"
+  leave          | "exit"
+}
+
+type SampleLines = List<SampleLine> where it.size <= 5
+
+test "pasting lines changes the volume as piping them does" (lines: SampleLines) with scenarios {
+  with_sample(() => {
+    text = lines.map(line => "{line.typed}\n").join("")
+    write_file("piped", read_file_bytes("v") else panic("the volume is missing"))
+    _ = run_command("piped", input: text)
+    paste(text)
+    expect ok("ls") == run_command("piped ls").stdout
+    expect read_file_bytes("v") == read_file_bytes("piped")
+  })
+}
+
 test "Tab completes tags and names" with scenarios {
   with_sample(() => {
     shell = start_command("v", has_terminal: true)
