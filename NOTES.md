@@ -29,6 +29,6 @@
 - Files are listed in the byte order of their names, and then by number. Equally useful tags are in byte order too.
 - On a terminal, a listing has a backslash before each space, quote or backslash in a name, as it's typed. In a pipe, names are exact, and a tab comes before any note.
 - Lines are quoted as in a Unix shell, and `#` is an ordinary character.
-- Lines that are piped in without `batch` are separate changes, and stop at the first failure. A batch that fails prints only its error.
+- Lines that are piped in without `batch` are separate changes, and stop at the first failure. So do lines that are pasted together at the prompt, where a quote may span several. A batch that fails prints only its error.
 - If the disk fails in the last step of a change, the message says that the change may have been saved.
 - A volume whose parts disagree is reported as damaged, even if its checksums are right. If a file's number is above the volume's last one, every change is refused, but files can still be read.

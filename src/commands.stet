@@ -72,6 +72,20 @@ pub fn split_line(line: [u8]) -> List<Text> {
   shlex.split(text.trim_suffix("\r")) else fail Usage { message: "a quote isn't closed" }
 }
 
+// Cuts pasted text into lines. A line break that's quoted or escaped doesn't end one.
+pub fn pasted_lines(text: Str) -> List<[u8]> {
+  var lines = List<[u8]>(), start = 0
+  for at, byte in text.bytes {
+    if byte == '\n' and shlex.split(text[start..at]) is not none {
+      lines.push(text[start..at])
+      start = at + 1
+    }
+  }
+
+  lines.push(text[start..])
+  lines
+}
+
 // Writes a name as it has to be typed in a line.
 pub fn escape(name: Str) -> Text {
   var escaped = ""

@@ -33,7 +33,9 @@ fn run_prompt(path: Path, edit current: Session) -> Next {
     }
 
     match answer {
-      :text(line) => if run_typed_line(path, edit current, line) is :stop { return :stop }
+      :text(entered) => {
+        if run_typed(path, edit current, commands.pasted_lines(entered)) is :stop { return :stop }
+      }
       :interrupted => {}
       :eof => return :stop
     }
@@ -66,7 +68,7 @@ fn run_plain_lines(path: Path, edit current: Session) {
   while lines.read_line() is some(line) {
     line_number += 1
     next = if Terminal.is_terminal(:input) {
-      run_typed_line(path, edit current, line)
+      run_typed(path, edit current, [line])
     } else {
       run_line(path, edit current, line) catch problem { fail problem.on_line(line_number) }
     }
@@ -75,11 +77,18 @@ fn run_plain_lines(path: Path, edit current: Session) {
   }
 }
 
-fn run_typed_line(path: Path, edit current: Session, line: [u8]) -> Next {
-  run_line(path, edit current, line) catch problem {
-    _ = problem.report()
-    :go_on
+// A failure skips the rest of the lines that were entered together, but doesn't end the session.
+fn run_typed(path: Path, edit current: Session, lines: [[u8]]) -> Next {
+  for line in lines {
+    next = run_line(path, edit current, line) catch problem {
+      _ = problem.report()
+      break
+    }
+
+    if next is :stop { return :stop }
   }
+
+  :go_on
 }
 
 fn run_line(path: Path, edit current: Session, line: [u8]) -> Next {
