@@ -84,6 +84,15 @@ test "another file is neither opened nor replaced" {
   expect create("v") fails io.Error { reason: :exists, .. }
 }
 
+test "an archive with a volume where the header's second copy would be is left alone" {
+  create("v")
+  save("contents")
+  archive = concat([List.filled(header_offsets[1], u8('x')), Fs.files["v"]])
+  Fs.files["v"] = archive
+  expect save("new") fails Damaged { .. }
+  expect Fs.files["v"] == archive
+}
+
 test "a power cut during a commit leaves the old contents or the new" {
   create("v")
   save("first")
