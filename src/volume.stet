@@ -75,6 +75,9 @@ pub fn open(path: Path, access: Access) -> Volume {
     access is :changing and last decode_header returned header and end == header.end
   }
 
+  // A lone header could be part of some other file, so it isn't copied until its root is found.
+  claim before publish(_, header) { read_image(extent: header.root) returned _ }
+
   image = if access is :changing { io.open_to_write(path, create: false) } else { io.open(path) }
   image.lock(shared: access is :reading)
 
