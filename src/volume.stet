@@ -90,7 +90,10 @@ pub fn open(path: Path, access: Access) -> Volume {
 
   if access is :changing {
     // After an interrupted commit, one copy may refer to blocks that are about to be reused.
-    if copies.any(block => block != newest) { publish(image, header) }
+    if copies.any(block => block != newest) {
+      _ = read_image(image, header.root, header.end)
+      publish(image, header)
+    }
 
     // If a sync failed as the image grew, the system may never save what's written to that part.
     cut_at(image, header.end)
