@@ -273,6 +273,16 @@ test "each line of a batch sees the lines before it" with scenarios {
   })
 }
 
+test "TEXT is stored as it was given in a line" with scenarios {
+  // The system's arguments use this private character to stand for a byte that isn't UTF-8.
+  text = "a\u{10feff}b"
+  with_empty_volume(() => {
+    _ = ok(each("batch", ""), input: "put one {text}\nput two old\nwrite two '{text}'\n")
+    expect ok("cat one") == "{text}\n"
+    expect ok("cat two") == "{text}\n"
+  })
+}
+
 table BadLine | line: Str    | exit_code: u8 | message: Str {
   unknown_tag | "cd nowhere" | 1             | "no file has the tag 'nowhere'"
   open_quote  | "put a 'b"   | 2             | "a quote isn't closed"
