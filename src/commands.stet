@@ -101,6 +101,11 @@ pub fn escape(name: Str) -> Text {
 pub fn parse_typed(words: [Text]) -> Command {
   require not words.is_empty()
 
+  // What's stored is the TEXT that was typed, and a line break.
+  claim if succeeds and result is :put(_, contents) | :write(_, contents) {
+    words.size == 3 and contents == concat([words[2], "\n"])
+  }
+
   parse(words, () => fail Usage { message: "usage here: {words[0]} FILE TEXT" })
 }
 
