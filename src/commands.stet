@@ -37,7 +37,8 @@ table Verb | operands: Str | summary: Str {
 
 pub data Usage { message: Text }
 
-// `input` supplies a file's contents, if the command has no TEXT.
+// The words are spelled as a program's arguments are, with an escape for each byte that isn't
+// UTF-8. `input` supplies a file's contents, if the command has no TEXT.
 pub fn parse<E>(words: [Text], input: fn() -> List<u8> fails E) -> Command {
   require not words.is_empty()
 
@@ -106,7 +107,8 @@ pub fn parse_typed(words: [Text]) -> Command {
     words.size == 3 and contents == concat([words[2], "\n"])
   }
 
-  parse(words, () => fail Usage { message: "usage here: {words[0]} FILE TEXT" })
+  arguments = words.map(word => system.decode_file_name(word))
+  parse(arguments, () => fail Usage { message: "usage here: {words[0]} FILE TEXT" })
 }
 
 fn line_of(text: Str) -> List<u8> { concat([system.raw_name_bytes(text), "\n"]) }
