@@ -27,6 +27,12 @@ expect_exit 0 "$PROGRAM" v put trip/2026/photo.jpg < photo
 expect_exit 0 "$PROGRAM" v cat backup/copy.jpg
 cmp photo out
 
+# A batch prints after it's saved, so it has to say so if its output is lost.
+printf 'put once text\nls\n' > lines
+expect_exit 3 sh -c '"$PROGRAM" v batch < lines >&-'
+expect_text err 'Any changes were saved'
+expect_exit 0 "$PROGRAM" v cat once
+
 expect_exit 1 "$PROGRAM" v cat missing
 expect_text err "there's no file 'missing'"
 
