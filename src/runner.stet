@@ -14,6 +14,9 @@ pub fn run(path: Path, edit current: Session, command: Command) {
   claim before store.Store.commit(_) { Session.run returned _ and Session.run never failed }
   claim if succeeds and command.access() is :changing { store.Store.commit returned _ }
 
+  // A change that's been saved is never reported as a plain failure.
+  claim if fails io.Error(_) { store.Store.commit never returned _ }
+
   {
     var files = store.open(path, command.access())
     current.run(edit files, command)
@@ -32,6 +35,7 @@ pub fn run_batch(path: Path, lines: [u8]) {
   claim before Session.run(_, _, _) { store.Store.commit never called }
   claim before print_output(_) { store.Store.commit returned _ }
   claim if succeeds { store.Store.commit returned _ }
+  claim if fails io.Error(_) { store.Store.commit never returned _ }
 
   var files = store.open(path, :changing), current = new_session(), line_number = 0
   for line in lines.split('\n') {
