@@ -31,4 +31,5 @@
 - Lines are quoted as in a Unix shell, and `#` is an ordinary character.
 - Lines that are piped in without `batch` are separate changes, and stop at the first failure. So do lines that are pasted together at the prompt, where a quote may span several. A batch that fails prints only its error.
 - If the disk fails in the last step of a change, the message says that the change may have been saved.
+- A batch prints after it's saved. If its output can't be written, it exits with 3 and says that its changes were saved. If the reader closes the pipe, it exits quietly with 141, and they're saved too.
 - A volume whose parts disagree is reported as damaged, even if its checksums are right. If a file's number is above the volume's last one, every change is refused, but files can still be read.

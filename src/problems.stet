@@ -44,6 +44,9 @@ pub fn explained(
   }
 }
 
+// Output is printed after its change is committed, so the change mustn't be tried again.
+pub fn unprinted(cause: io.Error) -> Problem { problem(faulty, "{cause}. Any changes were saved") }
+
 pub fn terminal_failed() -> Problem { problem(faulty, "the terminal can't be used") }
 
 fn problem(exit_code: u8, message: Str) -> Problem { Problem { exit_code, message } }

@@ -23,7 +23,10 @@ pub fn run(path: Path, edit current: Session, command: Command) {
     if command.access() is :changing { files.commit() }
   }
 
-  print_output(edit current)
+  print_output(edit current) catch cause {
+    if command.access() is :changing { fail problems.unprinted(cause) }
+    fail cause
+  }
 }
 
 // Runs a command from each line, as one change. If any of them fails, none has any effect.
@@ -49,7 +52,7 @@ pub fn run_batch(path: Path, lines: [u8]) {
   }
 
   files.commit()
-  print_output(edit current)
+  print_output(edit current) catch cause { fail problems.unprinted(cause) }
 }
 
 fn print_output(edit current: Session) {
