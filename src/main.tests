@@ -98,6 +98,15 @@ test "a path that doesn't pick out one file is refused" with scenarios {
   })
 }
 
+test "a NUL after a file's name is a bad name, and not damage" with scenarios {
+  with_sample(() => {
+    expect run_command("v batch", input: "{each("cat", "rm")} plan.md\u{0}\n") == CommandResult {
+      exit_code: 1,
+      stderr: "tagfs: line 1: 'plan.md\\x00' can't be a name or a tag\n",
+    }
+  })
+}
+
 test "wrong commands and wrong volumes are reported" with scenarios {
   with_sample(() => {
     expect_failure("dance", 2, "there's no command 'dance'. Try 'help'")
