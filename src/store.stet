@@ -287,9 +287,10 @@ pub proof fn record_keys_differ(a: FileId, b: FileId) {
   claim (record_key(a) == record_key(b)) == (a == b)
 }
 
-fn name_prefix(name: Str) -> List<u8> { concat(["n", name, [0]]) }
+// A Name has no NUL, so this is the start of just its own keys.
+fn name_prefix(name: Name) -> List<u8> { concat(["n", name, [0]]) }
 
-fn name_key(name: Str, id: FileId) -> List<u8> { concat([name_prefix(name), id.be_bytes()]) }
+fn name_key(name: Name, id: FileId) -> List<u8> { concat([name_prefix(name), id.be_bytes()]) }
 
 fn id_in(end_of_key: [u8]) -> FileId {
   if end_of_key.size == 4 and end_of_key.be32(0) is some(id) { return id }
