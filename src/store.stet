@@ -130,11 +130,12 @@ pub fn Store.find(self, tags: Tags, label: Label) -> List<Record> {
     }
   }
 
+  name = Name.of(label.name) else return []
   var ids = List<FileId>()
   if label.id is some(id) {
-    @index.look_up(@disk, [name_key(label.name, id)], (_, _) => ids.push(id))
+    @index.look_up(@disk, [name_key(name, id)], (_, _) => ids.push(id))
   } else {
-    @index.each_with_prefix(@disk, name_prefix(label.name), (rest, _) => ids.push(id_in(rest)))
+    @index.each_with_prefix(@disk, name_prefix(name), (rest, _) => ids.push(id_in(rest)))
   }
 
   var found = List<Record>()
