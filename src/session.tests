@@ -1,6 +1,7 @@
 // Compares the commands with a plain list of files, written from the spec's words.
 import random
 import system { FakeDisk }
+import ./format
 import ./problems
 import ./tree { Tree }
 import ./volume
@@ -241,4 +242,29 @@ test "a forged volume never gives wrong bytes, and works if it passes its check"
     _ = attempt(change)
     expect not is_sound or attempt("check") is not none
   }
+}
+
+// How much work a batch made for the disk.
+data Work { reads: Int, added_blocks: Int }
+
+fn work_of(lines: [Text]) -> Work {
+  reads = Disk.read_at.calls.size
+  size = Fs.files["v"].size
+  var files = store.open("v", :changing), current = Session(:tabs)
+  for line in lines {
+    current.run(edit files, commands.parse_typed(commands.split_line(line)))
+  }
+
+  files.commit()
+  Work {
+    reads: Disk.read_at.calls.size - reads,
+    added_blocks: (Fs.files["v"].size - size) / format.block_size,
+  }
+}
+
+test "a batch of moves doesn't rewrite the destination's list for each one" {
+  volume.create("v")
+  _ = work_of(["put done/first text"] + List.filled_by(200, n => "put inbox/{n} text"))
+  slash = each("/", "")
+  expect work_of(List.filled_by(200, n => "mv inbox/{n} done{slash}")).added_blocks < 30
 }
