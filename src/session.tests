@@ -268,3 +268,23 @@ test "a batch of moves doesn't rewrite the destination's list for each one" {
   slash = each("/", "")
   expect work_of(List.filled_by(200, n => "mv inbox/{n} done{slash}")).added_blocks < 30
 }
+
+test "a batch that lists nothing adds only a few blocks, however long it is" (seed: u64) {
+  volume.create("v")
+  _ = work_of(["put a/b/c/anchor text"] + List.filled_by(20, n => "put {n} text"))
+
+  var rng = random.new(seed), lines = List<Text>()
+  for _ in 0..100 {
+    file = rng.below(20)
+    from = pick(edit rng, ["a", "b", "c"])
+    to = pick(edit rng, ["a", "b", "c"])
+    lines.push("tag /{file} {from}")
+    lines.append(match rng.below(3) {
+      0 => ["mv /{from}/{file} /{to}"]
+      1 => ["untag /{file} {from}", "cd /{to}", "cd /"]
+      else => ["cd /{from}", "rename {file} {file}", "cd /"]
+    })
+  }
+
+  expect work_of(lines).added_blocks < 15
+}
