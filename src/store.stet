@@ -29,6 +29,10 @@ pub type Store {
 
   // Changes wait here until their list is needed, so a block is rewritten once for all of them.
   pending: Map<Name, List<Change>> = Map(),
+
+  // How many files have each tag that's been asked about, counting the pending changes. So asking
+  // again doesn't need the list.
+  file_counts: Map<Name, Int> = Map(),
 }
 
 pub fn open(path: Path, access: volume.Access) -> Store {
@@ -103,17 +107,27 @@ pub fn Store.intersect(edit self, tags: Tags) -> Intersection {
       and every tag in tags { Store.update_list(tag: tag) returned _ }
   }
 
-  @expect_known(tags)
   var loaded = List<tag_lists.SkipTable>()
-  for tag in tags { loaded.push(tag_lists.skip_table(@index, @disk, tag)) }
+  for tag in tags {
+    @update_list(tag)
+    table = tag_lists.skip_table(@index, @disk, tag)
+    if table.blocks.is_empty() { fail UnknownTag { tag } }
+    loaded.push(table)
+  }
 
   tag_lists.intersect(@disk, loaded)
 }
 
 // A tag exists for as long as some file has it.
-pub fn Store.is_tag(edit self, tag: Name) -> Bool {
+pub fn Store.is_tag(edit self, tag: Name) -> Bool { @file_count(tag) > 0 }
+
+fn Store.file_count(edit self, tag: Name) -> Int {
+  if @file_counts.get(tag) is some(known) { return known }
+
   @update_list(tag)
-  tag_lists.is_used(@index, @disk, tag)
+  count = tag_lists.skip_table(@index, @disk, tag).file_count()
+  @file_counts[tag] = count
+  count
 }
 
 pub fn Store.expect_known(edit self, tags: [Name]) {
@@ -250,6 +264,9 @@ fn Store.note_change(edit self, tag: Name, change: Change) {
   }
 
   @pending.get_or_insert(tag, []).push(change)
+  if edit @file_counts.get(tag) is some(count) {
+    if change.has_tag { count += 1 } else { count -= 1 }
+  }
 }
 
 fn Store.update_list(edit self, tag: Name) {

@@ -104,6 +104,11 @@ fn change_something(edit files: Store, edit model: List<ModelFile>, edit rng: ra
 }
 
 fn expect_same(edit files: Store, model: [ModelFile], tags: Tags) {
+  for tag in tags {
+    count = model.count(each => each.file.tags.has(tag))
+    expect (files.file_count(tag), files.is_tag(tag)) == (count, count > 0)
+  }
+
   if not tags.all(tag => model.any(each => each.file.tags.has(tag))) {
     expect files.files_with(tags) fails UnknownTag { .. }
     return

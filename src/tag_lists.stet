@@ -23,7 +23,7 @@ pub data Intersection { ids: Ids, efforts: List<Effort> }
 
 pub data SkipTable { tag: Name, blocks: Blocks }
 
-fn SkipTable.file_count(self) -> Int { @blocks.sum(block => block.extent.size / 4) }
+pub fn SkipTable.file_count(self) -> Int { @blocks.sum(block => block.extent.size / 4) }
 
 fn SkipTable.spans(self) -> Spans {
   claim every id: FileId { covers(result, id) == has_block_for(@blocks, id) }
@@ -63,17 +63,6 @@ fn key_prefix(tag: Name) -> List<u8> { concat(["t", tag, [0]]) }
 
 fn block_key(tag: Name, block: Block) -> List<u8> {
   concat([key_prefix(tag), block.span.last.be_bytes()])
-}
-
-pub fn is_used(index: Tree, disk: Volume, tag: Name) -> Bool {
-  prefix = key_prefix(tag)
-  var is_found = false
-  index.scan(disk, prefix, (key, _) => {
-    is_found = key.starts_with(prefix)
-    false
-  })
-
-  is_found
 }
 
 pub fn skip_table(index: Tree, disk: Volume, tag: Name) -> SkipTable {

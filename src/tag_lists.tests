@@ -86,7 +86,8 @@ test "the lowest and highest numbers are kept, and the later of two changes coun
 test "a tag isn't confused with a longer one" {
   var lists = fixture()
   lists.add("ab", [1])
-  expect is_used(lists.index, lists.disk, "ab") and not is_used(lists.index, lists.disk, "a")
+  expect skip_table(lists.index, lists.disk, "ab").file_count() > 0
+  expect skip_table(lists.index, lists.disk, "a").blocks.is_empty()
   expect lists.find(["a"]).ids.is_empty()
 }
 
