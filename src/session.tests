@@ -288,3 +288,14 @@ test "a batch that lists nothing adds only a few blocks, however long it is" (se
 
   expect work_of(lines).added_blocks < 15
 }
+
+// Each album has a file of the same name.
+fn make_albums(albums: Size) {
+  volume.create("v")
+  _ = work_of(List.filled_by(albums, n => "put photos/album{n}/cover.jpg {n}"))
+}
+
+test "opening a file doesn't read all the others of its name" {
+  make_albums(3000)
+  expect work_of(["cat album1500/cover.jpg"]).reads < 30
+}
