@@ -299,3 +299,23 @@ test "opening a file doesn't read all the others of its name" {
   make_albums(3000)
   expect work_of(["cat album1500/cover.jpg"]).reads < 30
 }
+
+test "a command needs little more than its folder, whether or not it has the file's number" {
+  make_albums(3000)
+  (verb, operand) = each(
+    ("cat", ""),
+    ("stat", ""),
+    ("write", "text"),
+    ("mv", "photos"),
+    ("tag", "new"),
+    ("untag", "photos"),
+    ("rename", "front.jpg"),
+    ("rm", ""),
+  )
+
+  above = each("", "photos/")
+  listing_reads = work_of(["ls {above}album1000"]).reads
+  numbered_reads = work_of(["{verb} {above}album1000/cover.jpg~1001 {operand}"]).reads
+  expect work_of(["{verb} {above}album2000/cover.jpg {operand}"]).reads
+    < 2 * listing_reads + numbered_reads + 10
+}
