@@ -69,17 +69,17 @@ pub fn Session.run(edit self, edit files: Store, command: Command) {
       (folder, some(name)) = @here.locate(path) else fail Refusal.not_a_file(path)
       files.add(name, folder.tags(), contents)
     }
-    :write(path, contents) => files.set_contents(@file_to_change(files, path), contents)
+    :write(path, contents) => files.set_contents(@file_to_change(edit files, path), contents)
     :mv(path, destination) => {
       target = @here.target(path) else fail Refusal.not_a_file(path)
-      record = @file_to_change(files, path)
+      record = @file_to_change(edit files, path)
       move(edit files, record, from: target.folder, to: @destination(edit files, destination))
     }
     :tag(path, tags) => {
-      move(edit files, @file_to_change(files, path), from: Folder {}, to: folder_of(tags))
+      move(edit files, @file_to_change(edit files, path), from: Folder {}, to: folder_of(tags))
     }
     :untag(path, tags) => {
-      record = @file_to_change(files, path)
+      record = @file_to_change(edit files, path)
       from = folder_of(tags)
       if from.trail.first_where(tag => not record.file.tags.has(tag)) is some(tag) {
         fail Refusal.lacks_tag(path, tag)
@@ -87,8 +87,8 @@ pub fn Session.run(edit self, edit files: Store, command: Command) {
 
       move(edit files, record, from, to: Folder {})
     }
-    :rename(path, name) => files.set_name(@file_to_change(files, path), folders.name_of(name))
-    :rm(path) => files.remove(@file_to_change(files, path))
+    :rename(path, name) => files.set_name(@file_to_change(edit files, path), folders.name_of(name))
+    :rm(path) => files.remove(@file_to_change(edit files, path))
     :explain(path) => @explain(edit files, @here.enter(path))
     :check => {
       totals = files.check()
@@ -215,7 +215,7 @@ fn Session.describe(edit self, record: Record) {
 
 // A command that only reads can also reach a file by its tags alone, if no other file has them all.
 fn Session.file_to_open(self, edit files: Store, path: Str) -> Record {
-  if @find_named(files, path) is some(record) { return record }
+  if @find_named(edit files, path) is some(record) { return record }
 
   tags = @here.enter(path).tags()
   matches = files.files_with(tags) catch store.UnknownTag(_) { fail Refusal.no_such_file(path) }
@@ -228,17 +228,17 @@ fn Session.file_to_open(self, edit files: Store, path: Str) -> Record {
     else fail store.disagreement(only.id)
 }
 
-fn Session.file_to_change(self, files: Store, path: Str) -> Record {
+fn Session.file_to_change(self, edit files: Store, path: Str) -> Record {
   claim if succeeds {
     last Session.find_named(path: named) returned found and named == path and found == result
   }
 
-  if @find_named(files, path) is some(record) { return record }
+  if @find_named(edit files, path) is some(record) { return record }
   if @here.locate(path).1 is none { fail Refusal.not_a_file(path) }
   fail Refusal.no_such_file(path)
 }
 
-fn Session.find_named(self, files: Store, path: Str) -> Record? {
+fn Session.find_named(self, edit files: Store, path: Str) -> Record? {
   claim if succeeds and result is some(record) {
     @here.target(path) is some(target)
       and listing.answers_to(record.file, target.label)

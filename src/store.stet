@@ -137,7 +137,7 @@ pub fn Store.expect_known(edit self, tags: [Name]) {
 }
 
 // The files that have all of the tags and answer to the label.
-pub fn Store.find(self, tags: Tags, label: Label) -> List<Record> {
+pub fn Store.find(edit self, tags: Tags, label: Label) -> List<Record> {
   claim if succeeds {
     every record in result {
       listing.answers_to(record.file, label) and every tag in tags { record.file.tags.has(tag) }
@@ -145,17 +145,57 @@ pub fn Store.find(self, tags: Tags, label: Label) -> List<Record> {
   }
 
   name = Name.of(label.name) else return []
-  var ids = List<FileId>()
-  if label.id is some(id) {
-    @index.look_up(@disk, [name_key(name, id)], (_, _) => ids.push(id))
-  } else {
-    @index.each_with_prefix(@disk, name_prefix(name), (rest, _) => ids.push(id_in(rest)))
-  }
+  ids = if label.id is some(id) { @named_among(name, [id]) } else { @candidates(name, tags) }
 
   var found = List<Record>()
   @each_record_of(ids, record => found.push(record))
   found.retain(record => listing.answers_to(record.file, label) and record.file.is_in(tags))
   found
+}
+
+// Reading this many records costs about as much as entering a small folder.
+const few_records = 8
+
+// Files that have the name, including all of those in the folder. Each will cost a record's read,
+// so if they outnumber the blocks of the folder's shortest list, it's quicker to enter the folder.
+fn Store.candidates(edit self, name: Name, tags: Tags) -> List<FileId> {
+  if tags.is_empty() { return @first_named(name, Int.max_value()) }
+  few = @first_named(name, few_records)
+  if few.size < few_records { return few }
+
+  var shortest = Int.max_value()
+  for tag in tags { shortest = min(shortest, @file_count(tag)) }
+  if shortest <= 0 { return [] }
+
+  block_count = shortest.ceil_div(tag_lists.ids_per_block)
+  if block_count > few_records {
+    named = @first_named(name, block_count)
+    if named.size < block_count { return named }
+  }
+
+  @named_among(name, @intersect(tags).ids)
+}
+
+// The first `limit` files that have the name, or all of them if there are fewer.
+fn Store.first_named(self, name: Name, limit: Int) -> List<FileId> {
+  prefix = name_prefix(name)
+  var ids = List<FileId>()
+  @index.scan(@disk, prefix, (key, _) => {
+    rest = key.strip_prefix(prefix) else return false
+    ids.push(id_in(rest))
+    ids.size < limit
+  })
+
+  ids
+}
+
+fn Store.named_among(self, name: Name, ids: [FileId]) -> List<FileId> {
+  var named = List<FileId>()
+  @index.look_up(@disk, ids.map(id => name_key(name, id)), (key, _) => {
+    named.push(id_in(key.last_items(4)))
+  })
+
+  named
 }
 
 pub fn Store.contents(self, record: Record) -> List<u8> { @disk.read(record.contents) }

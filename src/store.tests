@@ -30,13 +30,36 @@ test "files are found by their tags" {
 }
 
 test "files are found by their labels, within a folder" {
-  files = sample()
+  var files = sample()
   expect files.find([], Label { name: "notes" }).size == 2
   expect files.contents(files.find(["home"], Label { name: "notes" })[0]) == "two".bytes
   expect files.contents(files.find([], Label { name: "notes", id: 1 })[0]) == "one".bytes
   expect files.find(["home"], Label { name: "notes", id: 1 }).is_empty()
   expect files.find([], Label { name: "plan", id: 1 }).is_empty()
   expect files.find([], Label { name: "note" }).is_empty()
+}
+
+test "a name is found in just its folders, however many files share it" {
+  volume.create("v")
+  var files = open("v", :changing)
+  for _ in 0..2000 { files.add("other", ["all"], "") }
+
+  // These are on each side of `few_records`, and of the 16 blocks that the long list has.
+  count = each(7, 8, 9, 15, 16, 17, 200)
+  for n in 0..count {
+    files.add("same", if n == count - 1 { ["all", "last"] } else { ["early"] }, "")
+  }
+
+  same = Label { name: "same" }
+  folders: List<Tags> = [["all"], ["last"], ["all", "last"]]
+  for tags in folders {
+    expect files.find(tags, same).map(record => Int(record.file.id)) == [2000 + count]
+  }
+
+  expect files.find([], same).size == count
+  expect files.find(["early"], same).size == count - 1
+  expect files.find(["all", "early"], same).is_empty()
+  expect files.find(["all", "unknown"], same).is_empty()
 }
 
 test "numbers carry on from the last one, until they run out" {

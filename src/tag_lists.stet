@@ -14,7 +14,7 @@ import ./space { Run }
 import ./tree { Tree }
 import ./volume { Volume }
 
-const ids_per_block = block_size / 4
+pub const ids_per_block = block_size / 4
 
 // How much of one tag's list an intersection had to read.
 pub data Effort { tag: Name, file_count: Int, block_count: Int, blocks_read: Int }
