@@ -31,3 +31,12 @@ test "what's offered depends on the place in the command" {
   expect completed("rename notes~2 n").is_empty()
   expect completed("cat 'it").is_empty()
 }
+
+test "an accent may be typed either way before Tab" {
+  volume.create("v")
+  var files = store.open("v", :changing)
+  files.add("caf\u{e9}s", [], "")
+  files.add("other", ["caf\u{e9} bills"], "")
+  expect offer(edit files, Folder {}, each("cat caf\u{e9}", "cat cafe\u{301}"))
+    == Offer { start: 4, candidates: ["caf\u{e9}\\ bills/", "caf\u{e9}s"] }
+}
