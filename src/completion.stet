@@ -3,6 +3,7 @@ import shlex
 import ./commands
 import ./folders { Folder }
 import ./listing
+import ./names { normalized }
 import ./store { Store }
 
 // Each candidate would replace the text from byte `start` up to the cursor.
@@ -13,7 +14,7 @@ data Word { earlier: List<Text>, folder: Text, prefix: Text, prefix_start: Size 
 
 pub fn offer(edit files: Store, here: Folder, before_cursor: Str) -> Offer? {
   word = try last_word(before_cursor)
-  names = match word.earlier {
+  entries = match word.earlier {
     [] => commands.verbs().map(verb => "{verb} ")
     ["ls" | "cd" | "explain" | "put"] | ["mv", _] => {
       subfolders(files.files_with(here.enter(word.folder).tags()))
@@ -25,7 +26,7 @@ pub fn offer(edit files: Store, here: Folder, before_cursor: Str) -> Offer? {
     else => return none
   }
 
-  fitting = names.filter(name => name.starts_with(word.prefix))
+  fitting = entries.filter(name => name.starts_with(word.prefix))
   Offer {
     start: word.prefix_start,
     candidates: if word.earlier.is_empty() { fitting } else { fitting.map(commands.escape) },
@@ -49,7 +50,7 @@ fn last_word(line: Str) -> Word? {
   Word {
     earlier: try shlex.split(line[..word_start]),
     folder: (try shlex.split(line[word_start..prefix_start])).join(""),
-    prefix: (try shlex.split(line[prefix_start..])).join(""),
+    prefix: normalized((try shlex.split(line[prefix_start..])).join("")),
     prefix_start,
   }
 }

@@ -22,7 +22,7 @@ pub fn is_component(text: Str) -> Bool {
 pub type Tags = List<Name> where every i in 1..it.size { it[i - 1] < it[i] }
 
 // Keyboards can send an accented letter in two ways that look the same, so only one is kept.
-fn normalized(typed: Str) -> Text {
+pub fn normalized(typed: Str) -> Text {
   if typed.is_ascii() { typed } else { unicode.nfc(typed) }
 }
 
