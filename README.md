@@ -63,16 +63,18 @@ It exits with 1 if a command is refused, 2 if it's mistyped, and 3 if the volume
 
 With a million files, a batch that stored them all took 2 s. Opening one, moving one or listing a
 folder of 20 took under 10 ms, and listing them all took 0.8 s and 400 MB. A file is held in memory
-while it's stored or printed.
+while it's stored or printed. Entering a folder reads its tags' whole skip tables, which have an
+entry for every 128 files or so.
 
 ## What's proved
 The numbers are those of the rules in NOTES.md. No proof sees inside the B+ tree or the disk, so
 each one starts from what those return, and ends at what they're given.
 
 **Which files a folder has (1, 7)**
-- Two paths with the same tags, in any order and with any repeats, look up the same set of tags.
+- Two folders with the same tags, in any order and with any repeats, look up the same set of tags.
+  Splitting a typed path into its tags is only tested.
 - Given the tags' skip tables and what their blocks hold, an intersection has exactly the files that
-  are in every list.
+  are in every list. That all of those files then reach the listing is only tested.
 - It reads a block only if some number in the block's range is in range for every list, and no list
   that was read before has ruled it out.
 - Adding, moving or deleting a file queues a change for just the tags that it gains or loses. A
@@ -87,7 +89,7 @@ each one starts from what those return, and ends at what they're given.
 - If the files' numbers differ, then a label that's typed as a path, alone or after a folder, matches
   its own file and no other. That includes the normalizing of accents.
 - A file that's found by its label has that name, any number that was given, and the path's tags.
-  That it's always found is only tested.
+  That every such file is found, and so that an ambiguous name is always refused, is only tested.
 
 **Moves (4)**
 - `mv`, `tag` and `untag` change the tags of the one file that was found for the path, and add,
@@ -103,7 +105,9 @@ each one starts from what those return, and ends at what they're given.
 - The header is replaced only after all that was written has been synced, and each copy of it is
   synced before the other is replaced. The image is locked before it's read.
 - A command or batch that fails before its commit is never committed, and a change that succeeds
-  has been.
+  has been. If its output is lost after that, it isn't reported as a plain I/O error.
+- A `put` or `write` in a line asks to store exactly its TEXT and a line break. That `cat` then
+  gives back those bytes is only tested.
 - Whatever the image holds, no index, sum or conversion in this program's own code can fail, short
   of a 64-bit counter overflowing. Three `panic` calls remain, for things that should never happen.
 
@@ -116,7 +120,8 @@ If one of these fails, the volume is reported as damaged.
 - Every file that's listed in a folder has to have its tags.
 - A change is refused if it would free a block twice, or if a file's number is above the last one.
 
-Only `check` notices a file that's missing from an index, or a block with no owner.
+Only `check` notices a file that's missing from an index, a block with no owner, or a free list that
+claims a block in use. In the last case, a change can overwrite that block.
 
 ## What's only tested
 - The B+ tree: that it finds what was put, leaves other keys alone and loses no block. It's compared
@@ -127,4 +132,7 @@ Only `check` notices a file that's missing from an index, or a block with no own
 - That the order of writes is enough for a change to be made completely or not at all, under
   simulated kills, power cuts and failing disks, and beside another command.
 - That a volume with a corrupt block or a forged entry never gives wrong bytes.
-- Following a path's `.` and `..`, reaching a file by its tags alone, quoting, the prompt and Tab.
+- That a batch of moves doesn't rewrite a list for each one, and that opening a file in a small
+  folder doesn't read all the others of its name.
+- Following a path's `.` and `..`, reaching a file by its tags alone, quoting, printing a listing's
+  rows, the prompt, pasting and Tab.
