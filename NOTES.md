@@ -4,6 +4,10 @@
 - **Which tags does a move take away?** The spec says only that moving changes a file's tags. A file loses the tags of the folder that it was named in, gains those of the destination, and keeps the rest. So `mv /inbox/a /done/` leaves a tag `2026` alone.
 - **Which tags are "useful"?** Every tag that narrows the folder is offered, and those that come closest to halving it are first.
 - **How large is the volume?** The spec gives no size, so it's one image file that grows as needed.
+- **Should a new name be allowed to look like a label?** It is. But after `put report~1`, `rm report~1` deletes file 1 if that's called `report`, and not the new file. Refusing such names would prevent that, and would turn away some real ones, such as `PROGRA~1`.
+- **Should an empty operand be refused?** It means the current folder, so `mv work/a "$UNSET"` takes away the tag `work`.
+- **Should a change check the whole volume first?** It doesn't, since that reads every file. So if a volume has the right checksums but its free list claims a block in use, a change can overwrite a file. Only a forger or a bug could make such a volume.
+- **Should `check` report one damaged copy of the header?** It says `ok`, since a power cut can leave one, and the next change mends it. Likewise, a file with an empty volume exactly 4,096 bytes into it is taken for a torn volume, and a change overwrites it.
 
 ## Rules that must always hold
 1. The order in which I type tags never changes which files I see: I see every file that has them all, and no other.
