@@ -1,12 +1,7 @@
 # Notes
 
 ## Open questions
-- **Which tags does a move take away?** The spec says only that moving changes a file's tags. A file loses the tags of the folder that it was named in, gains those of the destination, and keeps the rest. So `mv /inbox/a /done/` leaves a tag `2026` alone.
-- **Which tags are "useful"?** Every tag that narrows the folder is offered, and those that come closest to halving it are first.
-- **How large is the volume?** The spec gives no size, so it's one image file that grows as needed.
-- **Should a new name be allowed to look like a label?** It is. But after `put report~1`, `rm report~1` deletes file 1 if that's called `report`, and not the new file. Refusing such names would prevent that, and would turn away some real ones, such as `PROGRA~1`.
 - **Should an empty operand be refused?** It means the current folder, so `mv work/a "$UNSET"` takes away the tag `work`.
-- **Should a change check the whole volume first?** It doesn't, since that reads every file. So if a volume has the right checksums but its free list claims a block in use, a change can overwrite a file. Only a forger or a bug could make such a volume.
 - **Should `check` report one damaged copy of the header?** It says `ok`, since a power cut can leave one, and the next change mends it. Likewise, a file with an empty volume exactly 4,096 bytes into it is taken for a torn volume, and a change overwrites it.
 
 ## Rules that must always hold
@@ -21,11 +16,13 @@
 ## Other rules
 - Names and tags are case-sensitive, and the two ways to type an accented letter are the same. They can't be empty, `.` or `..`, or have a slash or a control character.
 - A tag exists while some file has it. Listing or entering an unknown tag is refused, but known tags with no file in common make an empty folder.
+- Every tag that narrows a folder is offered, and those that come closest to halving it are first.
 - `..` drops the last tag that was typed, so it's the one place where order matters. `cd` by itself goes to the root.
+- A move takes away the tags of the folder that the file was named in, adds those of the destination, and keeps the rest. So `mv /inbox/a /done/` leaves a tag `2026` alone.
 - `put` never replaces a file, and neither does `mv` or `rename`. Equal names just get numbers.
 - TEXT is stored with a line break after it. At the prompt and in a batch it's required.
 - A file's number never changes and is never reused, so `name~7` works even where the listing shows the bare name. A volume has 4,294,967,295 numbers.
-- A name that itself ends like a label, such as `draft~2`, is always listed and opened with its own number too, as `draft~2~9`.
+- A name may itself end like a label, such as `draft~2`. It's always listed and opened with its own number too, as `draft~2~9`.
 - If a path's last component is both a file's name there and a tag, `cat` and `stat` take the file. A slash after it means the tag.
 - A command that changes a file needs its name, and never goes by tags alone.
 - If `mv`'s destination ends in a tag that doesn't exist yet, it needs a slash after it, so that `mv a.txt b.txt` doesn't make a tag.
@@ -34,6 +31,8 @@
 - On a terminal, a listing has a backslash before each space, quote or backslash in a name, as it's typed. In a pipe, names are exact, and a tab comes before any note.
 - Lines are quoted as in a Unix shell, and `#` is an ordinary character.
 - Lines that are piped in without `batch` are separate changes, and stop at the first failure. So do lines that are pasted together at the prompt, where a quote may span several. A batch that fails prints only its error.
+- A volume is one image file, which grows as needed.
+- A change doesn't check the whole volume first, since that reads every file. So if a volume has the right checksums but its free list claims a block in use, a change can overwrite a file. Only a forger or a bug could make such a volume.
 - If the disk fails in the last step of a change, the message says that the change may have been saved.
 - A batch prints after it's saved. If its output can't be written, it exits with 3 and says that its changes were saved. If the reader closes the pipe, it exits quietly with 141, and they're saved too.
 - A volume whose parts disagree is reported as damaged, even if its checksums are right. If a file's number is above the volume's last one, every change is refused, but files can still be read.
