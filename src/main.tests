@@ -121,6 +121,17 @@ test "wrong commands and wrong volumes are reported" with scenarios {
   })
 }
 
+test "an archive that holds an empty volume is refused, and left alone" with scenarios {
+  with_empty_volume(() => {
+    // As in a tar whose first file has 3,000 bytes, the volume starts 4,096 bytes in.
+    empty = read_file_bytes("v") else panic("the volume is missing")
+    write_file("v", concat(["first".repeat(1000)[..4096], empty, "third".repeat(12_000)]))
+    for command in ["rm nothing", "put a b", "ls", "cd", "explain", "check", "batch", ""] {
+      expect_failure(command, 3, "that isn't a volume. 'init' makes one")
+    }
+  })
+}
+
 test "moving a file trades the tags in its path, and keeps its others" with scenarios {
   with_sample(() => {
     _ = ok("mv work/notes.txt home")
