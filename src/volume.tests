@@ -1,3 +1,4 @@
+import random
 import system { FakeDisk }
 
 with Fs, Disk, FileInfo, FileControl = FakeDisk.new()
@@ -91,6 +92,59 @@ test "an archive with a volume where the header's second copy would be is left a
   Fs.files["v"] = archive
   expect save("new") fails Damaged { .. }
   expect Fs.files["v"] == archive
+}
+
+fn noise(edit rng: random.Rng, size: Size) -> List<u8> {
+  if rng.below(2) == 0 { return List.filled(size, u8(0)) }
+  List.filled_by(size, _ => u8(rng.below(256)))
+}
+
+test "a file that has any volume inside it, after other bytes, isn't one" (seed: u64) {
+  var rng = random.new(seed)
+  create("v")
+  for _ in 0..rng.below(4) { save(noise(edit rng, rng.below(3) * 3500)) }
+  inner = copy Fs.files["v"]
+
+  for blocks in 1..=17 {
+    other = concat([noise(edit rng, blocks * block_size), inner, noise(edit rng, rng.below(9000))])
+    Fs.files["v"] = other
+    expect load() fails NotAVolume {}
+    expect save("new") fails NotAVolume {}
+    expect Fs.files["v"] == other
+  }
+}
+
+test "a volume opens if any change to it tears either header's whole page" (seed: u64) {
+  var rng = random.new(seed), contents = List<u8>()
+  create("v")
+  for _ in 0..3 {
+    // The change has written its blocks, and neither copy of the header has been replaced yet.
+    {
+      var disk = open("v", :changing)
+      _ = disk.write(noise(edit rng, rng.below(9000)))
+      disk.flush()
+    }
+
+    at = header_offsets[rng.below(2)]
+    torn = noise(edit rng, (1 + rng.below(8)) * block_size)
+    Fs.files["v"][at..][..torn.size].copy_from(torn)
+    expect load() == contents
+
+    contents = noise(edit rng, 1 + rng.below(9000))
+    save(contents)
+    expect load() == contents
+  }
+}
+
+test "a power cut during the first change leaves an empty volume or the new one" {
+  create("v")
+  Disk.garbles_torn_writes = true
+  Disk.power_loss_after = each(0..8)
+  save("new") catch _ {}
+  Disk.restart(each(0..40))
+  expect load().is_empty() or load() == "new".bytes
+  save("next")
+  expect load() == "next".bytes
 }
 
 test "a power cut during a commit leaves the old contents or the new" {
