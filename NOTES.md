@@ -2,7 +2,7 @@
 
 ## Open questions
 - **Should an empty operand be refused?** It means the current folder, so `mv work/a "$UNSET"` takes away the tag `work`.
-- **Should `check` report one damaged copy of the header?** It says `ok`, since a power cut can leave one, and the next change mends it. Likewise, a file with an empty volume exactly 4,096 bytes into it is taken for a torn volume, and a change overwrites it.
+- **Should `check` report one damaged copy of the header?** It says `ok`, since a power cut can leave one, and the next change mends it.
 
 ## Rules that must always hold
 1. The order in which I type tags never changes which files I see: I see every file that has them all, and no other.
@@ -12,6 +12,7 @@
 5. I get back the bytes that I stored, or I'm told that the volume is damaged.
 6. A command happens completely or not at all, even if the power fails or another command runs beside it.
 7. A list block that can't hold a match isn't read.
+8. A file that isn't a volume is never changed, within the limit that README.md gives.
 
 ## Other rules
 - Names and tags are case-sensitive, and the two ways to type an accented letter are the same. They can't be empty, `.` or `..`, or have a slash or a control character.

@@ -51,6 +51,15 @@ completion.
 
 It exits with 1 if a command is refused, 2 if it's mistyped, and 3 if the volume can't be used.
 
+A file that isn't a volume is refused, and left as it was. A volume has its header at byte 0 and a
+copy at byte 4,096. If a file has only the copy, it's taken for a volume whose first header was torn,
+unless the same header comes again at byte 8,192, as it does when a volume is inside an archive. That
+rule has limits:
+- A file that begins with a volume is one, and a command that may change it cuts off what follows.
+- So is a file that has, at byte 4,096, an empty volume whose own second header is damaged or missing.
+- If a volume's first change stores another empty volume, and a power cut tears the first header,
+  it's refused. It had no files yet, so make a new one.
+
 ## How it works
 - The volume has 512-byte blocks, and checksums on all that's stored. A change goes to free blocks,
   and takes effect when the header is replaced (src/volume.stet, src/space.stet).
@@ -131,6 +140,7 @@ claims a block in use. In the last case, a change can overwrite that block.
   files, and the built program is compared with awk on 200,000 files.
 - That the order of writes is enough for a change to be made completely or not at all, under
   simulated kills, power cuts and failing disks, and beside another command.
+- That a file with a volume inside it is left alone (8).
 - That a volume with a corrupt block or a forged entry never gives wrong bytes.
 - That a batch of moves doesn't rewrite a list for each one, and that opening a file in a small
   folder doesn't read all the others of its name.

@@ -85,6 +85,7 @@ pub fn open(path: Path, access: Access) -> Volume {
   copies = header_offsets.filter_map(at => image.read_exact(at, block_size))
   if not copies.any(block => block.starts_with(magic)) { fail NotAVolume {} }
   newest = copies.first_where(is_intact) else fail format.malformed("the header")
+  if copies.first() != newest and is_repeated(image, newest) { fail NotAVolume {} }
   header = decode_header(newest)
   if image.size() / block_size < header.end { fail Damaged { problem: "the image is cut short" } }
 
@@ -101,6 +102,12 @@ pub fn open(path: Path, access: Access) -> Volume {
 
   space = decode_space(read_image(image, header.free_list, header.end), header.end)
   Volume { image, header, space, committed: proof_only(space) }
+}
+
+// Whether what seems to be the header's second copy is followed by a second copy of its own. Then
+// it's the start of a volume that's inside some other file, such as an archive.
+fn is_repeated(image: io.File, second_copy: [u8]) -> Bool {
+  image.read_exact(2 * header_offsets[1], block_size) is some(block) and block == second_copy
 }
 
 pub fn Volume.read(self, extent: Extent) -> List<u8> {

@@ -90,8 +90,23 @@ test "an archive with a volume where the header's second copy would be is left a
   save("contents")
   archive = concat([List.filled(header_offsets[1], u8('x')), Fs.files["v"]])
   Fs.files["v"] = archive
-  expect save("new") fails Damaged { .. }
+  expect save("new") fails NotAVolume {}
   expect Fs.files["v"] == archive
+
+  // If that volume has lost its own second copy, it's the missing root that gives it away.
+  Fs.files["v"][2 * header_offsets[1]] ^= 1
+  damaged = copy Fs.files["v"]
+  expect save("new") fails Damaged { .. }
+  expect Fs.files["v"] == damaged
+}
+
+test "a volume that stores an empty one still opens with either copy of its header" {
+  create("v")
+  empty = copy Fs.files["v"]
+  save(empty)
+  at = each(header_offsets)
+  Fs.files["v"][at] ^= 1
+  expect load() == empty
 }
 
 fn noise(edit rng: random.Rng, size: Size) -> List<u8> {
