@@ -181,6 +181,24 @@ test "a change that may not be what was meant is refused" with scenarios {
   })
 }
 
+test "a word that's one file's label and another's name is refused" with scenarios {
+  with_empty_volume(() => {
+    _ = ok("put work/report real")
+    _ = ok("put work/report~1 backup")
+    expect ok("ls work") == "report\nreport~1~2\n"
+    expect_failure("rm work/report~1", 1, "'work/report~1' matches 2 files: report, report~1~2")
+
+    // The root's listing now shows that word, but the listing of work still doesn't.
+    _ = ok("put home/report other")
+    expect ok("ls")
+      == "home/\t1 file\nwork/\t2 files\n"
+        + "report~1\tin work\nreport~3\tin home\nreport~1~2\tin work\n"
+    expect ok("cat report~1") == "real\n"
+    expect ok("cat work/report~1~2") == "backup\n"
+    expect_failure("cat work/report~1", 1, "'work/report~1' matches 2 files: report, report~1~2")
+  })
+}
+
 test "explain says which lists were read, shortest first" with scenarios {
   with_sample(() => {
     expect ok("explain work/home")
