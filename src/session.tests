@@ -128,6 +128,65 @@ test "every folder agrees with a plain list of files, after any commands" (seed:
   }
 }
 
+// Each command that looks for a file, with its other operands.
+const file_commands: List<List<Text>> = [
+  ["cat"],
+  ["stat"],
+  ["write", "text"],
+  ["mv", "/"],
+  ["tag", "b"],
+  ["untag", "a"],
+  ["rename", "o"],
+  ["rm"],
+]
+
+// Whether the word is the file's whole name, or that name and its number.
+fn could_mean(word: Str, file: ModelFile) -> Bool {
+  typed = word.replace("e\u{301}", "\u{e9}")
+  number = file.contents.trim()
+  ["", "~{number}", "~0{number}"].any(suffix => typed == file.name + suffix)
+}
+
+test "a word opens the file that it's listed for, or else never one of two" (seed: u64) {
+  volume.create("v")
+  var rng = random.new(seed), model = List<ModelFile>()
+  (name, typed_name) = if rng.below(2) == 0 { ("n", "n") } else { ("\u{e9}", "e\u{301}") }
+  suffixes: List<Text> = ["", "", "", "~1", "~1", "~2", "~3", "~01", "~1~2", "~1~3", "~2~1"]
+  for number in 1..=2 + rng.below(6) {
+    file = ModelFile {
+      name: name + pick(edit rng, suffixes),
+      tags: Set.of(some_of(edit rng, ["a", "b"])),
+      contents: "{number}\n",
+    }
+
+    _ = run(["put", path(file.tags.keys(), file.name), "{number}"])
+    model.push(file)
+  }
+
+  tags = some_of(edit rng, model[0].tags.keys())
+  inside = model.filter(file => tags.all(tag => file.tags.has(tag)))
+  listed = Map.of(labels_in(tags), label => (run(["cat", path(tags, label)]), label))
+  expect listed.keys().sorted() == inside.map(file => file.contents)
+
+  for suffix in suffixes {
+    word = typed_name + suffix
+    typed = path(tags, word)
+    meant = inside.filter(file => could_mean(word, file))
+    if inside.first_where(file => listed[file.contents] == name + suffix) is some(file) {
+      expect could_mean(word, file) and run(["cat", typed]) == file.contents
+    } else if meant.size > 1 {
+      labels = meant.sorted_by(file => file.name[..]).map(file => listed[file.contents])
+      for command in file_commands {
+        expect run([command[0], typed] + command[1..]) fails Refusal.ambiguous(typed, labels)
+      }
+    } else if meant is [only] and only.name != name + suffix {
+      expect run(["cat", typed]) == only.contents
+    } else {
+      expect run(["cat", typed]) fails Refusal.no_such_file(typed)
+    }
+  }
+}
+
 // Characters that a line, a label, a terminal or the normalizing of accents treats specially.
 const awkward: List<Text> = [
   "e",
