@@ -7,7 +7,7 @@
 ## Rules that must always hold
 1. The order in which I type tags never changes which files I see: I see every file that has them all, and no other.
 2. A tag is offered as a subfolder exactly when some of the files here have it, and not all of them.
-3. Every name in a listing opens exactly one file, the one that it was listed for.
+3. Every name in a listing opens exactly one file, the one that it was listed for. Any other name that could mean two files changes neither.
 4. Moving a file changes only its tags, and only those that I named.
 5. I get back the bytes that I stored, or I'm told that the volume is damaged.
 6. A command happens completely or not at all, even if the power fails or another command runs beside it.
@@ -22,8 +22,9 @@
 - A move takes away the tags of the folder that the file was named in, adds those of the destination, and keeps the rest. So `mv /inbox/a /done/` leaves a tag `2026` alone.
 - `put` never replaces a file, and neither does `mv` or `rename`. Equal names just get numbers.
 - TEXT is stored with a line break after it. At the prompt and in a batch it's required.
-- A file's number never changes and is never reused, so `name~7` works even where the listing shows the bare name. A volume has 4,294,967,295 numbers.
+- A file's number never changes and is never reused, so `name~7` works even where the listing shows the bare name, unless that's another file's name there. A volume has 4,294,967,295 numbers.
 - A name may itself end like a label, such as `draft~2`. It's always listed and opened with its own number too, as `draft~2~9`.
+- If a path's last component is one file's label and another's whole name, both in that folder, it's refused with their listed names. But if that folder's listing shows that very word, it means the file that it's listed for.
 - If a path's last component is both a file's name there and a tag, `cat` and `stat` take the file. A slash after it means the tag.
 - A command that changes a file needs its name, and never goes by tags alone.
 - If `mv`'s destination ends in a tag that doesn't exist yet, it needs a slash after it, so that `mv a.txt b.txt` doesn't make a tag.

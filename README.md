@@ -31,8 +31,8 @@ work: 2 files, read 1 of 1 block
 ```
 
 `2026/` isn't offered, because every file has it, but you can still type it. Equal names get their
-files' numbers. `./tagfs my.vol` by itself gives a prompt, with a current folder, history and Tab
-completion.
+files' numbers. A word that could mean two files is refused, unless the listing shows it for one of
+them. `./tagfs my.vol` by itself gives a prompt, with a current folder, history and Tab completion.
 
 | Command | What it does |
 |-|-|
@@ -140,6 +140,7 @@ claims a block in use. In the last case, a change can overwrite that block.
   files, and the built program is compared with awk on 200,000 files.
 - That the order of writes is enough for a change to be made completely or not at all, under
   simulated kills, power cuts and failing disks, and beside another command.
+- That a word that's one file's label and another's name is refused, unless it's listed (3).
 - That a file with a volume inside it is left alone (8).
 - That a volume with a corrupt block or a forged entry never gives wrong bytes.
 - That a batch of moves doesn't rewrite a list for each one, and that opening a file in a small

@@ -142,7 +142,7 @@ fn shared_names(files: [File]) -> Set<Name> {
   shared
 }
 
-fn label(file: File, is_shared: Bool) -> Text {
+pub fn label(file: File, is_shared: Bool) -> Text {
   claim names.parse_label(result).name == file.name
   claim names.parse_label(result).id == file.id
     or (not is_shared and names.parse_label(result).id is none)

@@ -246,15 +246,44 @@ fn Session.find_named(self, edit files: Store, path: Str) -> Record? {
   }
 
   // A path that several files answer to opens none of them.
-  claim if succeeds {
-    every Store.find returned found { found.size == Int(result is not none) }
+  claim if succeeds and @here.target(path) is some(target) {
+    any Store.find(_, tags, label) returned found {
+      tags == target.folder.tags()
+        and label == target.label
+        and found.size == Int(result is not none)
+    }
   }
 
   target = try @here.target(path)
-  var found = files.find(target.folder.tags(), target.label)
+  tags = target.folder.tags()
+  var found = files.find(tags, target.label)
   if found.size > 1 {
     fail Refusal.ambiguous(path, listing.labels(found.map(record => record.file)))
   }
 
-  found.pop()
+  record = try found.pop()
+  if target.label.id is not none and @here.locate(path).1 is some(word) {
+    expect_one_meaning(edit files, path, tags, word, labeled: record.file)
+  }
+
+  record
+}
+
+// A word such as "report~1" can be one file's label and another's whole name. It then means
+// neither, unless the folder's listing shows it for the first.
+fn expect_one_meaning(
+  edit files: Store,
+  path: Str,
+  tags: names.Tags,
+  word: Str,
+  labeled: listing.File,
+) {
+  rivals = files.find(tags, names.Label { name: word }).map(record => record.file)
+  if rivals.is_empty() { return }
+
+  namesakes = files.find(tags, names.Label { name: labeled.name })
+  listed = listing.label(labeled, is_shared: namesakes.size > 1)
+  if listed != word {
+    fail Refusal.ambiguous(path, [listed] + listing.labels(rivals))
+  }
 }

@@ -172,14 +172,17 @@ test "a word opens the file that it's listed for, or else never one of two" (see
     word = typed_name + suffix
     typed = path(tags, word)
     meant = inside.filter(file => could_mean(word, file))
+
+    // A name that ends like a label needs its own number, so by itself it finds nothing.
+    finds_any = meant.any(file => file.name != name + suffix or suffix.is_empty())
     if inside.first_where(file => listed[file.contents] == name + suffix) is some(file) {
       expect could_mean(word, file) and run(["cat", typed]) == file.contents
-    } else if meant.size > 1 {
+    } else if finds_any and meant.size > 1 {
       labels = meant.sorted_by(file => file.name[..]).map(file => listed[file.contents])
       for command in file_commands {
         expect run([command[0], typed] + command[1..]) fails Refusal.ambiguous(typed, labels)
       }
-    } else if meant is [only] and only.name != name + suffix {
+    } else if finds_any and meant is [only] {
       expect run(["cat", typed]) == only.contents
     } else {
       expect run(["cat", typed]) fails Refusal.no_such_file(typed)
