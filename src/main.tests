@@ -199,6 +199,16 @@ test "a word that's one file's label and another's name is refused" with scenari
   })
 }
 
+test "an empty path is refused, but an empty TEXT and a dot aren't" with scenarios {
+  with_sample(() => {
+    expect_failure("mv work/plan.md ''", 1, "the path is empty")
+    _ = ok("write work/plan.md ''")
+    expect ok("stat plan.md") == "/work/plan.md~4\t1 byte\n"
+    _ = ok("mv work/plan.md .")
+    expect ok("stat plan.md") == "/plan.md~4\t1 byte\n"
+  })
+}
+
 test "explain says which lists were read, shortest first" with scenarios {
   with_sample(() => {
     expect ok("explain work/home")
