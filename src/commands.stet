@@ -4,19 +4,22 @@ import system
 import unicode
 import ./volume { Access }
 
+// An empty path is most likely a variable that isn't set, so no command can be given one.
+pub type TypedPath = Text where not it.is_empty()
+
 pub type Command =
-  | ls(folder: Text)
-  | cd(folder: Text)
-  | cat(file: Text)
-  | stat(file: Text)
-  | put(file: Text, contents: List<u8>)
-  | write(file: Text, contents: List<u8>)
-  | mv(file: Text, folder: Text)
-  | tag(file: Text, tags: List<Text>)
-  | untag(file: Text, tags: List<Text>)
-  | rename(file: Text, name: Text)
-  | rm(file: Text)
-  | explain(folder: Text)
+  | ls(folder: TypedPath)
+  | cd(folder: TypedPath)
+  | cat(file: TypedPath)
+  | stat(file: TypedPath)
+  | put(file: TypedPath, contents: List<u8>)
+  | write(file: TypedPath, contents: List<u8>)
+  | mv(file: TypedPath, folder: TypedPath)
+  | tag(file: TypedPath, tags: List<Text>)
+  | untag(file: TypedPath, tags: List<Text>)
+  | rename(file: TypedPath, name: Text)
+  | rm(file: TypedPath)
+  | explain(folder: TypedPath)
   | check
 
 table Verb | operands: Str | summary: Str {
