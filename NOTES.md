@@ -1,7 +1,6 @@
 # Notes
 
 ## Open questions
-- **Should an empty operand be refused?** It means the current folder, so `mv work/a "$UNSET"` takes away the tag `work`.
 - **Should `check` report one damaged copy of the header?** It says `ok`, since a power cut can leave one, and the next change mends it.
 
 ## Rules that must always hold
@@ -18,6 +17,7 @@
 - Names and tags are case-sensitive, and the two ways to type an accented letter are the same. They can't be empty, `.` or `..`, or have a slash or a control character.
 - A tag exists while some file has it. Listing or entering an unknown tag is refused, but known tags with no file in common make an empty folder.
 - Every tag that narrows a folder is offered, and those that come closest to halving it are first.
+- An empty path is refused, but an empty TEXT isn't. The current folder is `.`.
 - `..` drops the last tag that was typed, so it's the one place where order matters. `cd` by itself goes to the root.
 - A move takes away the tags of the folder that the file was named in, adds those of the destination, and keeps the rest. So `mv /inbox/a /done/` leaves a tag `2026` alone.
 - `put` never replaces a file, and neither does `mv` or `rename`. Equal names just get numbers.

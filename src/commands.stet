@@ -40,6 +40,8 @@ table Verb | operands: Str | summary: Str {
 
 pub data Usage { message: Text }
 
+pub type EmptyPath {}
+
 // The words are spelled as a program's arguments are, with an escape for each byte that isn't
 // UTF-8. `input` supplies a file's contents, if the command has no TEXT.
 pub fn parse<E>(words: [Text], input: fn() -> List<u8> fails E) -> Command {
@@ -49,26 +51,28 @@ pub fn parse<E>(words: [Text], input: fn() -> List<u8> fails E) -> Command {
     else fail Usage { message: "there's no command '{words[0]}'. Try 'help'" }
   match (verb, words[1..]) {
     (:ls, []) => :ls(".")
-    (:ls, [folder]) => :ls(folder)
+    (:ls, [folder]) => :ls(path(folder))
     (:cd, []) => :cd("/")
-    (:cd, [folder]) => :cd(folder)
-    (:cat, [file]) => :cat(file)
-    (:stat, [file]) => :stat(file)
-    (:put, [file]) => :put(file, input())
-    (:put, [file, text]) => :put(file, line_of(text))
-    (:write, [file]) => :write(file, input())
-    (:write, [file, text]) => :write(file, line_of(text))
-    (:mv, [file, folder]) => :mv(file, folder)
-    (:tag, [file, _, ..]) => :tag(file, words[2..])
-    (:untag, [file, _, ..]) => :untag(file, words[2..])
-    (:rename, [file, name]) => :rename(file, name)
-    (:rm, [file]) => :rm(file)
+    (:cd, [folder]) => :cd(path(folder))
+    (:cat, [file]) => :cat(path(file))
+    (:stat, [file]) => :stat(path(file))
+    (:put, [file]) => :put(path(file), input())
+    (:put, [file, text]) => :put(path(file), line_of(text))
+    (:write, [file]) => :write(path(file), input())
+    (:write, [file, text]) => :write(path(file), line_of(text))
+    (:mv, [file, folder]) => :mv(path(file), path(folder))
+    (:tag, [file, _, ..]) => :tag(path(file), words[2..])
+    (:untag, [file, _, ..]) => :untag(path(file), words[2..])
+    (:rename, [file, name]) => :rename(path(file), name)
+    (:rm, [file]) => :rm(path(file))
     (:explain, []) => :explain(".")
-    (:explain, [folder]) => :explain(folder)
+    (:explain, [folder]) => :explain(path(folder))
     (:check, []) => :check
     else => fail Usage { message: "usage: {verb.name} {verb.operands}".trim_end() }
   }
 }
+
+fn path(word: Text) -> TypedPath { TypedPath.of(word) else fail EmptyPath {} }
 
 // Splits a line into words, which are quoted as in a Unix shell.
 pub fn split_line(line: [u8]) -> List<Text> {

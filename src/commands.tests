@@ -15,3 +15,17 @@ test "a pasted line break ends a line, unless it's quoted or escaped" {
   expect lines.map(line => line.utf8_lossy())
     == ["ls", "", "put a 'b\nc'", "put \\\nd e", "cat 'f\nls"]
 }
+
+test "every command refuses an empty path, and no other empty operand" {
+  verb = each(Verb.all)
+  operands = verb.operands.words().list()
+  for at, operand in operands {
+    var words = ["{verb.name}"].list() + operands.map(_ => "a")
+    words[1 + at] = ""
+    if operand is "FILE" | "FOLDER" | "[FOLDER]" {
+      expect parse(words, () => []) fails EmptyPath {}
+    } else {
+      _ = parse(words, () => [])
+    }
+  }
+}

@@ -1,7 +1,7 @@
 // What the user is told when a command fails.
 import io
 import system
-import ./commands { Usage }
+import ./commands { EmptyPath, Usage }
 import ./folders { BadName }
 import ./format { Damaged }
 import ./session { Refusal }
@@ -25,12 +25,13 @@ const faulty = u8(3)
 
 // Runs `work`, and turns any failure into a Problem.
 pub fn explained(
-  work: fn() fails Problem | Usage | BadName | Refusal | UnknownTag | OutOfNumbers | NotAVolume | Damaged | TooDeep | Unconfirmed | io.Error,
+  work: fn() fails Problem | Usage | EmptyPath | BadName | Refusal | UnknownTag | OutOfNumbers | NotAVolume | Damaged | TooDeep | Unconfirmed | io.Error,
 ) {
   work() catch failure {
     fail match failure {
       Problem(known) => known
       Usage(usage) => problem(misused, usage.message)
+      EmptyPath(_) => problem(refused, "the path is empty")
       BadName(bad) => problem(refused, "'{bad.typed}' can't be a name or a tag")
       Refusal(refusal) => problem(refused, refusal_text(refusal))
       UnknownTag(unknown) => problem(refused, "no file has the tag '{unknown.tag}'")
