@@ -331,6 +331,13 @@ test "TEXT is stored as it was given in a line" with scenarios {
   })
 }
 
+test "a batch may begin with a byte-order mark" with scenarios {
+  with_empty_volume(() => {
+    lines = "\u{feff}put work/report real\nput work/report~1 backup\nput work/memo ''\nls work\n"
+    expect ok("batch", input: lines) == "memo\nreport\nreport~1~2\n"
+  })
+}
+
 table BadLine | line: Str    | exit_code: u8 | message: Str {
   unknown_tag | "cd nowhere" | 1             | "no file has the tag 'nowhere'"
   open_quote  | "put a 'b"   | 2             | "a quote isn't closed"
