@@ -1,4 +1,5 @@
 // These tests run the real main on a simulated machine.
+import random
 import extra/tui
 import server/scenarios {
   HostProcess, becomes_true, start_command, CommandResult, check_all_or_nothing, check_concurrent,
@@ -429,6 +430,20 @@ test "pasting lines changes the volume as piping them does" (lines: SampleLines)
     paste(text)
     expect ok("ls") == run_command("piped ls").stdout
     expect read_file_bytes("v") == read_file_bytes("piped")
+  })
+}
+
+test "a batch reads its input as piped lines do" (lines: SampleLines, seed: u64) with scenarios {
+  var rng = random.new(seed), text = ""
+  for typed in lines.filter(line => line is not :leave).map(line => line.typed) + ["ls"] {
+    marks = "\u{feff}".repeat(if text.is_empty() { rng.below(3) } else { rng.below(8) / 7 })
+    text.add(marks + typed + if rng.below(2) == 0 { "\n" } else { "\r\n" })
+  }
+
+  if rng.below(2) == 0 { _ = text.pop() }
+  with_sample(() => {
+    write_file("piped", read_file_bytes("v") else panic("the volume is missing"))
+    expect run_command("v batch", input: text) == run_command("piped", input: text)
   })
 }
 
