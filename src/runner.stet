@@ -5,6 +5,8 @@ import ./problems
 import ./session { Session }
 import ./store
 
+const byte_order_mark = "\u{feff}"
+
 pub fn new_session() -> Session {
   Session(if Terminal.is_terminal(:output) { :columns } else { :tabs })
 }
@@ -41,7 +43,7 @@ pub fn run_batch(path: Path, lines: [u8]) {
   claim if fails io.Error(_) { store.Store.commit never returned _ }
 
   var files = store.open(path, :changing), current = new_session(), line_number = 0
-  for line in lines.split('\n') {
+  for line in (lines.strip_prefix(byte_order_mark) else lines).split('\n') {
     line_number += 1
     problems.explained(() => {
       words = commands.split_line(line)
