@@ -343,6 +343,7 @@ table BadLine | line: Str    | exit_code: u8 | message: Str {
   unknown_tag | "cd nowhere" | 1             | "no file has the tag 'nowhere'"
   open_quote  | "put a 'b"   | 2             | "a quote isn't closed"
   no_text     | "put a"      | 2             | "usage here: put FILE TEXT"
+  help        | "help"       | 2             | "'help' can't be used here"
 }
 
 test "a batch that fails changes nothing" with scenarios {
