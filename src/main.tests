@@ -369,6 +369,34 @@ test "piped lines are separate changes, and stop at the first failure" with scen
   })
 }
 
+// The commands that a help text lists.
+fn listed_commands(help: Str) -> List<Text> {
+  help.lines().filter(line => line.starts_with("  ")).map(line => "{line.trim().cut(' ').0}")
+}
+
+test "a line never calls a command unknown if some help lists it" with scenarios {
+  with_empty_volume(() => {
+    for word in listed_commands(ok("help") + ok("", input: "help")) + ["help"] {
+      if commands.verbs().has(word) { continue }
+      misplaced = CommandResult {
+        exit_code: 2,
+        stderr: "tagfs: line 1: '{word}' can't be used here\n",
+      }
+
+      expect run_command("v batch", input: word) == misplaced
+      expect run_command("v batch", input: "{word} more") == misplaced
+      if word is "help" | "exit" {
+        _ = ok("", input: word)
+        expect run_command("v", input: "{word} more")
+          == CommandResult { exit_code: 2, stderr: "tagfs: line 1: usage: {word}\n" }
+      } else {
+        expect run_command("v", input: word) == misplaced
+        expect run_command("v", input: "{word} more") == misplaced
+      }
+    }
+  })
+}
+
 fn screen(shell: HostProcess) -> Text {
   var pane = tui.Pane.new(80, 40, 0)
   _ = pane.push(shell.terminal_output().bytes)
