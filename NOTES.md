@@ -32,6 +32,7 @@
 - Files are listed in the byte order of their names, and then by number. Equally useful tags are in byte order too.
 - On a terminal, a listing has a backslash before each space, quote or backslash in a name, as it's typed. In a pipe, names are exact, and a tab comes before any note.
 - Lines are quoted as in a Unix shell, and `#` is an ordinary character.
+- `init` and `batch` can't be used in a line, nor `help` and `exit` in a batch. They count as mistyped, and the message says so.
 - A batch or piped lines may begin with a byte-order mark.
 - Lines that are piped in without `batch` are separate changes, and stop at the first failure. So do lines that are pasted together at the prompt, where a quote may span several. A batch that fails prints only its error.
 - A volume is one image file, which grows as needed.

@@ -114,6 +114,11 @@ pub fn parse_typed(words: [Text]) -> Command {
     words.size == 3 and contents == concat([words[2], "\n"])
   }
 
+  // Only main can run `init` and `batch`, and the shell has already taken its `help` and `exit`.
+  if words[0] is "init" | "batch" | "help" | "exit" {
+    fail Usage { message: "'{words[0]}' can't be used here" }
+  }
+
   arguments = words.map(word => system.decode_file_name(word))
   parse(arguments, () => fail Usage { message: "usage here: {words[0]} FILE TEXT" })
 }

@@ -99,6 +99,7 @@ fn run_line(path: Path, edit current: Session, line: [u8]) -> Next {
       [] => {}
       ["exit"] => next = :stop
       ["help"] => io.write_stdout(commands.help([("exit", "leave, as Ctrl-D does")]))
+      ["exit" | "help", ..] => fail commands.Usage { message: "usage: {words[0]}" }
       else => runner.run(path, edit current, commands.parse_typed(words))
     }
   })
