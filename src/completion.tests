@@ -24,6 +24,11 @@ test "Tab offers what a listing does" {
   expect completed("rm ../n", here: "work") == ["rm ../notes~1", "rm ../notes~2"]
 }
 
+test "a quoted slash ends a tag too" {
+  expect completed("cat 'old stuff/'n").map(line => commands.split_line(line))
+    == [["cat", "old stuff/notes"]]
+}
+
 test "what's offered depends on the place in the command" {
   expect completed("r") == ["rename ", "rm "]
   expect completed("cd work/") == [`cd work/old\ stuff/`]
