@@ -1,3 +1,4 @@
+import random
 import system { FakeDisk }
 import ./volume
 
@@ -27,6 +28,34 @@ test "Tab offers what a listing does" {
 test "a quoted slash ends a tag too" {
   expect completed("cat 'old stuff/'n").map(line => commands.split_line(line))
     == [["cat", "old stuff/notes"]]
+}
+
+// Cuts the text into pieces, and quotes each in one of the ways that a line may.
+fn quoted_somehow(edit rng: random.Rng, text: Str) -> Text {
+  var typed = "", rest = text
+  while not rest.is_empty() {
+    piece = rest[..1 + rng.below(rest.size)]
+    rest = rest[piece.size..]
+    typed.add(match rng.below(4) {
+      0 => commands.escape(piece)
+      1 => "\"{piece}\""
+      2 => "'{piece.replace("'", `'\''`)}'"
+      else => piece.char_list().map(c => "\\{c}").join("")
+    })
+  }
+
+  typed
+}
+
+test "however a path is quoted, Tab leads to the same paths" (seed: u64) {
+  var rng = random.new(seed)
+  for whole in ["old stuff/notes", "/work/old stuff/it's here", "all/../work/old stuff/"] {
+    path = whole[..rng.below(whole.size + 1)]
+    plain = completed("cat {commands.escape(path)}").map(line => commands.split_line(line))
+    expect not plain.is_empty() or path.ends_with(".")
+    expect completed("cat {quoted_somehow(edit rng, path)}").map(line => commands.split_line(line))
+      == plain
+  }
 }
 
 test "what's offered depends on the place in the command" {
