@@ -10,12 +10,18 @@ import ./store { Store }
 pub data Offer { start: Size, candidates: List<Text> }
 
 // The word at the cursor, without its quotes, and split at its last slash.
-data Word { earlier: List<Text>, folder: Text, prefix: Text, prefix_start: Size }
+data Word {
+  earlier: List<Text>,
+  folder: Text,
+  prefix: Text,
+  start: Size,             // after its last slash that isn't quoted
+  has_quoted_slash: Bool,  // after `start`
+}
 
 pub fn offer(edit files: Store, here: Folder, before_cursor: Str) -> Offer? {
   word = try last_word(before_cursor)
   entries = match word.earlier {
-    [] => commands.verbs().map(verb => "{verb} ")
+    [] if not word.has_quoted_slash => commands.verbs().map(verb => "{verb} ")
     ["ls" | "cd" | "explain" | "put"] | ["mv", _] => {
       subfolders(files.files_with(here.enter(word.folder).tags()))
     }
@@ -27,10 +33,18 @@ pub fn offer(edit files: Store, here: Folder, before_cursor: Str) -> Offer? {
   }
 
   fitting = entries.filter(name => name.starts_with(word.prefix))
-  Offer {
-    start: word.prefix_start,
-    candidates: if word.earlier.is_empty() { fitting } else { fitting.map(commands.escape) },
+  candidates = if word.earlier.is_empty() {
+    fitting
+  } else if word.has_quoted_slash {
+    // The prefix may begin inside a quote, so what's been typed is kept and added to.
+    fitting.map(
+      name => before_cursor[word.start..] + commands.escape(name.trim_prefix(word.prefix))
+    )
+  } else {
+    fitting.map(commands.escape)
   }
+
+  Offer { start: word.start, candidates }
 }
 
 fn subfolders(files: [listing.File]) -> List<Text> {
@@ -39,18 +53,21 @@ fn subfolders(files: [listing.File]) -> List<Text> {
 
 // Returns none inside a quote. A space or a slash is outside one if the text up to it can be split.
 fn last_word(line: Str) -> Word? {
-  var word_start = 0, prefix_start = 0
+  var word_start = 0, start = 0
   for at, byte in line.bytes {
     if byte is ' ' | '/' and shlex.split(line[..at]) is not none {
-      prefix_start = at + 1
+      start = at + 1
       if byte == ' ' { word_start = at + 1 }
     }
   }
 
+  path = (try shlex.split(line[word_start..])).join("")
+  prefix = path.cut_last('/').1 else path
   Word {
     earlier: try shlex.split(line[..word_start]),
-    folder: (try shlex.split(line[word_start..prefix_start])).join(""),
-    prefix: normalized((try shlex.split(line[prefix_start..])).join("")),
-    prefix_start,
+    folder: path[..path.size - prefix.size],
+    prefix: normalized(prefix),
+    start,
+    has_quoted_slash: (try shlex.split(line[start..])).any(part => part.has('/')),
   }
 }

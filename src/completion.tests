@@ -49,7 +49,7 @@ fn quoted_somehow(edit rng: random.Rng, text: Str) -> Text {
 
 test "however a path is quoted, Tab leads to the same paths" (seed: u64) {
   var rng = random.new(seed)
-  for whole in ["old stuff/notes", "/work/old stuff/it's here", "all/../work/old stuff/"] {
+  for whole in ["old stuff/notes", "/work/old stuff/it's here", "work/../work/old stuff/"] {
     path = whole[..rng.below(whole.size + 1)]
     plain = completed("cat {commands.escape(path)}").map(line => commands.split_line(line))
     expect not plain.is_empty() or path.ends_with(".")

@@ -489,6 +489,21 @@ test "Tab completes tags and names" with scenarios {
   })
 }
 
+test "Tab completes after a quoted slash, even if it takes two steps" with scenarios {
+  with_empty_volume(() => {
+    _ = ok("put 'old stuff/notes' first")
+    _ = ok("put 'old stuff/notice' second")
+    shell = start_command("v", has_terminal: true)
+    press(shell, "", "/>")
+    folder = each("'old stuff'/", "'old stuff/'")
+    press(shell, "cat {folder}n\t", "cat {folder}not")
+    press(shell, "e\t", "cat {folder}notes")
+    press(shell, "\r", "first")
+    shell.type_text("exit\r")
+    expect shell.wait_for_exit(1s) == 0
+  })
+}
+
 test "on a terminal, a listing is in columns, with names as they're typed" with scenarios {
   with_sample(() => {
     _ = ok("put '2026/work/to do' text")
