@@ -243,6 +243,21 @@ test "a damaged block never changes an answer without notice" with scenarios {
   })
 }
 
+const header_warning = "one copy of the header is damaged; the next change mends it\n"
+
+test "check reports a damaged copy of the header, until a change mends it" with scenarios {
+  at = each(0, 4096) + 20
+  with_sample(() => {
+    sound = ok("check")
+    var image = read_file_bytes("v") else panic("the volume is missing")
+    image[at] ^= 1
+    write_file("v", image)
+    expect ok("check") == sound + header_warning
+    _ = ok("rm plan.md")
+    expect ok("check").lines().size == 1
+  })
+}
+
 test "a tree that's too deep is reported as damage, by every kind of command" with scenarios {
   with_empty_volume(() => {
     // A chain of branches with one child each, in blocks 16 and up.
