@@ -218,6 +218,8 @@ test "explain says which lists were read, shortest first" with scenarios {
   })
 }
 
+const header_warning = "one copy of the header is damaged; the next change mends it\n"
+
 test "a damaged block never changes an answer without notice" with scenarios {
   with_sample(() => {
     reads = ["ls", "ls work/2026", "cat home", "cat tax", "cat plan.md", "check"]
@@ -231,7 +233,8 @@ test "a damaged block never changes an answer without notice" with scenarios {
       results = reads.map(command => run_command("v {command}"))
       if results[5].exit_code != 0 { noticed += 1 }
       for i, result in results {
-        if result != CommandResult { stdout: answers[i] } {
+        warning = if reads[i] == "check" and at is 0 | 4096 { header_warning } else { "" }
+        if result != CommandResult { stdout: answers[i] + warning } {
           expect (result.exit_code, result.stdout, results[5].exit_code) == (3, "", 3)
           expect result.stderr.starts_with("tagfs: the volume is damaged: ")
         }
@@ -243,8 +246,6 @@ test "a damaged block never changes an answer without notice" with scenarios {
   })
 }
 
-const header_warning = "one copy of the header is damaged; the next change mends it\n"
-
 test "check reports a damaged copy of the header, until a change mends it" with scenarios {
   at = each(0, 4096) + 20
   with_sample(() => {
@@ -255,6 +256,35 @@ test "check reports a damaged copy of the header, until a change mends it" with 
     expect ok("check") == sound + header_warning
     _ = ok("rm plan.md")
     expect ok("check").lines().size == 1
+  })
+}
+
+test "check notices any changed byte of a header" (at: u16, flips: u8, is_empty: Bool)
+    with scenarios {
+  with_empty_volume(() => {
+    if not is_empty { _ = ok("put a/b text") }
+    sound = ok("check")
+    image = read_file_bytes("v") else panic("the volume is missing")
+    for copy_at in [0, 4096] {
+      var damaged = copy image
+      damaged[copy_at + Int(at) % 512] ^= flips
+      for (command, input) in [("check", ""), ("", "check"), ("batch", "check")] {
+        write_file("v", damaged)
+        expect ok(command, input) == if flips == 0 { sound } else { sound + header_warning }
+      }
+    }
+  })
+}
+
+test "a copy of the header that's only older isn't damage" with scenarios {
+  with_sample(() => {
+    older = read_file_bytes("v") else panic("the volume is missing")
+    _ = ok("rm plan.md")
+    sound = ok("check")
+    var image = read_file_bytes("v") else panic("the volume is missing")
+    image[4096..4608].copy_from(older[4096..4608])
+    write_file("v", image)
+    expect ok("check") == sound
   })
 }
 
