@@ -1,7 +1,7 @@
 # Notes
 
 ## Open questions
-- **Should `check` report one damaged copy of the header?** It says `ok`, since a power cut can leave one, and the next change mends it.
+None.
 
 ## Rules that must always hold
 1. The order in which I type tags never changes which files I see: I see every file that has them all, and no other.
@@ -39,4 +39,5 @@
 - A change doesn't check the whole volume first, since that reads every file. So if a volume has the right checksums but its free list claims a block in use, a change can overwrite a file. Only a forger or a bug could make such a volume.
 - If the disk fails in the last step of a change, the message says that the change may have been saved.
 - A batch prints after it's saved. If its output can't be written, it exits with 3 and says that its changes were saved. If the reader closes the pipe, it exits quietly with 141, and they're saved too.
+- If one copy of the header is damaged, `check` says so after its `ok` line, and exits with 0. A copy that's only older isn't damaged. In a batch it says so too, though that batch is the change that mends it.
 - A volume whose parts disagree is reported as damaged, even if its checksums are right. If a file's number is above the volume's last one, every change is refused, but files can still be read.

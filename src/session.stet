@@ -96,6 +96,10 @@ pub fn Session.run(edit self, edit files: Store, command: Command) {
         "ok: {count(totals.files, "file")}, {count(totals.tags, "tag")}, "
           + "{count(totals.blocks, "block")}, {totals.free_blocks.with_commas()} free"
       )
+
+      if totals.has_damaged_header {
+        @print("one copy of the header is damaged; the next change mends it")
+      }
     }
   }
 }

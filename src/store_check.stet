@@ -1,7 +1,7 @@
 // Reads a whole volume, and checks that its parts agree.
 part of store
 
-pub data Totals { files: Int, tags: Int, blocks: Int, free_blocks: Int }
+pub data Totals { files: Int, tags: Int, blocks: Int, free_blocks: Int, has_damaged_header: Bool }
 
 pub fn Store.check(edit self) -> Totals {
   for tag in @pending.keys() { @update_list(tag) }
@@ -35,6 +35,7 @@ pub fn Store.check(edit self) -> Totals {
     blocks: @disk.space.end,
     free_blocks: Size.of(free.sum(run => i128(run.end - run.start)))
       else panic("runs with one owner fit in the volume"),
+    has_damaged_header: @disk.found_damaged_copy,
   }
 }
 

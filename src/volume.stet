@@ -31,6 +31,9 @@ pub type Volume {
   pub readonly header: Header,
   pub readonly space: Space,
 
+  // Whether a copy of the header was damaged when it was opened. One that's only older isn't.
+  pub readonly found_damaged_copy: Bool,
+
   // Whole blocks that haven't reached the image yet, and the number of the first.
   unwritten: List<u8> = [],
   unwritten_start: BlockNumber = 0,
@@ -101,7 +104,8 @@ pub fn open(path: Path, access: Access) -> Volume {
   }
 
   space = decode_space(read_image(image, header.free_list, header.end), header.end)
-  Volume { image, header, space, committed: proof_only(space) }
+  found_damaged_copy = not copies.all(is_intact)
+  Volume { image, header, space, found_damaged_copy, committed: proof_only(space) }
 }
 
 // Whether what seems to be the header's second copy is followed by a second copy of its own. Then
