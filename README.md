@@ -81,7 +81,9 @@ each one starts from what those return, and ends at what they're given.
 
 **Which files a folder has (1, 7)**
 - Two folders with the same tags, in any order and with any repeats, look up the same set of tags.
-  Splitting a typed path into its tags is only tested.
+- A path of any length leads to every tag in it that no `..` follows, and to none that's neither in
+  it nor in the folder that it starts from. `ls` looks up just those. Which tags a `..` drops is only
+  tested.
 - Given the tags' skip tables and what their blocks hold, an intersection has exactly the files that
   are in every list. That all of those files then reach the listing is only tested.
 - It reads a block only if some number in the block's range is in range for every list, and no list
@@ -145,5 +147,5 @@ claims a block in use. In the last case, a change can overwrite that block.
 - That a volume with a corrupt block or a forged entry never gives wrong bytes.
 - That a batch of moves doesn't rewrite a list for each one, and that opening a file in a small
   folder doesn't read all the others of its name.
-- Following a path's `.` and `..`, reaching a file by its tags alone, quoting, printing a listing's
+- Following a path's `..`, reaching a file by its tags alone, quoting, printing a listing's
   rows, the prompt, pasting and Tab.

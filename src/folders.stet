@@ -11,8 +11,16 @@ pub fn name_of(typed: Str) -> Name { names.parse_name(typed) else fail BadName {
 
 // Follows a path from this folder, or from the root if it begins with a slash.
 pub fn Folder.enter(self, path: Str) -> Folder {
+  spec start = if path.starts_with("/") { @trail[..0] } else { @trail[..] }
+  claim if succeeds {
+    has_just_the_typed_tags(result.trail, start, path.split('/').list())
+  }
+
   var trail: List<Name> = if path.starts_with("/") { [] } else { @trail }
-  for component in path.split('/') {
+  components = path.split('/').list()
+  for at, component in components {
+    invariant has_just_the_typed_tags(trail, start, components[..at])
+
     match component {
       "" | "." => {}
       ".." => _ = trail.pop()
@@ -21,6 +29,20 @@ pub fn Folder.enter(self, path: Str) -> Folder {
   }
 
   Folder { trail }
+}
+
+// Every tag that was typed or was there at the start counts, unless a `..` follows it. No other
+// does.
+spec fn has_just_the_typed_tags(trail: [Name], start: [Name], components: [Str]) -> Bool {
+  (components.has("..") or every tag in start { trail.has(tag) })
+    and (every at, typed in components {
+      if names.is_component(typed) and not components[at..].has("..") {
+        any tag in trail { tag == names.normalized(typed) }
+      }
+    })
+    and every tag in trail {
+      start.has(tag) or any typed in components { tag == names.normalized(typed) }
+    }
 }
 
 // Splits a path into a folder and its last component, or none if the path can only be a folder.

@@ -1,3 +1,5 @@
+import random
+
 fn folder(path: Str) -> Folder { Folder {}.enter(path) }
 
 test "a path is followed from the current folder, or from the root" {
@@ -8,6 +10,19 @@ test "a path is followed from the current folder, or from the root" {
   expect here.enter("../../..").text() == "/"
   expect here.enter("work/..") == here
   expect here.enter("a\nb") fails BadName { typed: "a\nb" }
+}
+
+test "a long path leads where its components do, one at a time" (seed: u64) {
+  var rng = random.new(seed), path = "", stepped = folder("/here")
+  for n in 0..rng.below(400) {
+    component = ["..", ".", "tag{n}", "tag{n}", "again"][rng.below(5)]
+    path.add("{component}/")
+    stepped = stepped.enter(component)
+  }
+
+  expect folder("/here").enter(path) == stepped
+  expect folder("/here").locate("{path}name") == (stepped, "name")
+  expect folder("/here").target("{path}name")?.folder == stepped
 }
 
 test "a folder's tags are sorted, and have no repeats" {

@@ -56,6 +56,15 @@ test "a listing offers the tags that narrow it, and tells equal names apart" wit
   })
 }
 
+test "a folder of ten tags doesn't show a file that has nine of them" with scenarios {
+  with_empty_volume(() => {
+    nine = "a/b/c/d/e/f/g/h/i"
+    lines = ["put {nine}/nine 9", "put {nine}/j/ten 10", "ls {nine}/j", "ls {nine}", "stat ten"]
+    expect ok("batch", input: lines.join("\n"))
+      == "ten\nj/\t1 file\nnine\nten\n/{nine}/j/ten~2\t3 bytes\n"
+  })
+}
+
 test "a file is reached by its name, its label or its tags alone" with scenarios {
   with_sample(() => {
     expect ok("cat home/notes.txt") == "home notes\n"

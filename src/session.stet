@@ -49,6 +49,11 @@ pub fn Session.run(edit self, edit files: Store, command: Command) {
 
   claim never uses Store.set_tags except [move]
 
+  // A listing is of the whole path that was typed.
+  claim before Session.list(_, _, folder) {
+    command is :ls(path) and folder == (old @here).enter(path)
+  }
+
   // A command that isn't committed has nothing to commit.
   claim if command.access() is :reading { changes_only_tags() and Store.set_tags never called }
 
