@@ -85,7 +85,9 @@ each one starts from what those return, and ends at what they're given.
   it nor in the folder that it starts from. `ls` looks up just those. Which tags a `..` drops is only
   tested.
 - Given the tags' skip tables and what their blocks hold, an intersection has exactly the files that
-  are in every list. That all of those files then reach the listing is only tested.
+  are in every list. Each of those files reaches the listing's rows, however many there are, because
+  it's checked on every call that each has its record. The root needs no intersection, and that it
+  lists every file is only tested. So is loading a whole skip table.
 - It reads a block only if some number in the block's range is in range for every list, and no list
   that was read before has ruled it out.
 - Adding, moving or deleting a file queues a change for just the tags that it gains or loses. A

@@ -87,11 +87,16 @@ pub fn Store.files_with(edit self, tags: Tags) -> List<File> {
     }
   }
 
+  // Every file of the intersection is there, however many it has.
+  claim if succeeds and not tags.is_empty() {
+    last Store.intersect(tags: tags) returned found and result.map(file => file.id) == found.ids
+  }
+
   var files = List<File>()
   if tags.is_empty() {
     @each_record(record => files.push(take record.file))
   } else {
-    @each_record_of(@intersect(tags).ids, record => files.push(take record.file))
+    for record in take @records_of(@intersect(tags).ids) { files.push(take record.file) }
   }
 
   if files.first_where(file => not file.is_in(tags)) is some(stray) { fail disagreement(stray.id) }
@@ -104,8 +109,11 @@ pub fn Store.intersect(edit self, tags: Tags) -> Intersection {
   // It intersects the lists of just these tags, once each is up to date.
   claim before tag_lists.intersect(_, tables) {
     tables.map(table => table.tag) == tags
-      and every tag in tags { Store.update_list(tag: tag) returned _ }
+      and (every tag in tags { Store.update_list(tag: tag) returned _ })
+      and every table in tables { tag_lists.skip_table returned table }
   }
+
+  claim if succeeds { tag_lists.intersect returned result }
 
   var loaded = List<tag_lists.SkipTable>()
   for tag in tags {
@@ -147,8 +155,7 @@ pub fn Store.find(edit self, tags: Tags, label: Label) -> List<Record> {
   name = Name.of(label.name) else return []
   ids = if label.id is some(id) { @named_among(name, [id]) } else { @candidates(name, tags) }
 
-  var found = List<Record>()
-  @each_record_of(ids, record => found.push(record))
+  var found = @records_of(ids)
   found.retain(record => listing.answers_to(record.file, label) and record.file.is_in(tags))
   found
 }
@@ -326,16 +333,19 @@ fn Store.each_record<E>(self, visit: fn(take Record) fails E) {
   @index.each_with_prefix(@disk, "f", (rest, value) => visit(records.decode(id_in(rest), value)))
 }
 
-fn Store.each_record_of<E>(self, ids: [FileId], visit: fn(take Record) fails E) {
-  var found = 0
+fn Store.records_of(self, ids: [FileId]) -> List<Record> {
+  claim if succeeds { result.map(record => record.file.id) == ids }
+
+  var found = List<Record>()
   @index.look_up(@disk, ids.map(record_key), (key, value) => {
-    visit(records.decode(id_in(key.last_items(4)), value))
-    found += 1
+    found.push(records.decode(id_in(key.last_items(4)), value))
   })
 
-  if found != ids.size {
+  if found.map(record => record.file.id) != ids {
     fail Damaged { problem: "a file is indexed, but has no record" }
   }
+
+  found
 }
 
 fn record_key(id: FileId) -> List<u8> { concat(["f", id.be_bytes()]) }

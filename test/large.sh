@@ -27,7 +27,7 @@ expect_folder() {
     END { for (tag in count) if (count[tag] < total) print tag "/" }
   ' model | sort > expected
 
-  "$PROGRAM" v ls "$1" | cut -f 1 > listed
+  "$PROGRAM" v ls "/$1" | cut -f 1 > listed
   grep -v / listed | sed "s|^|cat $1/|" | "$PROGRAM" v batch > opened
   grep / listed | cat - opened | sort | diff expected -
 }
@@ -40,6 +40,10 @@ expect_folders() {
 }
 
 expect_folders
+
+# These have every file, one through a tag's list and the other without one.
+expect_folder all
+expect_folder ""
 
 # Only 19 files are rare, so only 19 blocks of the longest list can matter.
 "$PROGRAM" v explain all/rare | grep -qx 'all: 200,000 files, read 19 of 1,563 blocks'
