@@ -102,7 +102,9 @@ each one starts from what those return, and ends at what they're given.
 - If the files' numbers differ, then a label that's typed as a path, alone or after a folder, matches
   its own file and no other. That includes the normalizing of accents.
 - A file that's found by its label has that name, any number that was given, and the path's tags.
-  That every such file is found, and so that an ambiguous name is always refused, is only tested.
+- A search for a name reads all the files that the index has under it, or all of those in the whole
+  folder, however large that is. If more than one fits the path, none is opened. That the index gives
+  them all, and that a tag's count of files is right, is only tested.
 
 **Moves (4)**
 - `mv`, `tag` and `untag` change the tags of the one file that was found for the path, and add,

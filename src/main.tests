@@ -191,6 +191,17 @@ test "a change that may not be what was meant is refused" with scenarios {
   })
 }
 
+test "a common name that's first and last in a large folder is refused" with scenarios {
+  with_empty_volume(() => {
+    lines =
+      "put big/s 1\n" + "put big/o x\n".repeat(2047) + "put big/s 2\n" + "put s x\n".repeat(18)
+    expect run_command("v batch", input: lines + "rm big/s\n") == CommandResult {
+      exit_code: 1,
+      stderr: "tagfs: line 2068: 'big/s' matches 2 files: s~1, s~2049\n",
+    }
+  })
+}
+
 test "a word that's one file's label and another's name is refused" with scenarios {
   with_empty_volume(() => {
     _ = ok("put work/report real")

@@ -152,6 +152,19 @@ pub fn Store.find(edit self, tags: Tags, label: Label) -> List<Record> {
     }
   }
 
+  // It reads every file that could be meant, and keeps all of those that are.
+  claim if succeeds and Name.of(label.name) is some(name) {
+    last Store.records_of(ids: ids) returned loaded
+      and result == loaded.filter(
+        record => listing.answers_to(record.file, label) and record.file.is_in(tags)
+      )
+      and if label.id is some(id) {
+        Store.named_among(name: name, ids: [id]) returned ids
+      } else {
+        Store.candidates(name: name, tags: tags) returned ids
+      }
+  }
+
   name = Name.of(label.name) else return []
   ids = if label.id is some(id) { @named_among(name, [id]) } else { @candidates(name, tags) }
 
@@ -166,6 +179,17 @@ const few_records = 8
 // Files that have the name, including all of those in the folder. Each will cost a record's read,
 // so if they outnumber the blocks of the folder's shortest list, it's quicker to enter the folder.
 fn Store.candidates(edit self, name: Name, tags: Tags) -> List<FileId> {
+  // They're all the files of that name, or those of them in the whole folder, unless it's empty.
+  claim if succeeds {
+    (any Store.first_named(_, named, limit) returned ids {
+      named == name and ids == result and ids.size < limit
+    })
+      or (any Store.intersect(_, entered) returned folder {
+        entered == tags and Store.named_among(name: name, ids: folder.ids) returned result
+      })
+      or any Store.file_count(_, tag) returned count { tags.has(tag) and count <= 0 }
+  }
+
   if tags.is_empty() { return @first_named(name, Int.max_value()) }
   few = @first_named(name, few_records)
   if few.size < few_records { return few }
@@ -188,6 +212,9 @@ fn Store.first_named(self, name: Name, limit: Int) -> List<FileId> {
   prefix = name_prefix(name)
   var ids = List<FileId>()
   @index.scan(@disk, prefix, (key, _) => {
+    // It stops only at another name or at the limit.
+    claim if succeeds { result == (key.starts_with(prefix) and ids.size < limit) }
+
     rest = key.strip_prefix(prefix) else return false
     ids.push(id_in(rest))
     ids.size < limit
@@ -197,6 +224,8 @@ fn Store.first_named(self, name: Name, limit: Int) -> List<FileId> {
 }
 
 fn Store.named_among(self, name: Name, ids: [FileId]) -> List<FileId> {
+  claim before Tree.look_up(keys: keys) { keys == ids.map(id => name_key(name, id)) }
+
   var named = List<FileId>()
   @index.look_up(@disk, ids.map(id => name_key(name, id)), (key, _) => {
     named.push(id_in(key.last_items(4)))

@@ -60,3 +60,12 @@ for n in $(seq 20); do "$PROGRAM" v put "race/all/$n" text & done
 wait
 [ "$("$PROGRAM" v ls race | wc -l)" -eq 20 ]
 "$PROGRAM" v check | grep -q '^ok: 160,020 files'
+
+# A name is refused if the folder's first and last files have it, whether few or many others do.
+"$PROGRAM" v rename f1~1 same
+"$PROGRAM" v put all/same last
+for others in 0 100 2000; do
+  seq $others | sed 's/^/put same /' | "$PROGRAM" v batch
+  if "$PROGRAM" v rm all/same 2> err; then exit 1; fi
+  grep -q 'matches 2 files: same~1, same~200021$' err
+done
