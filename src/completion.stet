@@ -53,6 +53,8 @@ fn subfolders(files: [listing.File]) -> List<Text> {
 
 // Returns none inside a quote. A space or a slash is outside one if the text up to it can be split.
 fn last_word(line: Str) -> Word? {
+  claim if result is some(word) { word.start <= line.size and line.is_boundary(word.start) }
+
   var word_start = 0, start = 0
   for at, byte in line.bytes {
     if byte is ' ' | '/' and shlex.split(line[..at]) is not none {
