@@ -381,3 +381,10 @@ test "a command needs little more than its folder, whether or not it has the fil
   expect work_of(["{verb} {above}album2000/cover.jpg {operand}"]).reads
     < 2 * listing_reads + numbered_reads + 10
 }
+
+test "a label takes no more reads than a name does" {
+  volume.create("v")
+  _ = work_of(List.filled_by(3000, n => "put f{n + 1} text"))
+  by_name = work_of(List.filled_by(20, n => "cat f{1500 + n}")).reads
+  expect work_of(List.filled_by(20, n => "cat f{1500 + n}~{1500 + n}")).reads <= by_name + 5
+}

@@ -154,23 +154,34 @@ pub fn Store.find(edit self, tags: Tags, label: Label) -> List<Record> {
 
   // It reads every file that could be meant, and keeps all of those that are.
   claim if succeeds and Name.of(label.name) is some(name) {
-    last Store.records_of(ids: ids) returned loaded
-      and result == loaded.filter(
-        record => listing.answers_to(record.file, label) and record.file.is_in(tags)
-      )
-      and if label.id is some(id) {
-        Store.named_among(name: name, ids: [id]) returned ids
-      } else {
-        Store.candidates(name: name, tags: tags) returned ids
-      }
+    if label.id is some(id) {
+      last Store.numbered(id: id) returned loaded and result == fitting(loaded, tags, label)
+    } else {
+      last Store.records_of(ids: ids) returned loaded
+        and Store.candidates(name: name, tags: tags) returned ids
+        and result == fitting(loaded, tags, label)
+    }
   }
 
   name = Name.of(label.name) else return []
-  ids = if label.id is some(id) { @named_among(name, [id]) } else { @candidates(name, tags) }
+  var found = if label.id is some(id) {
+    @numbered(name, id)
+  } else {
+    @records_of(@candidates(name, tags))
+  }
 
-  var found = @records_of(ids)
   found.retain(record => listing.answers_to(record.file, label) and record.file.is_in(tags))
   found
+}
+
+spec fn fitting(loaded: [Record], tags: Tags, label: Label) -> [Record] {
+  loaded.filter(record => listing.answers_to(record.file, label) and record.file.is_in(tags))
+}
+
+// The record with that number, if there is one. If not, the index of names says whether it's lost.
+fn Store.numbered(self, name: Name, id: FileId) -> List<Record> {
+  found = @existing_records([id])
+  if found.is_empty() { @records_of(@named_among(name, [id])) } else { found }
 }
 
 // Reading this many records costs about as much as entering a small folder.
@@ -365,14 +376,21 @@ fn Store.each_record<E>(self, visit: fn(take Record) fails E) {
 fn Store.records_of(self, ids: [FileId]) -> List<Record> {
   claim if succeeds { result.map(record => record.file.id) == ids }
 
+  found = @existing_records(ids)
+  if found.map(record => record.file.id) != ids {
+    fail Damaged { problem: "a file is indexed, but has no record" }
+  }
+
+  found
+}
+
+fn Store.existing_records(self, ids: [FileId]) -> List<Record> {
+  if ids.is_empty() { return [] }  // Even a search for nothing reads the tree's root.
+
   var found = List<Record>()
   @index.look_up(@disk, ids.map(record_key), (key, value) => {
     found.push(records.decode(id_in(key.last_items(4)), value))
   })
-
-  if found.map(record => record.file.id) != ids {
-    fail Damaged { problem: "a file is indexed, but has no record" }
-  }
 
   found
 }

@@ -240,6 +240,7 @@ test "a file that's indexed but has no record is reported" {
   problem = "a file is indexed, but has no record"
   expect files.files_with(["work"]) fails Damaged { problem }
   expect files.find([], Label { name: "plan" }) fails Damaged { problem }
+  expect files.find([], Label { name: "plan", id: 3 }) fails Damaged { problem }
 }
 
 test "a key of the wrong length isn't taken for a file's" {
