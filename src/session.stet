@@ -290,8 +290,7 @@ fn expect_one_meaning(
   rivals = files.find(tags, names.Label { name: word }).map(record => record.file)
   if rivals.is_empty() { return }
 
-  namesakes = files.find(tags, names.Label { name: labeled.name })
-  listed = listing.label(labeled, is_shared: namesakes.size > 1)
+  listed = listing.label(labeled, is_shared: files.has_namesake(tags, labeled))
   if listed != word {
     fail Refusal.ambiguous(path, [listed] + listing.labels(rivals))
   }

@@ -388,3 +388,9 @@ test "a label takes no more reads than a name does" {
   by_name = work_of(List.filled_by(20, n => "cat f{1500 + n}")).reads
   expect work_of(List.filled_by(20, n => "cat f{1500 + n}~{1500 + n}")).reads <= by_name + 5
 }
+
+test "a label that's also a name doesn't read all the files that share its own" {
+  make_albums(3000)
+  _ = work_of(["put cover.jpg~1500 rival"])
+  expect work_of(["cat cover.jpg~1500"]).reads < 30
+}

@@ -184,6 +184,14 @@ fn Store.numbered(self, name: Name, id: FileId) -> List<Record> {
   if found.is_empty() { @records_of(@named_among(name, [id])) } else { found }
 }
 
+// Whether another file that has all of the tags has this one's name.
+pub fn Store.has_namesake(edit self, tags: Tags, file: File) -> Bool {
+  // If many have it, the first few usually settle the question.
+  first_few = @records_of(@first_named(file.name, few_records))
+  if first_few.any(record => record.file.id != file.id and record.file.is_in(tags)) { return true }
+  @find(tags, Label { name: file.name }).any(record => record.file.id != file.id)
+}
+
 // Reading this many records costs about as much as entering a small folder.
 const few_records = 8
 

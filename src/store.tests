@@ -62,6 +62,17 @@ test "a name is found in just its folders, however many files share it" {
   expect files.find(["all", "unknown"], same).is_empty()
 }
 
+test "a namesake is found in just its folders, however many files come before it" {
+  volume.create("v")
+  var files = open("v", :changing)
+  for _ in 0..each(0, 6, 7, 8, 50) { files.add("same", ["elsewhere"], "") }
+  files.add("same", ["both", "one"], "")
+  file = files.files_with(["one"])[0]
+  files.add("same", ["both"], "")
+  expect files.has_namesake([], file) and files.has_namesake(["both"], file)
+  expect not files.has_namesake(["one"], file)
+}
+
 test "numbers carry on from the last one, until they run out" {
   var files = sample()
   files.add("next", ["new"], "")
