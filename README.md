@@ -47,16 +47,17 @@ them. `./tagfs my.vol` by itself gives a prompt, with a current folder, history 
 | `rename FILE NAME`, `rm FILE` | Renames or deletes a file, in every folder |
 | `batch` | Runs the lines of standard input as one change: all of them or none |
 | `explain [FOLDER]` | Shows how many blocks of each tag's list it takes to enter the folder |
-| `check` | Reads the whole volume, and looks for damage |
+| `check` | Reads the whole volume, and looks for damage. One damaged copy of the header is only a warning |
 
 It exits with 1 if a command is refused, 2 if it's mistyped, and 3 if the volume can't be used.
 
 A file that isn't a volume is refused, and left as it was. A volume has its header at byte 0 and a
-copy at byte 4,096. If a file has only the copy, it's taken for a volume whose first header was torn,
-unless the same header comes again at byte 8,192, as it does when a volume is inside an archive. That
-rule has limits:
-- A file that begins with a volume is one, and a command that may change it cuts off what follows.
-- So is a file that has, at byte 4,096, an empty volume whose own second header is damaged or missing.
+copy at byte 4,096. A file with only the copy is taken for a volume whose first header was torn,
+unless the same header comes again at byte 8,192, as it does when a volume starts at byte 4,096 of an
+archive. That rule has limits:
+- A file that begins with a volume is taken for one, and even a refused change cuts off the rest.
+- The same goes for a file with a volume at byte 4,096 whose own second header is damaged, older or
+  missing, if that volume is empty or the file happens to have its root in the right place.
 - If a volume's first change stores another empty volume, and a power cut tears the first header,
   it's refused. It had no files yet, so make a new one.
 
@@ -81,9 +82,10 @@ each one starts from what those return, and ends at what they're given.
 
 **Which files a folder has (1, 7)**
 - Two folders with the same tags, in any order and with any repeats, look up the same set of tags.
-- A path of any length leads to every tag in it that no `..` follows, and to none that's neither in
-  it nor in the folder that it starts from. `ls` looks up just those. Which tags a `..` drops is only
-  tested.
+- If a path isn't refused, then however long it is, its folder has every tag in it that no `..`
+  follows. Any other tag is also from the path, or from the folder that it starts in. `ls` looks up
+  just those. Which tags a `..` drops is only tested.
+- No command is given an empty path.
 - Given the tags' skip tables and what their blocks hold, an intersection has exactly the files that
   are in every list. Each of those files reaches the listing's rows, however many there are, because
   it's checked on every call that each has its record. The root needs no intersection, and that it
@@ -103,8 +105,8 @@ each one starts from what those return, and ends at what they're given.
   its own file and no other. That includes the normalizing of accents.
 - A file that's found by its label has that name, any number that was given, and the path's tags.
 - A search for a name reads all the files that the index has under it, or all of those in the whole
-  folder, however large that is. If more than one fits the path, none is opened. That the index gives
-  them all, and that a tag's count of files is right, is only tested.
+  folder, however large that is. If more than one fits the path, the search picks none. That the
+  index gives them all, and that a tag's count of files is right, is only tested.
 
 **Moves (4)**
 - `mv`, `tag` and `untag` change the tags of the one file that was found for the path, and add,
@@ -147,7 +149,7 @@ claims a block in use. In the last case, a change can overwrite that block.
 - That the order of writes is enough for a change to be made completely or not at all, under
   simulated kills, power cuts and failing disks, and beside another command.
 - That a word that's one file's label and another's name is refused, unless it's listed (3).
-- That a file with a volume inside it is left alone (8).
+- That a file with a volume inside it is left alone (8), and that `check` reports a damaged header.
 - That a volume with a corrupt block or a forged entry never gives wrong bytes.
 - That a batch of moves doesn't rewrite a list for each one, and that opening a file in a small
   folder doesn't read all the others of its name.
