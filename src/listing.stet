@@ -122,6 +122,7 @@ pub proof fn label_opens_one_file(files: [File], at: Size, here: Folder, above: 
       and every i, file in files { answers_to(file, target.label) == (i == at) }
   }
 
+  // The path splits just before the label, and the claims of `labels` do the rest.
   folders.label_is_the_target(here, above, labels(files)[at], path)
 }
 
