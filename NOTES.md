@@ -1,34 +1,42 @@
 # Notes
 
 ## Open questions
-None.
+- Should a folder stay usable once a tag that it leaves out is gone? If I move the last `best` file into `trip/-best`, the move works, but `best` is then unknown, so `ls trip/-best` is refused until some file has it again. That follows "every command refuses", though rule 9 could be read to want the listing.
+- Is a COUNT that isn't plain digits, such as `1,200` or `four`, wrong or mistyped? It's taken as wrong: exit 1, with how many files there are.
 
 ## Rules that must always hold
-1. The order in which I type tags never changes which files I see: I see every file that has them all, and no other.
+1. The order in which I type tags never changes which files I see: I see every file that has all of a folder's tags and none that it leaves out, and no other.
 2. A tag is offered as a subfolder exactly when some of the files here have it, and not all of them.
-3. Every name in a listing opens exactly one file, the one that it was listed for. Any other name that could mean two files changes neither.
+3. Every name in a listing opens exactly one file, the one that it was listed for. Any other name that could mean two files changes neither. Every tag in a listing opens the folder that it was listed for.
 4. Moving a file changes only its tags, and only those that I named.
 5. I get back the bytes that I stored, or I'm told that the volume is damaged.
 6. A command happens completely or not at all, even if the power fails or another command runs beside it.
-7. A list block that can't hold a match isn't read.
+7. A list block that can't hold a match isn't read, and nor is a left-out tag's block that can't rule one out.
 8. A file that isn't a volume is never changed, within the limit that README.md gives.
+9. A file that I put or move into a folder is then in that folder, and keeps every tag that I didn't name.
+10. `all` changes every file that `ls` would list as it starts, and no other.
 
 ## Other rules
 - Names and tags are case-sensitive, and the two ways to type an accented letter are the same. They can't be empty, `.` or `..`, or have a slash or a control character.
 - A tag exists while some file has it. Listing or entering an unknown tag is refused, but known tags with no file in common make an empty folder.
+- Every command refuses a path that leaves out an unknown tag, and names that tag. That includes what the current folder leaves out, except that `cd` checks only what's typed, so I can still leave such a folder.
+- A dash with no tag after it, as in `-` or `-..`, is refused in a folder's path. It can still be a file's name.
+- `explain` shows left-out tags shortest first, as it does the others, each with how many files have it. It reads no block for a folder like `best/-best`.
+- Tab offers to leave out the tags that a listing would offer, once a dash is typed.
 - Every tag that narrows a folder is offered, and those that come closest to halving it are first.
 - An empty path is refused, but an empty TEXT isn't. The current folder is `.`.
-- `..` drops the last tag that was typed, so it's the one place where order matters. `cd` by itself goes to the root.
-- A move takes away the tags of the folder that the file was named in, adds those of the destination, and keeps the rest. So `mv /inbox/a /done/` leaves a tag `2026` alone.
+- `..` drops the last tag that was typed or left out, so it's the one place where order matters. `cd` by itself goes to the root.
+- A move takes away the tags of the folder that the file was named in, and those that the destination leaves out. It adds the destination's, and keeps the rest. So `mv /inbox/a /done/` leaves a tag `2026` alone.
 - `put` never replaces a file, and neither does `mv` or `rename`. Equal names just get numbers.
 - TEXT is stored with a line break after it. At the prompt and in a batch it's required.
 - A file's number never changes and is never reused, so `name~7` works even where the listing shows the bare name, unless that's another file's name there. A volume has 4,294,967,295 numbers.
 - A name may itself end like a label, such as `draft~2`. It's always listed and opened with its own number too, as `draft~2~9`.
 - If a path's last component is one file's label and another's whole name, both in that folder, it's refused with their listed names. But if that folder's listing shows that very word, it means the file that it's listed for.
-- If a path's last component is both a file's name there and a tag, `cat` and `stat` take the file. A slash after it means the tag.
-- A command that changes a file needs its name, and never goes by tags alone.
+- If a path's last component is both a file's name there and a tag, or a left-out tag, `cat` and `stat` take the file. A slash after it means the tag.
+- A command that changes a file needs its name, and never goes by tags alone. Only `all` does, and it never goes by a name.
 - If `mv`'s destination ends in a tag that doesn't exist yet, it needs a slash after it, so that `mv a.txt b.txt` doesn't make a tag.
-- `untag` is refused if the file lacks one of the tags.
+- `untag` is refused if the file lacks one of the tags. `all untag` is refused only if no file on the volume has one.
+- `all` checks its destination or its tags once, before it changes anything, even if the folder is empty.
 - Files are listed in the byte order of their names, and then by number. Equally useful tags are in byte order too.
 - On a terminal, a listing has a backslash before each space, quote or backslash in a name, as it's typed. In a pipe, names are exact, and a tab comes before any note.
 - Lines are quoted as in a Unix shell, and `#` is an ordinary character.
