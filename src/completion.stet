@@ -48,7 +48,7 @@ pub fn offer(edit files: Store, here: Folder, before_cursor: Str) -> Offer? {
 }
 
 fn subfolders(files: [listing.File]) -> List<Text> {
-  listing.subfolders(files).map(offered => "{offered.tag}/")
+  listing.subfolders(files).map(offered => offered.text())
 }
 
 // Returns none inside a quote. A space or a slash is outside one if the text up to it can be split.

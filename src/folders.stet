@@ -9,6 +9,15 @@ pub data BadName { typed: Text }
 
 pub fn name_of(typed: Str) -> Name { names.parse_name(typed) else fail BadName { typed } }
 
+// A word that would leave a tag out, where a tag is needed.
+pub data LeftOut { typed: Text }
+
+pub fn tag_of(typed: Str) -> Name {
+  step = names.parse_step(typed) else fail BadName { typed }
+  if step.is_left_out { fail LeftOut { typed } }
+  step.tag
+}
+
 // Follows a path from this folder, or from the root if it begins with a slash.
 pub fn Folder.enter(self, path: Str) -> Folder {
   spec start = if path.starts_with("/") { @trail[..0] } else { @trail[..] }
@@ -24,7 +33,7 @@ pub fn Folder.enter(self, path: Str) -> Folder {
     match component {
       "" | "." => {}
       ".." => _ = trail.pop()
-      else => trail.push(name_of(component))
+      else => trail.push(tag_of(component))
     }
   }
 
@@ -37,11 +46,11 @@ spec fn has_just_the_typed_tags(trail: [Name], start: [Name], components: [Str])
   (components.has("..") or every tag in start { trail.has(tag) })
     and (every at, typed in components {
       if names.is_component(typed) and not components[at..].has("..") {
-        any tag in trail { tag == names.normalized(typed) }
+        any tag in trail { tag == names.parse_step(typed)?.tag }
       }
     })
     and every tag in trail {
-      start.has(tag) or any typed in components { tag == names.normalized(typed) }
+      start.has(tag) or any typed in components { tag == names.parse_step(typed)?.tag }
     }
 }
 
@@ -94,7 +103,7 @@ pub proof fn order_is_ignored(a: Folder, b: Folder) {
   same_members_sorted(a.tags(), b.tags(), (x, y) => x < y)
 }
 
-pub fn Folder.text(self) -> Text { "/" + @trail.map(tag => "{tag}/").join("") }
+pub fn Folder.text(self) -> Text { "/" + @trail.map(tag => "{names.tag_text(tag)}/").join("") }
 
 // The tags of a file that had `tags`, once it's been moved from one folder to another.
 pub fn tags_after_move(tags: [Name], from: Folder, to: Folder) -> Tags {

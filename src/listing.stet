@@ -8,6 +8,8 @@ pub fn File.is_in(self, folder: Tags) -> Bool { folder.all(tag => @tags.has(tag)
 
 pub data Subfolder { tag: Name, file_count: Int }
 
+pub fn Subfolder.text(self) -> Text { "{names.tag_text(@tag)}/" }
+
 pub fn narrows(file_count: Int, total: Int) -> Bool { 0 < file_count < total }
 
 // The most files that can be left, once it's known whether the wanted one has the tag.

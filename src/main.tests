@@ -95,6 +95,33 @@ test "an accent may be typed either way, in a tag, a name or a label" with scena
   })
 }
 
+test "a tag's leading dashes are doubled, and a file's aren't" with scenarios {
+  with_sample(() => {
+    _ = ok("tag work/notes.txt --old")
+    _ = ok("put ----/-v dashes")
+    expect ok("ls 2026").lines() == [
+      "--old/\t1 file",
+      "home/\t1 file",
+      "tax/\t1 file",
+      "work/\t2 files",
+      "notes.txt~1\tin --old/work",
+      "notes.txt~2\tin home",
+      "return.pdf",
+    ]
+    expect ok("stat --old") == "/--old/2026/work/notes.txt~1\t11 bytes\n"
+    expect ok("explain --old") == "--old: 1 file, read 1 of 1 block\n1 file in /--old/\n"
+    _ = ok("mv ----/-v --old")
+    expect ok("stat -v") == "/--old/-v~5\t7 bytes\n"
+    expect_failure("ls ----", 1, "no file has the tag '----'")
+    expect_failure("untag plan.md --old", 1, "'plan.md' doesn't have the tag '--old'")
+    expect_failure(
+      "{each("tag", "untag")} plan.md -work",
+      1,
+      "'-work' leaves a tag out. A tag's own dashes are typed twice",
+    )
+  })
+}
+
 test "a path that doesn't pick out one file is refused" with scenarios {
   with_sample(() => {
     expect_failure("cat notes.txt", 1, "'notes.txt' matches 2 files: notes.txt~1, notes.txt~2")

@@ -28,6 +28,23 @@ pub fn normalized(typed: Str) -> Text {
 
 pub fn parse_name(typed: Str) -> Name? { Name.of(normalized(typed)) }
 
+// One component of a folder's path: a tag that its files have, or one that they lack.
+pub data Step { tag: Name, is_left_out: Bool = false }
+
+// A tag's own leading dashes are doubled, so that an odd one can mean "leave it out".
+pub fn tag_text(tag: Name) -> Text { tag[..leading_dashes(tag)] + tag }
+
+pub fn Step.text(self) -> Text {
+  if @is_left_out { "-" + tag_text(@tag) } else { tag_text(@tag) }
+}
+
+pub fn parse_step(typed: Str) -> Step? {
+  dashes = leading_dashes(typed)
+  Step { tag: try parse_name(typed[(dashes + 1) / 2..]), is_left_out: dashes % 2 == 1 }
+}
+
+fn leading_dashes(text: Str) -> Size { text.bytes.skip(0, "-") }
+
 // What a listing calls a file: "notes.txt", or "notes.txt~7" to pick out file 7.
 pub data Label { name: Text, id: FileId? = none }
 

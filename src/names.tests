@@ -32,3 +32,24 @@ test parse_label {
   "a~4294967295" => Label { name: "a", id: 4294967295 }
   "a~4294967296" => Label { name: "a~4294967296", id: none }
 }
+
+test parse_step {
+  "best"         => Step { tag: "best", is_left_out: false }
+  "a-b-"         => Step { tag: "a-b-", is_left_out: false }
+  "-best"        => Step { tag: "best", is_left_out: true }
+  "--old"        => Step { tag: "-old", is_left_out: false }
+  "---old"       => Step { tag: "-old", is_left_out: true }
+  "----old"      => Step { tag: "--old", is_left_out: false }
+  "--"           => Step { tag: "-", is_left_out: false }
+  "---"          => Step { tag: "-", is_left_out: true }
+  "--."          => Step { tag: "-.", is_left_out: false }
+  "-cafe\u{301}" => Step { tag: "caf\u{e9}", is_left_out: true }
+  "-"            => none
+  "-."           => none
+  "-.."          => none
+}
+
+test "a tag is read back as it's shown" (name: Name, dashes: u8, is_left_out: Bool) {
+  step = Step { tag: "-".repeat(dashes % 5) + name, is_left_out }
+  expect parse_step(step.text()) == step
+}

@@ -2,8 +2,9 @@
 import io
 import system
 import ./commands { EmptyPath, Usage }
-import ./folders { BadName }
+import ./folders { BadName, LeftOut }
 import ./format { Damaged }
+import ./names { tag_text }
 import ./session { Refusal }
 import ./store { OutOfNumbers, UnknownTag }
 import ./volume { NotAVolume, Unconfirmed }
@@ -25,7 +26,7 @@ const faulty = u8(3)
 
 // Runs `work`, and turns any failure into a Problem.
 pub fn explained(
-  work: fn() fails Problem | Usage | EmptyPath | BadName | Refusal | UnknownTag | OutOfNumbers | NotAVolume | Damaged | TooDeep | Unconfirmed | io.Error,
+  work: fn() fails Problem | Usage | EmptyPath | BadName | LeftOut | Refusal | UnknownTag | OutOfNumbers | NotAVolume | Damaged | TooDeep | Unconfirmed | io.Error,
 ) {
   work() catch failure {
     fail match failure {
@@ -33,8 +34,11 @@ pub fn explained(
       Usage(usage) => problem(misused, usage.message)
       EmptyPath(_) => problem(refused, "the path is empty")
       BadName(bad) => problem(refused, "'{bad.typed}' can't be a name or a tag")
+      LeftOut(word) => {
+        problem(refused, "'{word.typed}' leaves a tag out. A tag's own dashes are typed twice")
+      }
       Refusal(refusal) => problem(refused, refusal_text(refusal))
-      UnknownTag(unknown) => problem(refused, "no file has the tag '{unknown.tag}'")
+      UnknownTag(unknown) => problem(refused, "no file has the tag '{tag_text(unknown.tag)}'")
       OutOfNumbers(_) => problem(refused, "this volume has used all of its file numbers")
       NotAVolume(_) => problem(faulty, "that isn't a volume. 'init' makes one")
       Damaged(damage) => problem(faulty, "the volume is damaged: {damage.problem}")
@@ -59,7 +63,7 @@ fn refusal_text(refusal: Refusal) -> Text {
     :unclear_destination(path) => {
       "there's no folder '{path}'. End it with a slash to make a new tag, or use 'rename'"
     }
-    :lacks_tag(path, tag) => "'{path}' doesn't have the tag '{tag}'"
+    :lacks_tag(path, tag) => "'{path}' doesn't have the tag '{tag_text(tag)}'"
     :ambiguous(path, labels) => {
       more = if labels.size > 5 { ", ..." } else { "" }
       "'{path}' matches {labels.size} files: {labels.first_items(5).join(", ")}{more}"

@@ -3,7 +3,7 @@ import unicode
 import ./commands { Command }
 import ./folders { Folder }
 import ./listing
-import ./names
+import ./names { Name, tag_text }
 import ./records { Record }
 import ./store { Store }
 
@@ -12,7 +12,7 @@ pub type Refusal =
   | not_a_file(path: Text)
   | ambiguous(path: Text, labels: List<Text>)
   | unclear_destination(path: Text)
-  | lacks_tag(path: Text, tag: Text)
+  | lacks_tag(path: Text, tag: Name)
 
 // For people, a listing is in columns, with names as they're typed. For programs, it has exact
 // names, and a tab before any note.
@@ -133,7 +133,7 @@ fn Session.explain(edit self, edit files: Store, folder: Folder) {
   found = files.intersect(folder.tags())
   for effort in found.efforts {
     @print(
-      "{effort.tag}: {count(effort.file_count, "file")}, "
+      "{tag_text(effort.tag)}: {count(effort.file_count, "file")}, "
         + "read {effort.blocks_read.with_commas()} of {count(effort.block_count, "block")}"
     )
   }
@@ -141,7 +141,7 @@ fn Session.explain(edit self, edit files: Store, folder: Folder) {
   @print("{count(found.ids.size, "file")} in {folder.text()}")
 }
 
-fn folder_of(tags: [Text]) -> Folder { Folder { trail: tags.map(tag => folders.name_of(tag)) } }
+fn folder_of(tags: [Text]) -> Folder { Folder { trail: tags.map(tag => folders.tag_of(tag)) } }
 
 fn move(edit files: Store, record: Record, from: Folder, to: Folder) {
   claim before Store.set_tags(_, changed, tags) {
@@ -155,7 +155,7 @@ fn move(edit files: Store, record: Record, from: Folder, to: Folder) {
 
 // Someone who types `mv a.txt b.txt` doesn't want a tag b.txt, so a new tag needs a slash after it.
 fn Session.destination(self, edit files: Store, path: Str) -> Folder {
-  if @here.locate(path).1 is some(last) and not files.is_tag(last) {
+  if @here.locate(path).1 is some(last) and not files.is_tag(folders.tag_of(last)) {
     fail Refusal.unclear_destination(path)
   }
 
@@ -181,13 +181,13 @@ fn rows_for(matches: [listing.File], tags: names.Tags) -> List<Row> {
   // There's a row for each subfolder, and then one with each file's label.
   spec offered = listing.subfolders(matches)
   claim result.size == offered.size + matches.size
-  claim every i, each in offered { result[i].name == "{each.tag}/" }
+  claim every i, each in offered { result[i].name == each.text() }
   claim every i, at in listing.by_name(matches) {
     result[offered.size + i].name == listing.labels(matches)[at]
   }
 
   var rows = listing.subfolders(matches)
-    .map(each => Row { name: "{each.tag}/", note: count(each.file_count, "file") })
+    .map(each => Row { name: each.text(), note: count(each.file_count, "file") })
 
   // A number tells equal names apart, but it's the other tags that say which one is wanted.
   labels = listing.labels(matches)
@@ -195,7 +195,7 @@ fn rows_for(matches: [listing.File], tags: names.Tags) -> List<Row> {
     file = matches[at]
     var note = ""
     if labels[at] != file.name and file.tags.size > tags.size {
-      note = "in {file.tags.filter(tag => not tags.has(tag)).join("/")}"
+      note = "in {file.tags.filter(tag => not tags.has(tag)).map(tag_text).join("/")}"
     }
 
     rows.push(Row { name: labels[at], note })

@@ -394,3 +394,13 @@ test "a label that's also a name doesn't read all the files that share its own" 
   _ = work_of(["put cover.jpg~1500 rival"])
   expect work_of(["cat cover.jpg~1500"]).reads < 30
 }
+
+test "a tag that was saved with a leading dash is kept, and is typed with two" {
+  volume.create("v")
+  var files = store.open("v", :changing)
+  files.add("a", ["-old"], "")
+  files.add("b", ["old"], "")
+  files.commit()
+  expect run(["ls"]) == "--old/\t1 file\nold/\t1 file\na\nb\n"
+  expect run(["ls", "--old"]) == "a\n"
+}

@@ -73,8 +73,10 @@ pub fn skip_table(index: Tree, disk: Volume, tag: Name) -> SkipTable {
     blocks.push(decode_block(last, value))
   })
 
-  SkipTable { tag, blocks: Blocks.of(blocks) else fail format.malformed("the list of {tag}") }
+  SkipTable { tag, blocks: Blocks.of(blocks) else fail format.malformed(list_name(tag)) }
 }
+
+fn list_name(tag: Name) -> Text { "the list of {names.tag_text(tag)}" }
 
 fn decode_block(last_bytes: [u8], value: [u8]) -> Block {
   format.decode(value, "a skip table", (edit from) => {
@@ -278,7 +280,7 @@ pub fn check(index: Tree, disk: Volume, expected: Map<Name, List<FileId>>) -> Li
   for tag, ids in expected {
     blocks = skip_table(index, disk, tag).blocks
     if read_blocks(disk, blocks) != ids {
-      fail Damaged { problem: "the list of {tag} doesn't match the files" }
+      fail Damaged { problem: "{list_name(tag)} doesn't match the files" }
     }
 
     for block in blocks { runs.push(block.extent.blocks()) }
