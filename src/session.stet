@@ -133,7 +133,7 @@ fn Session.explain(edit self, edit files: Store, folder: Folder) {
   found = files.intersect(folder.tags())
   for effort in found.efforts {
     @print(
-      "{tag_text(effort.tag)}: {count(effort.file_count, "file")}, "
+      "{effort.step.text()}: {count(effort.file_count, "file")}, "
         + "read {effort.blocks_read.with_commas()} of {count(effort.block_count, "block")}"
     )
   }

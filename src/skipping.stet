@@ -95,3 +95,23 @@ pub fn intersect(a: Ids, b: Ids) -> Ids {
 
   shared
 }
+
+pub fn subtract(a: Ids, b: Ids) -> Ids {
+  claim every id: FileId { result.has(id) == (a.has(id) and not b.has(id)) }
+
+  var kept = List<FileId>(), i = 0, j = 0
+  while i < a.size {
+    invariant every id: FileId {
+      (kept.has(id) or (a[i..].has(id) and not b[j..].has(id))) == (a.has(id) and not b.has(id))
+    }
+
+    if j < b.size and b[j] < a[i] {
+      j += 1
+    } else {
+      if b.get(j) != a[i] { kept.push(a[i]) }
+      i += 1
+    }
+  }
+
+  kept
+}

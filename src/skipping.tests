@@ -19,4 +19,6 @@ test "overlap keeps the ranges that both lists cover" {
 test "numbers are narrowed by spans and by other numbers" {
   expect inside([1, 5, 6, 8, 30], spans([(5, 5), (8, 9)])) == [5, 8]
   expect intersect([1, 3, 5, 4294967295], [0, 3, 4, 4294967295]) == [3, 4294967295]
+  expect subtract([1, 3, 5, 4294967295], [0, 3, 4]) == [1, 5, 4294967295]
+  expect subtract([1, 2], []) == [1, 2] and subtract([], [1]).is_empty()
 }

@@ -8,7 +8,7 @@
 part tag_lists_plan
 
 import ./format { Damaged, block_size }
-import ./names { FileId, Name }
+import ./names { FileId, Name, Step }
 import ./skipping { Block, Blocks, Ids, Span, Spans, covers, holds }
 import ./space { Run }
 import ./tree { Tree }
@@ -17,13 +17,22 @@ import ./volume { Volume }
 pub const ids_per_block = block_size / 4
 
 // How much of one tag's list an intersection had to read.
-pub data Effort { tag: Name, file_count: Int, block_count: Int, blocks_read: Int }
+pub data Effort { step: Step, file_count: Int, block_count: Int, blocks_read: Int }
 
 pub data Intersection { ids: Ids, efforts: List<Effort> }
 
 pub data SkipTable { tag: Name, blocks: Blocks }
 
 pub fn SkipTable.file_count(self) -> Int { @blocks.sum(block => block.extent.size / 4) }
+
+fn SkipTable.effort(self, blocks_read: Int, is_left_out: Bool = false) -> Effort {
+  Effort {
+    step: Step { tag: @tag, is_left_out },
+    file_count: @file_count(),
+    block_count: @blocks.size,
+    blocks_read,
+  }
+}
 
 fn SkipTable.spans(self) -> Spans {
   claim every id: FileId { covers(result, id) == has_block_for(@blocks, id) }
@@ -49,6 +58,10 @@ spec fn is_listed(stored: Map<Block, Ids>, blocks: [Block], id: FileId) -> Bool 
 // Whether a block that would have had the file has been read, and didn't have it.
 spec fn is_ruled_out(id: FileId) -> Bool {
   any read_block(_, block) returned ids { holds(block.span, id) and not ids.has(id) }
+}
+
+spec fn was_read(id: FileId) -> Bool {
+  any read_block(_, _) returned ids { ids.has(id) }
 }
 
 spec fn could_hold_match(block: Block, tables: [SkipTable]) -> Bool {
@@ -203,15 +216,57 @@ pub fn intersect(disk: Volume, take tables: List<SkipTable>) -> Intersection {
 
     found = read_blocks(disk, wanted)
     ids = if at == 0 { skipping.inside(found, possible) } else { skipping.intersect(ids, found) }
-    efforts.push(Effort {
-      tag: table.tag,
-      file_count: table.file_count(),
-      block_count: table.blocks.size,
-      blocks_read: wanted.size,
-    })
+    efforts.push(table.effort(wanted.size))
   }
 
   Intersection { ids, efforts }
+}
+
+// The files that are in none of these lists. Each is read only where it could have one that's left.
+pub fn subtract(
+  disk: Volume,
+  take found: Intersection,
+  take tables: List<SkipTable>,
+) -> Intersection {
+  claim every stored: Map<Block, Ids> {
+    if succeeds and reads_agree(stored) {
+      every id: FileId {
+        result.ids.has(id)
+          == ((old found).ids.has(id)
+            and every table in old tables { not is_listed(stored, table.blocks, id) })
+      }
+    }
+  }
+
+  // A block is read only for one of the files, which no block that was read before has had.
+  claim before read_blocks(_, wanted) {
+    every block in wanted {
+      any id in (old found).ids { holds(block.span, id) and not was_read(id) }
+    }
+  }
+
+  claim never uses Volume.read except [read_blocks]
+
+  tables.sort_by_int(table => table.file_count())
+  for at, table in tables {
+    invariant every stored: Map<Block, Ids> {
+      if reads_agree(stored) {
+        every id: FileId {
+          found.ids.has(id)
+            == ((old found).ids.has(id)
+              and every done in tables[..at] { not is_listed(stored, done.blocks, id) })
+        }
+      }
+    }
+
+    invariant every id in found.ids { (old found).ids.has(id) and not was_read(id) }
+
+    wanted = table.blocks.filter(block => skipping.may_hold_any(block.span, found.ids))
+    found.ids = skipping.subtract(found.ids, read_blocks(disk, wanted))
+    found.efforts.push(table.effort(wanted.size, is_left_out: true))
+  }
+
+  found
 }
 
 // The ranges that every list has a block for.

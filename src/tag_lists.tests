@@ -14,8 +14,9 @@ fn Fixture.add(edit self, tag: Name, ids: [Int]) {
   update(edit @index, edit @disk, tag, ids.map(id => Change { id: u32(id), has_tag: true }))
 }
 
-fn Fixture.find(self, tags: [Name]) -> Intersection {
-  intersect(@disk, tags.map(tag => skip_table(@index, @disk, tag)))
+fn Fixture.find(self, tags: [Name], left_out: [Name] = []) -> Intersection {
+  found = intersect(@disk, tags.map(tag => skip_table(@index, @disk, tag)))
+  subtract(@disk, found, left_out.map(tag => skip_table(@index, @disk, tag)))
 }
 
 fn Fixture.block_sizes(self, tag: Name) -> List<Int> {
@@ -27,7 +28,7 @@ fn numbers(from: Int, count: Size, step: Int = 1) -> List<Int> {
 }
 
 fn reads(found: Intersection) -> List<Text> {
-  found.efforts.map(effort => "{effort.tag} {effort.blocks_read}/{effort.block_count}")
+  found.efforts.map(effort => "{effort.step.text()} {effort.blocks_read}/{effort.block_count}")
 }
 
 test "a rare tag skips most of a common one" {
@@ -56,6 +57,19 @@ test "the shortest list is skipped too, where the others have no block in common
   lists.add("low", numbers(0, 200))
   lists.add("high", numbers(800, 300))
   expect reads(lists.find(["low", "high", "short"])) == ["short 0/1", "low 0/2", "high 0/3"]
+}
+
+test "a left-out list is read only where a file is still left" {
+  var lists = fixture()
+  lists.add("common", numbers(0, 1280))
+  lists.add("rare", [127, 128, 1000, 2000])
+  lists.add("one", [1000])
+  expect lists.find(["rare"], left_out: ["common"]).ids == [2000]
+  expect reads(lists.find(["rare"], left_out: ["common"])) == ["rare 1/1", "-common 3/10"]
+  expect reads(lists.find(["rare"], left_out: ["common", "one"]))
+    == ["rare 1/1", "-one 1/1", "-common 2/10"]
+  expect reads(lists.find(["one"], left_out: ["common", "rare"]))
+    == ["one 1/1", "-rare 1/1", "-common 0/10"]
 }
 
 test "blocks are split evenly, and a sparse one joins the next" {
@@ -109,6 +123,11 @@ test "lists agree with plain sets, through changes that come in clumps" (seed: u
     chosen = [which] + [0, 1, 2].filter(other => other != which and rng.below(2) == 0)
     expected = numbers(0, 1000).filter(id => chosen.all(tag => model.has((tag, id))))
     expect lists.find(chosen.map(tag => tags[tag])).ids.map(id => Int(id)) == expected
+
+    others = [0, 1, 2].filter(other => not chosen.has(other))
+    remaining = lists.find(chosen.map(tag => tags[tag]), left_out: others.map(tag => tags[tag]))
+    expect remaining.ids.map(id => Int(id))
+      == expected.filter(id => not others.any(tag => model.has((tag, id))))
   }
 }
 
