@@ -23,10 +23,10 @@ pub fn offer(edit files: Store, here: Folder, before_cursor: Str) -> Offer? {
   entries = match word.earlier {
     [] if not word.has_quoted_slash => commands.verbs().map(verb => "{verb} ")
     ["ls" | "cd" | "explain" | "put"] | ["mv", _] => {
-      subfolders(files.files_with(here.enter(word.folder).tags()))
+      subfolders(files.files_with(here.enter(word.folder).query()))
     }
     [_] => {
-      matches = files.files_with(here.enter(word.folder).tags())
+      matches = files.files_with(here.enter(word.folder).query())
       subfolders(matches) + listing.labels(matches).sorted()
     }
     else => return none

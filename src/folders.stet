@@ -4,6 +4,14 @@ import ./names { Label, Name, Tags }
 // The tags in the order that they were typed, which matters only to `..` and the prompt.
 pub data Folder { trail: List<Name> = [] }
 
+// What a folder's files are looked up by: they have all of `tags`, and none of `left_out`.
+pub data Query { tags: Tags = [], left_out: Tags = [] }
+
+pub fn Query.is_root(self) -> Bool { @tags.is_empty() and @left_out.is_empty() }
+
+// A tag that's both needed and left out, so that no file can match.
+pub fn Query.conflict(self) -> Name? { @tags.first_where(tag => @left_out.has(tag)) }
+
 // A component that can't be a name.
 pub data BadName { typed: Text }
 
@@ -95,6 +103,8 @@ pub fn Folder.tags(self) -> Tags {
   tags.dedup()
   tags
 }
+
+pub fn Folder.query(self) -> Query { Query { tags: @tags() } }
 
 pub proof fn order_is_ignored(a: Folder, b: Folder) {
   require every tag: Name { a.trail.has(tag) == b.trail.has(tag) }

@@ -1,10 +1,18 @@
 // What a folder shows: the tags that narrow it, and a label for each file that no other answers to.
-import ./folders { Folder }
+import ./folders { Folder, Query }
 import ./names { FileId, Label, Name, Tags }
 
 pub data File { id: FileId, name: Name, tags: Tags }
 
-pub fn File.is_in(self, folder: Tags) -> Bool { folder.all(tag => @tags.has(tag)) }
+pub fn File.is_in(self, query: Query) -> Bool {
+  claim result == belongs(@tags, query)
+
+  query.tags.all(tag => @tags.has(tag)) and not query.left_out.any(tag => @tags.has(tag))
+}
+
+pub spec fn belongs(tags: [Name], query: Query) -> Bool {
+  (every tag in query.tags { tags.has(tag) }) and every tag in query.left_out { not tags.has(tag) }
+}
 
 pub data Subfolder { tag: Name, file_count: Int }
 

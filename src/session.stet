@@ -1,7 +1,7 @@
 // Carries out commands on a store, from a current folder.
 import unicode
 import ./commands { Command }
-import ./folders { Folder }
+import ./folders { Folder, Query }
 import ./listing
 import ./names { Name, tag_text }
 import ./records { Record }
@@ -130,7 +130,7 @@ fn Session.explain(edit self, edit files: Store, folder: Folder) {
     return @print("The root has every file, so it needs no list.")
   }
 
-  found = files.intersect(folder.tags())
+  found = files.intersect(folder.query())
   for effort in found.efforts {
     @print(
       "{effort.step.text()}: {count(effort.file_count, "file")}, "
@@ -166,15 +166,15 @@ data Row { name: Text, note: Text }
 
 fn Session.list(edit self, edit files: Store, folder: Folder) {
   claim before Session.print_rows(_, rows) {
-    last Store.files_with(tags: tags) returned matches
-      and tags == folder.tags()
-      and rows == rows_for(matches, tags)
+    last Store.files_with(query: query) returned matches
+      and query == folder.query()
+      and rows == rows_for(matches, query.tags)
   }
 
   claim if succeeds { Session.print_rows returned _ }
 
-  looked_up = folder.tags()
-  @print_rows(rows_for(files.files_with(looked_up), looked_up))
+  looked_up = folder.query()
+  @print_rows(rows_for(files.files_with(looked_up), looked_up.tags))
 }
 
 fn rows_for(matches: [listing.File], tags: names.Tags) -> List<Row> {
@@ -226,14 +226,14 @@ fn Session.describe(edit self, record: Record) {
 fn Session.file_to_open(self, edit files: Store, path: Str) -> Record {
   if @find_named(edit files, path) is some(record) { return record }
 
-  tags = @here.enter(path).tags()
-  matches = files.files_with(tags) catch store.UnknownTag(_) { fail Refusal.no_such_file(path) }
+  query = @here.enter(path).query()
+  matches = files.files_with(query) catch store.UnknownTag(_) { fail Refusal.no_such_file(path) }
   [only] = matches else {
     if matches.is_empty() { fail Refusal.no_such_file(path) }
     fail Refusal.ambiguous(path, listing.labels(matches))
   }
 
-  files.find(tags, names.Label { name: only.name, id: only.id }).first()
+  files.find(query, names.Label { name: only.name, id: only.id }).first()
     else fail store.disagreement(only.id)
 }
 
@@ -256,23 +256,23 @@ fn Session.find_named(self, edit files: Store, path: Str) -> Record? {
 
   // A path that several files answer to opens none of them.
   claim if succeeds and @here.target(path) is some(target) {
-    any Store.find(_, tags, label) returned found {
-      tags == target.folder.tags()
+    any Store.find(_, query, label) returned found {
+      query == target.folder.query()
         and label == target.label
         and found.size == Int(result is not none)
     }
   }
 
   target = try @here.target(path)
-  tags = target.folder.tags()
-  var found = files.find(tags, target.label)
+  query = target.folder.query()
+  var found = files.find(query, target.label)
   if found.size > 1 {
     fail Refusal.ambiguous(path, listing.labels(found.map(record => record.file)))
   }
 
   record = try found.pop()
   if target.label.id is not none and @here.locate(path).1 is some(word) {
-    expect_one_meaning(edit files, path, tags, word, labeled: record.file)
+    expect_one_meaning(edit files, path, query, word, labeled: record.file)
   }
 
   record
@@ -283,14 +283,14 @@ fn Session.find_named(self, edit files: Store, path: Str) -> Record? {
 fn expect_one_meaning(
   edit files: Store,
   path: Str,
-  tags: names.Tags,
+  query: Query,
   word: Str,
   labeled: listing.File,
 ) {
-  rivals = files.find(tags, names.Label { name: word }).map(record => record.file)
+  rivals = files.find(query, names.Label { name: word }).map(record => record.file)
   if rivals.is_empty() { return }
 
-  listed = listing.label(labeled, is_shared: files.has_namesake(tags, labeled))
+  listed = listing.label(labeled, is_shared: files.has_namesake(query, labeled))
   if listed != word {
     fail Refusal.ambiguous(path, [listed] + listing.labels(rivals))
   }

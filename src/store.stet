@@ -7,12 +7,14 @@
 // Numbers in keys are big-endian, so that they sort.
 part store_check
 
+import ./folders { Query }
 import ./format { Damaged }
 import ./listing { File }
 import ./names { FileId, Label, Name, Tags }
 import ./records { Record }
+import ./skipping { Ids }
 import ./space { Run }
-import ./tag_lists { Change, Intersection }
+import ./tag_lists { Change, Intersection, SkipTable }
 import ./tree { Tree }
 import ./volume { Volume }
 
@@ -79,43 +81,69 @@ pub fn Store.commit(take self) {
   (take @disk).commit(root)
 }
 
-// The files that have all of the tags, in order of their numbers.
-pub fn Store.files_with(edit self, tags: Tags) -> List<File> {
+// A folder's files, in order of their numbers.
+pub fn Store.files_with(edit self, query: Query) -> List<File> {
   claim if succeeds {
-    every file in result {
-      every tag in tags { file.tags.has(tag) }
-    }
+    every file in result { listing.belongs(file.tags, query) }
   }
 
   // Every file of the intersection is there, however many it has.
-  claim if succeeds and not tags.is_empty() {
-    last Store.intersect(tags: tags) returned found and result.map(file => file.id) == found.ids
+  claim if succeeds and not query.is_root() {
+    last Store.intersect(query: query) returned found and result.map(file => file.id) == found.ids
   }
 
   var files = List<File>()
-  if tags.is_empty() {
+  if query.is_root() {
     @each_record(record => files.push(take record.file))
   } else {
-    for record in take @records_of(@intersect(tags).ids) { files.push(take record.file) }
+    for record in take @records_of(@intersect(query).ids) { files.push(take record.file) }
   }
 
-  if files.first_where(file => not file.is_in(tags)) is some(stray) { fail disagreement(stray.id) }
+  if files.first_where(file => not file.is_in(query)) is some(stray) { fail disagreement(stray.id) }
   files
 }
 
-pub fn Store.intersect(edit self, tags: Tags) -> Intersection {
-  require not tags.is_empty()
-
-  // It intersects the lists of just these tags, once each is up to date.
-  claim before tag_lists.intersect(_, tables) {
-    tables.map(table => table.tag) == tags
-      and (every tag in tags { Store.update_list(tag: tag) returned _ })
-      and every table in tables { tag_lists.skip_table returned table }
+pub fn Store.intersect(edit self, query: Query) -> Intersection {
+  // It intersects the lists of just the folder's tags, and subtracts just those that it leaves out.
+  claim before tag_lists.intersect(_, tables) { are_up_to_date(tables, query.tags) }
+  claim before tag_lists.subtract(_, found, tables) {
+    are_up_to_date(tables, query.left_out)
+      and if query.tags.is_empty() {
+        Store.all_ids returned found.ids
+      } else if query.tags.any(tag => query.left_out.has(tag)) {
+        found.ids.is_empty() and tag_lists.intersect never called
+      } else {
+        tag_lists.intersect returned found
+      }
   }
 
-  claim if succeeds { tag_lists.intersect returned result }
+  claim if succeeds { tag_lists.subtract returned result }
 
-  var loaded = List<tag_lists.SkipTable>()
+  left_out = @skip_tables(query.left_out)
+  needed = @skip_tables(query.tags)
+  found = if needed.is_empty() {
+    Intersection { ids: @all_ids(), efforts: [] }
+  } else if query.conflict() is not none {
+    tag_lists.unread(needed)
+  } else {
+    tag_lists.intersect(@disk, needed)
+  }
+
+  tag_lists.subtract(@disk, found, left_out)
+}
+
+spec fn are_up_to_date(tables: [SkipTable], tags: Tags) -> Bool {
+  tables.map(table => table.tag) == tags
+    and (every tag in tags { Store.update_list(tag: tag) returned _ })
+    and every table in tables {
+      tag_lists.skip_table returned table and not table.blocks.is_empty()
+    }
+}
+
+fn Store.skip_tables(edit self, tags: Tags) -> List<SkipTable> {
+  claim if succeeds { are_up_to_date(result, tags) }
+
+  var loaded = List<SkipTable>()
   for tag in tags {
     @update_list(tag)
     table = tag_lists.skip_table(@index, @disk, tag)
@@ -123,7 +151,13 @@ pub fn Store.intersect(edit self, tags: Tags) -> Intersection {
     loaded.push(table)
   }
 
-  tag_lists.intersect(@disk, loaded)
+  loaded
+}
+
+fn Store.all_ids(self) -> Ids {
+  var ids = List<FileId>()
+  @index.each_with_prefix(@disk, "f", (rest, _) => ids.push(id_in(rest)))
+  Ids.of(ids) else fail format.malformed("the tree")
 }
 
 // A tag exists for as long as some file has it.
@@ -144,38 +178,41 @@ pub fn Store.expect_known(edit self, tags: [Name]) {
   }
 }
 
-// The files that have all of the tags and answer to the label.
-pub fn Store.find(edit self, tags: Tags, label: Label) -> List<Record> {
+// A folder's files that answer to the label.
+pub fn Store.find(edit self, query: Query, label: Label) -> List<Record> {
   claim if succeeds {
     every record in result {
-      listing.answers_to(record.file, label) and every tag in tags { record.file.tags.has(tag) }
+      listing.answers_to(record.file, label) and listing.belongs(record.file.tags, query)
     }
   }
+
+  claim if succeeds { Store.expect_known(tags: query.left_out) returned _ }
 
   // It reads every file that could be meant, and keeps all of those that are.
   claim if succeeds and Name.of(label.name) is some(name) {
     if label.id is some(id) {
-      last Store.numbered(id: id) returned loaded and result == fitting(loaded, tags, label)
+      last Store.numbered(id: id) returned loaded and result == fitting(loaded, query, label)
     } else {
       last Store.records_of(ids: ids) returned loaded
-        and Store.candidates(name: name, tags: tags) returned ids
-        and result == fitting(loaded, tags, label)
+        and Store.candidates(name: name, query: query) returned ids
+        and result == fitting(loaded, query, label)
     }
   }
 
+  @expect_known(query.left_out)
   name = Name.of(label.name) else return []
   var found = if label.id is some(id) {
     @numbered(name, id)
   } else {
-    @records_of(@candidates(name, tags))
+    @records_of(@candidates(name, query))
   }
 
-  found.retain(record => listing.answers_to(record.file, label) and record.file.is_in(tags))
+  found.retain(record => listing.answers_to(record.file, label) and record.file.is_in(query))
   found
 }
 
-spec fn fitting(loaded: [Record], tags: Tags, label: Label) -> [Record] {
-  loaded.filter(record => listing.answers_to(record.file, label) and record.file.is_in(tags))
+spec fn fitting(loaded: [Record], query: Query, label: Label) -> [Record] {
+  loaded.filter(record => listing.answers_to(record.file, label) and record.file.is_in(query))
 }
 
 // The record with that number, if there is one. If not, the index of names says whether it's lost.
@@ -184,12 +221,12 @@ fn Store.numbered(self, name: Name, id: FileId) -> List<Record> {
   if found.is_empty() { @records_of(@named_among(name, [id])) } else { found }
 }
 
-// Whether another file that has all of the tags has this one's name.
-pub fn Store.has_namesake(edit self, tags: Tags, file: File) -> Bool {
+// Whether another file in the folder has this one's name.
+pub fn Store.has_namesake(edit self, query: Query, file: File) -> Bool {
   // If many have it, the first few usually settle the question.
   first_few = @records_of(@first_named(file.name, few_records))
-  if first_few.any(record => record.file.id != file.id and record.file.is_in(tags)) { return true }
-  @find(tags, Label { name: file.name }).any(record => record.file.id != file.id)
+  if first_few.any(record => record.file.id != file.id and record.file.is_in(query)) { return true }
+  @find(query, Label { name: file.name }).any(record => record.file.id != file.id)
 }
 
 // Reading this many records costs about as much as entering a small folder.
@@ -197,24 +234,24 @@ const few_records = 8
 
 // Files that have the name, including all of those in the folder. Each will cost a record's read,
 // so if they outnumber the blocks of the folder's shortest list, it's quicker to enter the folder.
-fn Store.candidates(edit self, name: Name, tags: Tags) -> List<FileId> {
+fn Store.candidates(edit self, name: Name, query: Query) -> List<FileId> {
   // They're all the files of that name, or those of them in the whole folder, unless it's empty.
   claim if succeeds {
     (any Store.first_named(_, named, limit) returned ids {
       named == name and ids == result and ids.size < limit
     })
       or (any Store.intersect(_, entered) returned folder {
-        entered == tags and Store.named_among(name: name, ids: folder.ids) returned result
+        entered == query and Store.named_among(name: name, ids: folder.ids) returned result
       })
-      or any Store.file_count(_, tag) returned count { tags.has(tag) and count <= 0 }
+      or any Store.file_count(_, tag) returned count { query.tags.has(tag) and count <= 0 }
   }
 
-  if tags.is_empty() { return @first_named(name, Int.max_value()) }
+  if query.tags.is_empty() { return @first_named(name, Int.max_value()) }
   few = @first_named(name, few_records)
   if few.size < few_records { return few }
 
   var shortest = Int.max_value()
-  for tag in tags { shortest = min(shortest, @file_count(tag)) }
+  for tag in query.tags { shortest = min(shortest, @file_count(tag)) }
   if shortest <= 0 { return [] }
 
   block_count = shortest.ceil_div(tag_lists.ids_per_block)
@@ -223,7 +260,7 @@ fn Store.candidates(edit self, name: Name, tags: Tags) -> List<FileId> {
     if named.size < block_count { return named }
   }
 
-  @named_among(name, @intersect(tags).ids)
+  @named_among(name, @intersect(query).ids)
 }
 
 // The first `limit` files that have the name, or all of them if there are fewer.

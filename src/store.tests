@@ -17,26 +17,44 @@ fn sample() -> Store {
   open("v", :changing)
 }
 
-fn Store.ids_with(edit self, tags: Tags) -> List<FileId> { @files_with(tags).map(file => file.id) }
+const everywhere = Query {}
+
+fn having(take tags: Tags) -> Query { Query { tags } }
+
+fn Store.ids_with(edit self, tags: Tags, left_out: Tags = []) -> List<FileId> {
+  @files_with(Query { tags, left_out }).map(file => file.id)
+}
 
 test "files are found by their tags" {
   var files = sample()
   expect files.ids_with([]) == [1, 2, 3]
   expect files.ids_with(["work"]) == [1, 3]
-  expect files.files_with(["2026", "work"])
+  expect files.files_with(having(["2026", "work"]))
     == [File { id: 1, name: "notes", tags: ["2026", "work"] }]
   expect files.ids_with(["home", "work"]).is_empty()
   expect files.ids_with(["wor"]) fails UnknownTag { tag: "wor" }
 }
 
+test "files are left out by their tags, which have to be known" {
+  var files = sample()
+  expect files.ids_with(["work"], left_out: ["2026"]) == [3]
+  expect files.ids_with([], left_out: ["2026"]) == [2, 3]
+  expect files.ids_with([], left_out: ["home", "work"]).is_empty()
+  expect files.ids_with(["work"], left_out: ["work"]).is_empty()
+  expect files.ids_with(["work"], left_out: ["wor"]) fails UnknownTag { tag: "wor" }
+  expect files.find(Query { left_out: ["wor"] }, Label { name: "plan" }) fails UnknownTag {
+    tag: "wor",
+  }
+}
+
 test "files are found by their labels, within a folder" {
   var files = sample()
-  expect files.find([], Label { name: "notes" }).size == 2
-  expect files.contents(files.find(["home"], Label { name: "notes" })[0]) == "two".bytes
-  expect files.contents(files.find([], Label { name: "notes", id: 1 })[0]) == "one".bytes
-  expect files.find(["home"], Label { name: "notes", id: 1 }).is_empty()
-  expect files.find([], Label { name: "plan", id: 1 }).is_empty()
-  expect files.find([], Label { name: "note" }).is_empty()
+  expect files.find(everywhere, Label { name: "notes" }).size == 2
+  expect files.contents(files.find(having(["home"]), Label { name: "notes" })[0]) == "two".bytes
+  expect files.contents(files.find(everywhere, Label { name: "notes", id: 1 })[0]) == "one".bytes
+  expect files.find(having(["home"]), Label { name: "notes", id: 1 }).is_empty()
+  expect files.find(everywhere, Label { name: "plan", id: 1 }).is_empty()
+  expect files.find(everywhere, Label { name: "note" }).is_empty()
 }
 
 test "a name is found in just its folders, however many files share it" {
@@ -53,13 +71,16 @@ test "a name is found in just its folders, however many files share it" {
   same = Label { name: "same" }
   folders: List<Tags> = [["all"], ["last"], ["all", "last"]]
   for tags in folders {
-    expect files.find(tags, same).map(record => Int(record.file.id)) == [2000 + count]
+    expect files.find(Query { tags }, same).map(record => Int(record.file.id)) == [2000 + count]
   }
 
-  expect files.find([], same).size == count
-  expect files.find(["early"], same).size == count - 1
-  expect files.find(["all", "early"], same).is_empty()
-  expect files.find(["all", "unknown"], same).is_empty()
+  expect files.find(everywhere, same).size == count
+  expect files.find(having(["early"]), same).size == count - 1
+  expect files.find(having(["all", "early"]), same).is_empty()
+  expect files.find(Query { left_out: ["early"] }, same).size == 1
+  expect files.find(Query { tags: ["all"], left_out: ["early"] }, same).size == 1
+  expect files.find(Query { tags: ["all"], left_out: ["last"] }, same).is_empty()
+  expect files.find(having(["all", "unknown"]), same).is_empty()
 }
 
 test "a namesake is found in just its folders, however many files come before it" {
@@ -67,10 +88,12 @@ test "a namesake is found in just its folders, however many files come before it
   var files = open("v", :changing)
   for _ in 0..each(0, 6, 7, 8, 50) { files.add("same", ["elsewhere"], "") }
   files.add("same", ["both", "one"], "")
-  file = files.files_with(["one"])[0]
+  file = files.files_with(having(["one"]))[0]
   files.add("same", ["both"], "")
-  expect files.has_namesake([], file) and files.has_namesake(["both"], file)
-  expect not files.has_namesake(["one"], file)
+  expect files.has_namesake(everywhere, file) and files.has_namesake(having(["both"]), file)
+  expect not files.has_namesake(having(["one"]), file)
+  files.add("same", ["hidden", "one"], "")
+  expect not files.has_namesake(Query { tags: ["one"], left_out: ["hidden"] }, file)
 }
 
 test "numbers carry on from the last one, until they run out" {
@@ -116,7 +139,7 @@ fn change_something(edit files: Store, edit model: List<ModelFile>, edit rng: ra
   }
 
   at = rng.below(model.size)
-  record = files.find([], Label { name: model[at].file.name, id: model[at].file.id })[0]
+  record = files.find(everywhere, Label { name: model[at].file.name, id: model[at].file.id })[0]
   match rng.below(5) {
     0 | 1 => {
       files.set_tags(record, tags)
@@ -137,21 +160,24 @@ fn change_something(edit files: Store, edit model: List<ModelFile>, edit rng: ra
   }
 }
 
-fn expect_same(edit files: Store, model: [ModelFile], tags: Tags) {
+fn expect_same(edit files: Store, model: [ModelFile], tags: Tags, left_out: Tags = []) {
+  query = Query { tags, left_out }
   for tag in tags {
     count = model.count(each => each.file.tags.has(tag))
     expect (files.file_count(tag), files.is_tag(tag)) == (count, count > 0)
   }
 
-  if not tags.all(tag => model.any(each => each.file.tags.has(tag))) {
-    expect files.files_with(tags) fails UnknownTag { .. }
+  if not (tags + left_out).all(tag => model.any(each => each.file.tags.has(tag))) {
+    expect files.files_with(query) fails UnknownTag { .. }
     return
   }
 
-  inside = model.filter(each => tags.all(tag => each.file.tags.has(tag)))
-  expect files.files_with(tags) == inside.map(each => each.file)
+  inside = model
+    .filter(each => tags.all(tag => each.file.tags.has(tag)))
+    .filter(each => left_out.all(tag => not each.file.tags.has(tag)))
+  expect files.files_with(query) == inside.map(each => each.file)
   for name in some_names {
-    expect files.find(tags, Label { name }).map(record => files.contents(record))
+    expect files.find(query, Label { name }).map(record => files.contents(record))
       == inside.filter(each => each.file.name == name).map(each => each.contents)
   }
 }
@@ -166,7 +192,9 @@ test "changes pile up as in a batch, and are kept or abandoned together" (seed: 
     for _ in 0..rng.below(25) {
       change_something(edit files, edit model, edit rng)
       if rng.below(4) == 0 {
-        expect_same(edit files, model, some_names.filter(_ => rng.below(2) == 0))
+        tags: Tags = some_names.filter(_ => rng.below(2) == 0)
+        expect_same(edit files, model, tags, left_out: some_names.filter(_ => rng.below(3) == 0))
+        expect_same(edit files, model, tags)
       }
     }
 
@@ -195,7 +223,8 @@ test "the check finds parts that disagree" {
     :missing_name => files.index.remove(edit files.disk, name_key("plan", 3))
     :number_reused => files.last_id = 2
     :leak => _ = files.disk.write("lost")
-    :early_release => files.disk.release(files.find(["home"], Label { name: "notes" })[0].contents)
+    :early_release =>
+      files.disk.release(files.find(having(["home"]), Label { name: "notes" })[0].contents)
   }
 
   problem = {
@@ -242,16 +271,24 @@ test "a record that's malformed, or lacks the folder's tag, is reported and not 
   }
 
   files.index.put(edit files.disk, record_key(3), value)
-  expect files.files_with(["work"]) fails Damaged { problem: forgery.problem }
+  expect files.files_with(having(["work"])) fails Damaged { problem: forgery.problem }
+}
+
+test "a file that's missing from a left-out tag's list is reported, and not listed" {
+  var files = sample()
+  files.note_change("work", Change { id: 3, has_tag: false })
+  expect files.ids_with([], left_out: ["work"]) fails Damaged {
+    problem: "the indexes disagree about file 3",
+  }
 }
 
 test "a file that's indexed but has no record is reported" {
   var files = sample()
   files.index.remove(edit files.disk, record_key(3))
   problem = "a file is indexed, but has no record"
-  expect files.files_with(["work"]) fails Damaged { problem }
-  expect files.find([], Label { name: "plan" }) fails Damaged { problem }
-  expect files.find([], Label { name: "plan", id: 3 }) fails Damaged { problem }
+  expect files.files_with(having(["work"])) fails Damaged { problem }
+  expect files.find(everywhere, Label { name: "plan" }) fails Damaged { problem }
+  expect files.find(everywhere, Label { name: "plan", id: 3 }) fails Damaged { problem }
 }
 
 test "a key of the wrong length isn't taken for a file's" {
@@ -259,8 +296,10 @@ test "a key of the wrong length isn't taken for a file's" {
   number: List<u8> = if each(false, true) { [0, 0, 3] } else { [0, 0, 0, 3, 0] }
   files.index.put(edit files.disk, concat(["f", number]), forged_record(["plan"]))
   files.index.put(edit files.disk, concat([name_prefix("plan"), number]), [])
-  expect files.files_with([]) fails Damaged { problem: "a key is malformed" }
-  expect files.find([], Label { name: "plan" }) fails Damaged { problem: "a key is malformed" }
+  expect files.files_with(everywhere) fails Damaged { problem: "a key is malformed" }
+  expect files.find(everywhere, Label { name: "plan" }) fails Damaged {
+    problem: "a key is malformed",
+  }
 }
 
 // Saves the sample with other bytes for its last file number.
@@ -281,5 +320,5 @@ test "a last file number that can't be read is reported" {
 test "a new file never replaces an old one, even if the last file number is too low" {
   forge_last_id([2, 0, 0, 0])
   expect open("v", :changing) fails Damaged { problem: "file 3 has too high a number" }
-  expect open("v", :reading).find([], Label { name: "plan" }).size == 1
+  expect open("v", :reading).find(everywhere, Label { name: "plan" }).size == 1
 }

@@ -222,6 +222,12 @@ pub fn intersect(disk: Volume, take tables: List<SkipTable>) -> Intersection {
   Intersection { ids, efforts }
 }
 
+// The intersection of lists that are already known to hold no match.
+pub fn unread(take tables: List<SkipTable>) -> Intersection {
+  tables.sort_by_int(table => table.file_count())
+  Intersection { ids: [], efforts: tables.map(table => table.effort(blocks_read: 0)) }
+}
+
 // The files that are in none of these lists. Each is read only where it could have one that's left.
 pub fn subtract(
   disk: Volume,
