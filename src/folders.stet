@@ -1,8 +1,9 @@
-// Paths. Each component is a tag, and a folder holds the files that have all of its tags.
-import ./names { Label, Name, Tags }
+// Paths. Each component is a tag or leaves one out. A folder holds the files that have all of its
+// tags, and none that it leaves out.
+import ./names { Label, Name, Step, Tags }
 
 // The tags in the order that they were typed, which matters only to `..` and the prompt.
-pub data Folder { trail: List<Name> = [] }
+pub data Folder { trail: List<Step> = [] }
 
 // What a folder's files are looked up by: they have all of `tags`, and none of `left_out`.
 pub data Query { tags: Tags = [], left_out: Tags = [] }
@@ -12,17 +13,24 @@ pub fn Query.is_root(self) -> Bool { @tags.is_empty() and @left_out.is_empty() }
 // A tag that's both needed and left out, so that no file can match.
 pub fn Query.conflict(self) -> Name? { @tags.first_where(tag => @left_out.has(tag)) }
 
+// A folder that a file could be in.
+pub type Destination = Query where every tag in it.tags { not it.left_out.has(tag) }
+
 // A component that can't be a name.
 pub data BadName { typed: Text }
 
 pub fn name_of(typed: Str) -> Name { names.parse_name(typed) else fail BadName { typed } }
 
-// A word that would leave a tag out, where a tag is needed.
-pub data LeftOut { typed: Text }
+// A dash with no tag after it, or one that leaves a tag out where a tag is needed.
+pub type BadDash = alone(typed: Text) | leaves_out(typed: Text)
+
+pub fn step_of(typed: Str) -> Step {
+  names.parse_step(typed) else fail BadDash.alone(name_of(typed))
+}
 
 pub fn tag_of(typed: Str) -> Name {
-  step = names.parse_step(typed) else fail BadName { typed }
-  if step.is_left_out { fail LeftOut { typed } }
+  step = step_of(typed)
+  if step.is_left_out { fail BadDash.leaves_out(typed) }
   step.tag
 }
 
@@ -33,7 +41,7 @@ pub fn Folder.enter(self, path: Str) -> Folder {
     has_just_the_typed_tags(result.trail, start, path.split('/').list())
   }
 
-  var trail: List<Name> = if path.starts_with("/") { [] } else { @trail }
+  var trail: List<Step> = if path.starts_with("/") { [] } else { @trail }
   components = path.split('/').list()
   for at, component in components {
     invariant has_just_the_typed_tags(trail, start, components[..at])
@@ -41,24 +49,24 @@ pub fn Folder.enter(self, path: Str) -> Folder {
     match component {
       "" | "." => {}
       ".." => _ = trail.pop()
-      else => trail.push(tag_of(component))
+      else => trail.push(step_of(component))
     }
   }
 
   Folder { trail }
 }
 
-// Every tag that was typed or was there at the start counts, unless a `..` follows it. No other
-// does.
-spec fn has_just_the_typed_tags(trail: [Name], start: [Name], components: [Str]) -> Bool {
-  (components.has("..") or every tag in start { trail.has(tag) })
+// Every tag that was typed, left out or there at the start counts, unless a `..` follows it. No
+// other does.
+spec fn has_just_the_typed_tags(trail: [Step], start: [Step], components: [Str]) -> Bool {
+  (components.has("..") or every step in start { trail.has(step) })
     and (every at, typed in components {
       if names.is_component(typed) and not components[at..].has("..") {
-        any tag in trail { tag == names.parse_step(typed)?.tag }
+        any step in trail { step == names.parse_step(typed) }
       }
     })
-    and every tag in trail {
-      start.has(tag) or any typed in components { tag == names.parse_step(typed)?.tag }
+    and every step in trail {
+      start.has(step) or any typed in components { step == names.parse_step(typed) }
     }
 }
 
@@ -93,39 +101,51 @@ pub proof fn label_is_the_target(here: Folder, above: Str, label: Str, path: Str
   }
 }
 
-// The folder's tags, sorted and without repeats. Files are looked up by these alone.
-pub fn Folder.tags(self) -> Tags {
-  claim every tag: Name { result.has(tag) == @trail.has(tag) }
+// Files are looked up by this alone.
+pub fn Folder.query(self) -> Query {
+  claim every tag: Name { result.tags.has(tag) == @trail.has(Step { tag }) }
+  claim every tag: Name {
+    result.left_out.has(tag) == @trail.has(Step { tag, is_left_out: true })
+  }
+
+  Query {
+    tags: tag_set(@trail.filter(step => not step.is_left_out).map(step => step.tag)),
+    left_out: tag_set(@trail.filter(step => step.is_left_out).map(step => step.tag)),
+  }
+}
+
+// The same tags, sorted and without repeats.
+pub fn tag_set(take tags: List<Name>) -> Tags {
+  claim every tag: Name { result.has(tag) == (old tags).has(tag) }
   claim result.strictly_sorted((a, b) => a < b)
 
-  var tags = copy @trail
   tags.sort()
   tags.dedup()
   tags
 }
 
-pub fn Folder.query(self) -> Query { Query { tags: @tags() } }
-
 pub proof fn order_is_ignored(a: Folder, b: Folder) {
-  require every tag: Name { a.trail.has(tag) == b.trail.has(tag) }
-  claim a.tags() == b.tags()
+  require every step: Step { a.trail.has(step) == b.trail.has(step) }
+  claim a.query() == b.query()
 
-  same_members_sorted(a.tags(), b.tags(), (x, y) => x < y)
+  same_members_sorted(a.query().tags, b.query().tags, (x, y) => x < y)
+  same_members_sorted(a.query().left_out, b.query().left_out, (x, y) => x < y)
 }
 
-pub fn Folder.text(self) -> Text { "/" + @trail.map(tag => "{names.tag_text(tag)}/").join("") }
+pub fn Folder.text(self) -> Text { "/" + @trail.map(step => "{step.text()}/").join("") }
 
-// The tags of a file that had `tags`, once it's been moved from one folder to another.
-pub fn tags_after_move(tags: [Name], from: Folder, to: Folder) -> Tags {
+// The tags of a file that had `tags`, once it's been moved from a folder with the tags `from`.
+pub fn tags_after_move(tags: [Name], from: [Name], to: Destination) -> Tags {
   // The file arrives, and it leaves behind each tag of `from` that it doesn't need there.
-  claim every tag in to.trail { result.has(tag) }
-  claim every tag in from.trail { to.trail.has(tag) or not result.has(tag) }
+  claim every tag in to.tags { result.has(tag) }
+  claim every tag in to.left_out { not result.has(tag) }
+  claim every tag in from { to.tags.has(tag) or not result.has(tag) }
 
   // No tag that the user didn't name is lost or gained.
   claim every tag: Name {
-    from.trail.has(tag) or to.trail.has(tag) or result.has(tag) == tags.has(tag)
+    from.has(tag) or to.tags.has(tag) or to.left_out.has(tag) or result.has(tag) == tags.has(tag)
   }
 
-  kept = tags.filter(tag => not from.trail.has(tag))
-  Folder { trail: kept + to.trail }.tags()
+  kept = tags.filter(tag => not from.has(tag) and not to.left_out.has(tag))
+  tag_set(kept + to.tags)
 }

@@ -15,7 +15,7 @@ test "a path is followed from the current folder, or from the root" {
 test "a long path leads where its components do, one at a time" (seed: u64) {
   var rng = random.new(seed), path = "", stepped = folder("/here")
   for n in 0..rng.below(400) {
-    component = ["..", ".", "tag{n}", "tag{n}", "again"][rng.below(5)]
+    component = ["..", ".", "tag{n}", "tag{n}", "again", "-tag{n}"][rng.below(6)]
     path.add("{component}/")
     stepped = stepped.enter(component)
   }
@@ -26,7 +26,16 @@ test "a long path leads where its components do, one at a time" (seed: u64) {
 }
 
 test "a folder's tags are sorted, and have no repeats" {
-  expect folder("b/a/b/c").tags() == ["a", "b", "c"]
+  expect folder("b/a/b/c").query() == Query { tags: ["a", "b", "c"] }
+  expect folder("-b/--c/-a/-b/---c").query() == Query { tags: ["-c"], left_out: ["-c", "a", "b"] }
+}
+
+test "a left-out tag is a step like any other" {
+  expect folder("/trip").enter("-best/---old").text() == "/trip/-best/---old/"
+  expect folder("/trip/-best").enter("..") == folder("/trip")
+  expect folder("/trip").locate("-best/-a") == (folder("/trip/-best"), "-a")
+  dash = each("-", "-.", "-..")
+  expect folder(dash) fails BadDash.alone(dash)
 }
 
 test "the last component may name a file" {
@@ -47,7 +56,8 @@ test "the last component may be a file's label" {
 }
 
 test "a move swaps the tags that were named, and keeps the rest" {
-  expect tags_after_move(["2026", "inbox"], folder("inbox"), folder("done")) == ["2026", "done"]
-  expect tags_after_move(["a"], folder("/"), folder("b/a")) == ["a", "b"]
-  expect tags_after_move(["a", "b"], folder("a"), folder("/")) == ["b"]
+  expect tags_after_move(["2026", "inbox"], ["inbox"], folder("done").query()) == ["2026", "done"]
+  expect tags_after_move(["a"], [], folder("b/a").query()) == ["a", "b"]
+  expect tags_after_move(["a", "b"], ["a"], folder("/").query()) == ["b"]
+  expect tags_after_move(["a", "b"], [], folder("c/-a/-d").query()) == ["b", "c"]
 }

@@ -605,3 +605,133 @@ test "on a terminal, a listing is in columns, with names as they're typed" with 
       == ["tax/        1 file", "notes.txt", "return.pdf", `to\ do`]
   })
 }
+
+// A trip's photos, and two papers.
+fn with_library(scene: fn()) {
+  with_empty_volume(() => {
+    lines = [
+      "put trip/best/a.jpg 1",
+      "put trip/a.jpg 2",
+      "put trip/rome/b.jpg 3",
+      "put trip/rome/best/c.jpg 4",
+      "put paper/reciepts/d.pdf 5",
+      "put paper/receipts/e.pdf 6",
+    ]
+
+    _ = ok("batch", input: lines.join("\n"))
+    scene()
+  })
+}
+
+test "a listing goes by the files that remain when a tag is left out" with scenarios {
+  with_library(() => {
+    expect ok("ls trip/-best") == "rome/\t1 file\na.jpg\nb.jpg\n"
+    expect ok("ls -best/trip/") == ok("ls trip/-best")
+    expect ok("ls -trip") == "receipts/\t1 file\nreciepts/\t1 file\nd.pdf\ne.pdf\n"
+    expect ok("ls trip/-trip") == ""
+    expect ok("cat trip/-best/a.jpg") == "2\n"
+    expect ok("cat -rome/-best/trip") == "2\n"
+    expect ok("ls -rome").lines() == [
+      "paper/\t2 files",
+      "trip/\t2 files",
+      "best/\t1 file",
+      "receipts/\t1 file",
+      "reciepts/\t1 file",
+      "a.jpg~1\tin best/trip",
+      "a.jpg~2\tin trip",
+      "d.pdf",
+      "e.pdf",
+    ]
+    expect_failure("rm -best/a.jpg~1", 1, "there's no file '-best/a.jpg~1'")
+  })
+}
+
+test "every command refuses a path that leaves out an unknown tag" with scenarios {
+  with_library(() => {
+    commands_with_typo = [
+      "ls trip/-bset",
+      "ls tirp/-bset",
+      "cd -bset",
+      "explain -bset",
+      "cat -bset/b.jpg",
+      "stat -bset/b.jpg~3",
+      "put new/-bset/f.jpg text",
+      "write -bset/b.jpg text",
+      "mv -bset/b.jpg trip",
+      "mv b.jpg -bset",
+      "mv b.jpg -bset/new/",
+      "tag -bset/b.jpg new",
+      "untag -bset/b.jpg trip",
+      "rename -bset/b.jpg f.jpg",
+      "rm -bset/b.jpg",
+    ]
+
+    for command in commands_with_typo { expect_failure(command, 1, "no file has the tag 'bset'") }
+    expect_failure(
+      "cat receipts/-bset",
+      1,
+      "there's no file 'receipts/-bset', and no file has the tag 'bset'",
+    )
+  })
+}
+
+test "a file that's put or moved into a folder lacks what it leaves out" with scenarios {
+  with_library(() => {
+    lines = "cd trip/-best\nput f.jpg 7\nmv /c.jpg .\nstat c.jpg\nstat f.jpg\ncd ..\nls best\n"
+    expect ok("batch", input: lines)
+      == "/rome/trip/c.jpg~4\t2 bytes\n/trip/f.jpg~7\t2 bytes\na.jpg\n"
+    _ = ok("mv -best/b.jpg -rome")
+    expect ok("stat b.jpg") == "/trip/b.jpg~3\t2 bytes\n"
+
+    impossible = "no file can be in a folder that has 'best' and leaves it out"
+    expect_failure("put best/-best/g.jpg text", 1, impossible)
+    expect_failure("mv b.jpg -best/best", 1, impossible)
+  })
+}
+
+test "a folder can be left once a tag that it leaves out is gone" with scenarios {
+  with_library(() => {
+    lines = "cd -receipts/paper\nmv /e.pdf .\n"
+    for line in ["ls", "put f.pdf text", "rm e.pdf", "cd /-receipts"] {
+      expect run_command("v batch", input: lines + line)
+        == CommandResult { exit_code: 1, stderr: "tagfs: line 3: no file has the tag 'receipts'\n" }
+    }
+
+    expect ok("batch", input: lines + "cd ..\ncd ..\nstat e.pdf") == "/paper/e.pdf~6\t2 bytes\n"
+  })
+}
+
+test "a file's name comes before a left-out tag that's spelled the same" with scenarios {
+  with_library(() => {
+    _ = ok("tag d.pdf --old")
+    expect ok("cat paper/-receipts") == "5\n"
+    _ = ok("put paper/-receipts 8")
+    expect ok("ls paper")
+      == "--old/\t1 file\nreceipts/\t1 file\nreciepts/\t1 file\n-receipts\nd.pdf\ne.pdf\n"
+    expect ok("ls paper/---old") == "receipts/\t1 file\n-receipts\ne.pdf\n"
+    expect ok("cat paper/-receipts") == "8\n"
+    expect ok("cat paper/-receipts/reciepts") == "5\n"
+
+    expect_failure("cat -", 1, "there's no file '-'")
+    _ = ok("put - dash")
+    expect ok("cat -") == "dash\n"
+    expect_failure("ls -", 1, "'-' has no tag after its dash. A tag's own dashes are typed twice")
+  })
+}
+
+test "explain shows left-out tags last, and counts the files that remain" with scenarios {
+  with_library(() => {
+    expect ok("explain -best/trip/-receipts").lines() == [
+      "trip: 4 files, read 1 of 1 block",
+      "-receipts: 1 file, read 0 of 1 block",
+      "-best: 2 files, read 1 of 1 block",
+      "2 files in /-best/trip/-receipts/",
+    ]
+    expect ok("explain -best") == "-best: 2 files, read 1 of 1 block\n4 files in /-best/\n"
+    expect ok("explain best/-best").lines() == [
+      "best: 2 files, read 0 of 1 block",
+      "-best: 2 files, read 0 of 1 block",
+      "0 files in /best/-best/",
+    ]
+  })
+}

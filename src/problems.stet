@@ -2,7 +2,7 @@
 import io
 import system
 import ./commands { EmptyPath, Usage }
-import ./folders { BadName, LeftOut }
+import ./folders { BadDash, BadName }
 import ./format { Damaged }
 import ./names { tag_text }
 import ./session { Refusal }
@@ -26,7 +26,7 @@ const faulty = u8(3)
 
 // Runs `work`, and turns any failure into a Problem.
 pub fn explained(
-  work: fn() fails Problem | Usage | EmptyPath | BadName | LeftOut | Refusal | UnknownTag | OutOfNumbers | NotAVolume | Damaged | TooDeep | Unconfirmed | io.Error,
+  work: fn() fails Problem | Usage | EmptyPath | BadName | BadDash | Refusal | UnknownTag | OutOfNumbers | NotAVolume | Damaged | TooDeep | Unconfirmed | io.Error,
 ) {
   work() catch failure {
     fail match failure {
@@ -34,9 +34,7 @@ pub fn explained(
       Usage(usage) => problem(misused, usage.message)
       EmptyPath(_) => problem(refused, "the path is empty")
       BadName(bad) => problem(refused, "'{bad.typed}' can't be a name or a tag")
-      LeftOut(word) => {
-        problem(refused, "'{word.typed}' leaves a tag out. A tag's own dashes are typed twice")
-      }
+      BadDash(bad) => problem(refused, "{dash_text(bad)}. A tag's own dashes are typed twice")
       Refusal(refusal) => problem(refused, refusal_text(refusal))
       UnknownTag(unknown) => problem(refused, "no file has the tag '{tag_text(unknown.tag)}'")
       OutOfNumbers(_) => problem(refused, "this volume has used all of its file numbers")
@@ -56,12 +54,25 @@ pub fn terminal_failed() -> Problem { problem(faulty, "the terminal can't be use
 
 fn problem(exit_code: u8, message: Str) -> Problem { Problem { exit_code, message } }
 
+fn dash_text(bad: BadDash) -> Text {
+  match bad {
+    :alone(typed) => "'{typed}' has no tag after its dash"
+    :leaves_out(typed) => "'{typed}' leaves a tag out"
+  }
+}
+
 fn refusal_text(refusal: Refusal) -> Text {
   match refusal {
     :no_such_file(path) => "there's no file '{path}'"
+    :no_such_file_or_tag(path, tag) => {
+      "there's no file '{path}', and no file has the tag '{tag_text(tag)}'"
+    }
     :not_a_file(path) => "'{path}' is a folder. Add a file's name"
     :unclear_destination(path) => {
       "there's no folder '{path}'. End it with a slash to make a new tag, or use 'rename'"
+    }
+    :impossible_destination(tag) => {
+      "no file can be in a folder that has '{tag_text(tag)}' and leaves it out"
     }
     :lacks_tag(path, tag) => "'{path}' doesn't have the tag '{tag_text(tag)}'"
     :ambiguous(path, labels) => {

@@ -1,17 +1,19 @@
 // Carries out commands on a store, from a current folder.
 import unicode
 import ./commands { Command }
-import ./folders { Folder, Query }
+import ./folders { Destination, Folder, Query }
 import ./listing
-import ./names { Name, tag_text }
+import ./names { Name, Step, tag_text }
 import ./records { Record }
 import ./store { Store }
 
 pub type Refusal =
   | no_such_file(path: Text)
+  | no_such_file_or_tag(path: Text, tag: Name)
   | not_a_file(path: Text)
   | ambiguous(path: Text, labels: List<Text>)
   | unclear_destination(path: Text)
+  | impossible_destination(tag: Name)
   | lacks_tag(path: Text, tag: Name)
 
 // For people, a listing is in columns, with names as they're typed. For programs, it has exact
@@ -39,15 +41,23 @@ pub fn Session.run(edit self, edit files: Store, command: Command) {
   claim before move(_, record, from, to) {
     last Session.file_to_change(path: named) returned found and record == found and match command {
       :mv(path, destination) => named == path
-        and (old @here).target(path)?.folder == from
-        and to == (old @here).enter(destination)
-      :tag(path, tags) => named == path and from.trail.is_empty() and to == folder_of(tags)
-      :untag(path, tags) => named == path and from == folder_of(tags) and to.trail.is_empty()
+        and (old @here).target(path) is some(target)
+        and from == target.folder.query().tags
+        and to == (old @here).enter(destination).query()
+      :tag(path, tags) => named == path and from.is_empty() and to == folder_of(tags)
+      :untag(path, tags) => named == path and from == tags_of(tags) and to.is_root()
       else => false
     }
   }
 
   claim never uses Store.set_tags except [move]
+
+  // A new file is in the folder that it was put in, and has no other tag.
+  claim before Store.add(_, _, tags, _) {
+    command is :put(path, _)
+      and tags == (old @here).locate(path).0.query().tags
+      and listing.belongs(tags, (old @here).locate(path).0.query())
+  }
 
   // A listing is of the whole path that was typed.
   claim before Session.list(_, _, folder) {
@@ -62,7 +72,8 @@ pub fn Session.run(edit self, edit files: Store, command: Command) {
     :cd(path) => {
       // The user may have just moved the last file out of a tag here, and can still go up from it.
       folder = @here.enter(path)
-      files.expect_known(folder.tags().filter(tag => not @here.trail.has(tag)))
+      files.expect_known(Folder {}.enter(path).query().left_out)
+      files.expect_known(folder.query().tags.filter(tag => not @here.trail.has(Step { tag })))
       @here = folder
     }
     :cat(path) => {
@@ -72,25 +83,26 @@ pub fn Session.run(edit self, edit files: Store, command: Command) {
     :stat(path) => @describe(@file_to_open(edit files, path))
     :put(path, contents) => {
       (folder, some(name)) = @here.locate(path) else fail Refusal.not_a_file(path)
-      files.add(name, folder.tags(), contents)
+      files.add(name, as_destination(edit files, folder).tags, contents)
     }
     :write(path, contents) => files.set_contents(@file_to_change(edit files, path), contents)
     :mv(path, destination) => {
       target = @here.target(path) else fail Refusal.not_a_file(path)
       record = @file_to_change(edit files, path)
-      move(edit files, record, from: target.folder, to: @destination(edit files, destination))
+      from = target.folder.query().tags
+      move(edit files, record, from, to: @destination(edit files, destination))
     }
     :tag(path, tags) => {
-      move(edit files, @file_to_change(edit files, path), from: Folder {}, to: folder_of(tags))
+      move(edit files, @file_to_change(edit files, path), from: [], to: folder_of(tags))
     }
     :untag(path, tags) => {
       record = @file_to_change(edit files, path)
-      from = folder_of(tags)
-      if from.trail.first_where(tag => not record.file.tags.has(tag)) is some(tag) {
+      from = tags_of(tags)
+      if from.first_where(tag => not record.file.tags.has(tag)) is some(tag) {
         fail Refusal.lacks_tag(path, tag)
       }
 
-      move(edit files, record, from, to: Folder {})
+      move(edit files, record, from, to: Query {})
     }
     :rename(path, name) => files.set_name(@file_to_change(edit files, path), folders.name_of(name))
     :rm(path) => files.remove(@file_to_change(edit files, path))
@@ -141,9 +153,11 @@ fn Session.explain(edit self, edit files: Store, folder: Folder) {
   @print("{count(found.ids.size, "file")} in {folder.text()}")
 }
 
-fn folder_of(tags: [Text]) -> Folder { Folder { trail: tags.map(tag => folders.tag_of(tag)) } }
+fn tags_of(typed: [Text]) -> List<Name> { typed.map(tag => folders.tag_of(tag)) }
 
-fn move(edit files: Store, record: Record, from: Folder, to: Folder) {
+fn folder_of(typed: [Text]) -> Destination { Query { tags: folders.tag_set(tags_of(typed)) } }
+
+fn move(edit files: Store, record: Record, from: [Name], to: Destination) {
   claim before Store.set_tags(_, changed, tags) {
     changed == record and tags == folders.tags_after_move(record.file.tags, from, to)
   }
@@ -154,12 +168,21 @@ fn move(edit files: Store, record: Record, from: Folder, to: Folder) {
 }
 
 // Someone who types `mv a.txt b.txt` doesn't want a tag b.txt, so a new tag needs a slash after it.
-fn Session.destination(self, edit files: Store, path: Str) -> Folder {
-  if @here.locate(path).1 is some(last) and not files.is_tag(folders.tag_of(last)) {
+fn Session.destination(self, edit files: Store, path: Str) -> Destination {
+  to = as_destination(edit files, @here.enter(path))
+  if @here.locate(path).1 is some(last) and not files.is_tag(folders.step_of(last).tag) {
     fail Refusal.unclear_destination(path)
   }
 
-  @here.enter(path)
+  to
+}
+
+// A destination's own tags may be new, but not those that it leaves out.
+fn as_destination(edit files: Store, folder: Folder) -> Destination {
+  query = folder.query()
+  files.expect_known(query.left_out)
+  if query.conflict() is some(tag) { fail Refusal.impossible_destination(tag) }
+  query
 }
 
 data Row { name: Text, note: Text }
@@ -217,7 +240,7 @@ fn Session.print_rows(edit self, rows: [Row]) {
 }
 
 fn Session.describe(edit self, record: Record) {
-  path = Folder { trail: record.file.tags }.text()
+  path = Folder { trail: record.file.tags.map(tag => Step { tag }) }.text()
   label = names.Label { name: record.file.name, id: record.file.id }
   @print("{path}{label.text()}\t{count(record.contents.size, "byte")}")
 }
@@ -226,7 +249,12 @@ fn Session.describe(edit self, record: Record) {
 fn Session.file_to_open(self, edit files: Store, path: Str) -> Record {
   if @find_named(edit files, path) is some(record) { return record }
 
-  query = @here.enter(path).query()
+  folder = @here.enter(path) catch folders.BadDash(_) { fail Refusal.no_such_file(path) }
+  query = folder.query()
+  files.expect_known(query.left_out) catch store.UnknownTag(unknown) {
+    fail Refusal.no_such_file_or_tag(path, unknown.tag)
+  }
+
   matches = files.files_with(query) catch store.UnknownTag(_) { fail Refusal.no_such_file(path) }
   [only] = matches else {
     if matches.is_empty() { fail Refusal.no_such_file(path) }
@@ -251,7 +279,7 @@ fn Session.find_named(self, edit files: Store, path: Str) -> Record? {
   claim if succeeds and result is some(record) {
     @here.target(path) is some(target)
       and listing.answers_to(record.file, target.label)
-      and every tag in target.folder.trail { record.file.tags.has(tag) }
+      and every step in target.folder.trail { record.file.tags.has(step.tag) != step.is_left_out }
   }
 
   // A path that several files answer to opens none of them.
