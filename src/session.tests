@@ -8,15 +8,40 @@ import ./volume
 
 with Fs, Disk, FileInfo, FileControl = FakeDisk.new()
 
-// The names are few, and collide with each other, with labels and with a tag.
+// The names are few, and collide with each other, with labels, with tags and with left-out tags.
 const some_names: List<Text> = [
-  "n", "n", "m", "n~1", "n~2", "n~1~2", "n~02", "~3", "a", "two words",
+  "n", "n", "m", "n~1", "n~2", "n~1~2", "n~02", "~3", "a", "two words", "-a", "--a", "-",
 ]
 
-const some_tags: List<Text> = ["a", "ab", "b", "c"]
+// The model keeps tags as they're typed.
+const some_tags: List<Text> = ["a", "ab", "b", "c", "--a"]
 
 // No two files have the same contents, so those say which file was opened.
 data ModelFile { name: Text, tags: Set<Text>, contents: Text }
+
+data ModelFolder { tags: List<Text>, left_out: List<Text> = [] }
+
+fn ModelFolder.has(self, file: ModelFile) -> Bool {
+  @tags.all(tag => file.tags.has(tag)) and @left_out.all(tag => not file.tags.has(tag))
+}
+
+fn ModelFolder.components(self) -> List<Text> { @tags + @left_out.map(tag => "-{tag}") }
+
+fn are_known(model: [ModelFile], tags: [Text]) -> Bool {
+  tags.all(tag => model.any(file => file.tags.has(tag)))
+}
+
+fn ModelFolder.can_be_listed(self, model: [ModelFile]) -> Bool {
+  are_known(model, @tags + @left_out)
+}
+
+fn ModelFolder.can_be_filled(self, model: [ModelFile]) -> Bool {
+  are_known(model, @left_out) and not @tags.any(tag => @left_out.has(tag))
+}
+
+fn ModelFile.move(edit self, from: ModelFolder, to: ModelFolder) {
+  @tags = @tags.difference(Set.of(from.tags + to.left_out)).union(Set.of(to.tags))
+}
 
 fn run(words: [Text]) -> Text {
   command = commands.parse(words, () => [])
@@ -34,6 +59,17 @@ fn some_of(edit rng: random.Rng, tags: [Text]) -> List<Text> {
   chosen
 }
 
+fn some_folder(edit rng: random.Rng) -> ModelFolder {
+  tags = some_of(edit rng, some_tags)
+  ModelFolder { tags, left_out: some_tags.filter(_ => rng.below(6) == 0) }
+}
+
+// One of the folders that the file is in.
+fn folder_with(edit rng: random.Rng, model: [ModelFile], file: ModelFile) -> ModelFolder {
+  lacked = some_tags.filter(tag => not file.tags.has(tag) and are_known(model, [tag]))
+  ModelFolder { tags: some_of(edit rng, file.tags.keys()), left_out: some_of(edit rng, lacked) }
+}
+
 fn path(tags: [Text], label: Str = "") -> Text { "/" + tags.map(tag => "{tag}/").join("") + label }
 
 fn first_column(listed: Str) -> List<Text> { listed.lines().map(line => "{line.cut('\t').0}") }
@@ -42,8 +78,16 @@ fn labels_in(tags: [Text]) -> List<Text> {
   first_column(run(["ls", path(tags)])).filter(name => not name.ends_with("/"))
 }
 
-fn expect_folder(model: [ModelFile], tags: [Text], reordered: [Text]) {
-  if not tags.all(tag => model.any(file => file.tags.has(tag))) {
+// Expects a command to be refused, and to change nothing.
+fn expect_refused(words: [Text]) {
+  before = run(["ls"])
+  expect problems.explained(() => _ = run(words)) fails problems.Problem { exit_code: 1, .. }
+  expect run(["ls"]) == before
+}
+
+fn expect_folder(model: [ModelFile], folder: ModelFolder, reordered: [Text]) {
+  tags = folder.components()
+  if not folder.can_be_listed(model) {
     expect run(["ls", path(tags)]) fails store.UnknownTag { .. }
     return
   }
@@ -51,7 +95,7 @@ fn expect_folder(model: [ModelFile], tags: [Text], reordered: [Text]) {
   listed = run(["ls", path(tags)])
   expect run(["ls", path(reordered)]) == listed
 
-  inside = model.filter(file => tags.all(tag => file.tags.has(tag)))
+  inside = model.filter(file => folder.has(file))
   narrowing = some_tags.filter(tag => {
     inside.any(file => file.tags.has(tag)) and inside.any(file => not file.tags.has(tag))
   })
@@ -59,28 +103,34 @@ fn expect_folder(model: [ModelFile], tags: [Text], reordered: [Text]) {
   expect first_column(listed).filter(name => name.ends_with("/")).sorted()
     == narrowing.map(tag => "{tag}/").sorted()
 
+  for tag in narrowing {
+    expect labels_in(tags + [tag]).size == inside.count(file => file.tags.has(tag))
+  }
+
   opened = labels_in(tags).map(label => run(["cat", path(reordered, label)]))
   expect opened.sorted() == inside.map(file => file.contents).sorted()
 }
 
 // Changes a file as a user would, by a label from the listing of one of its folders.
 fn change_a_file(edit model: List<ModelFile>, edit rng: random.Rng, step: Int) {
-  from = some_of(edit rng, model[rng.below(model.size)].tags.keys())
-  file = path(from, pick(edit rng, labels_in(from)))
+  from = folder_with(edit rng, model, model[rng.below(model.size)])
+  file = path(from.components(), pick(edit rng, labels_in(from.components())))
   contents = run(["cat", file])
   at = model.find_where(each => each.contents == contents) else panic("an unknown file is listed")
-  to = some_of(edit rng, some_tags)
+  to = some_folder(edit rng)
   match rng.below(7) {
-    0 | 1 => {
-      _ = run(["mv", file, path(to)])
-      model[at].tags = model[at].tags.difference(Set.of(from)).union(Set.of(to))
+    0 | 1 => if to.can_be_filled(model) {
+      _ = run(["mv", file, path(to.components())])
+      model[at].move(from, to)
+    } else {
+      expect_refused(["mv", file, path(to.components())])
     }
     2 => {
       tag = pick(edit rng, some_tags)
       _ = run(["tag", file, tag])
       model[at].tags.add(tag)
     }
-    3 => if from.first() is some(tag) {
+    3 => if from.tags.first() is some(tag) {
       _ = run(["untag", file, tag])
       _ = model[at].tags.swap_remove(tag)
     }
@@ -106,17 +156,26 @@ test "every folder agrees with a plain list of files, after any commands" (seed:
   for step in 0..30 {
     if model.is_empty() or rng.below(5) < 2 {
       name = pick(edit rng, some_names)
-      tags = some_of(edit rng, some_tags)
-      _ = run(["put", path(tags, name), "made at {step}"])
-      model.push(ModelFile { name, tags: Set.of(tags), contents: "made at {step}\n" })
+      to = some_folder(edit rng)
+      command: List<Text> = ["put", path(to.components(), name), "made at {step}"]
+      if to.can_be_filled(model) {
+        _ = run(command)
+        model.push(ModelFile { name, tags: Set.of(to.tags), contents: "made at {step}\n" })
+      } else {
+        expect_refused(command)
+      }
     } else {
       change_a_file(edit model, edit rng, step)
     }
 
-    tags = some_of(edit rng, some_tags)
-    var reordered = tags + some_of(edit rng, tags)
-    rng.shuffle(edit reordered)
-    expect_folder(model, tags, reordered)
+    var visited = [some_folder(edit rng)].list()
+    if rng.choice(model) is some(file) { visited.push(folder_with(edit rng, model, file)) }
+    for folder in visited {
+      var reordered = folder.components() + some_of(edit rng, folder.components())
+      rng.shuffle(edit reordered)
+      expect_folder(model, folder, reordered)
+    }
+
     expect run(["check"]).starts_with("ok: {model.size} file")
   }
 
@@ -163,8 +222,9 @@ test "a word opens the file that it's listed for, or else never one of two" (see
     model.push(file)
   }
 
-  tags = some_of(edit rng, model[0].tags.keys())
-  inside = model.filter(file => tags.all(tag => file.tags.has(tag)))
+  folder = folder_with(edit rng, model, model[0])
+  tags = folder.components()
+  inside = model.filter(file => folder.has(file))
   listed = Map.of(labels_in(tags), label => (run(["cat", path(tags, label)]), label))
   expect listed.keys().sorted() == inside.map(file => file.contents)
 
@@ -290,7 +350,7 @@ test "a forged volume never gives wrong bytes, and works if it passes its check"
   written = ["one", "two", "three", "four", "five", "six"].map(text => "{text}\n")
   for change in changes {
     is_sound = attempt("check") is not none
-    for folder in ["", "a/", "b/", "b/a/", "c/"] {
+    for folder in ["", "a/", "b/", "b/a/", "c/", "-a/", "b/-c/"] {
       _ = attempt("explain /{folder}")
       for label in first_column(attempt("ls /{folder}") else "") {
         if label.ends_with("/") { continue }
@@ -360,6 +420,14 @@ fn make_albums(albums: Size) {
 test "opening a file doesn't read all the others of its name" {
   make_albums(3000)
   expect work_of(["cat album1500/cover.jpg"]).reads < 30
+}
+
+test "opening a file doesn't read the others of its name that are left out" {
+  volume.create("v")
+  _ = work_of(
+    List.filled_by(3000, n => "put photos/{if n == 1500 { "new" } else { "seen" }}/a {n}")
+  )
+  expect work_of(["cat photos/-seen/a"]).reads < 80
 }
 
 test "a command needs little more than its folder, whether or not it has the file's number" {
