@@ -23,11 +23,11 @@ pub fn offer(edit files: Store, here: Folder, before_cursor: Str) -> Offer? {
   entries = match word.earlier {
     [] if not word.has_quoted_slash => commands.verbs().map(verb => "{verb} ")
     ["ls" | "cd" | "explain" | "put"] | ["mv", _] => {
-      subfolders(files.files_with(here.enter(word.folder).query()))
+      subfolders(files.files_with(here.enter(word.folder).query()), word.prefix)
     }
     [_] => {
       matches = files.files_with(here.enter(word.folder).query())
-      subfolders(matches) + listing.labels(matches).sorted()
+      subfolders(matches, word.prefix) + listing.labels(matches).sorted()
     }
     else => return none
   }
@@ -47,8 +47,10 @@ pub fn offer(edit files: Store, here: Folder, before_cursor: Str) -> Offer? {
   Offer { start: word.start, candidates }
 }
 
-fn subfolders(files: [listing.File]) -> List<Text> {
-  listing.subfolders(files).map(offered => offered.text())
+// Once a dash is typed, each tag can also be left out.
+fn subfolders(files: [listing.File], prefix: Str) -> List<Text> {
+  listed = listing.subfolders(files).map(offered => offered.text())
+  if prefix.starts_with("-") { listed + listed.map(text => "-{text}") } else { listed }
 }
 
 // Returns none inside a quote. A space or a slash is outside one if the text up to it can be split.

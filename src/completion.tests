@@ -25,6 +25,31 @@ test "Tab offers what a listing does" {
   expect completed("rm ../n", here: "work") == ["rm ../notes~1", "rm ../notes~2"]
 }
 
+test "Tab completes a tag after a dash, and goes by the files that remain" {
+  expect completed("ls -") == [`ls -old\ stuff/`, "ls -work/"]
+  expect completed("cat all/-w") == ["cat all/-work/"]
+  expect completed("mv notes~1 -w") == ["mv notes~1 -work/"]
+  expect completed("cat -work/") == ["cat -work/notes"]
+  expect completed("cat ", here: "-work") == ["cat notes"]
+}
+
+test "Tab doubles a tag's dashes, and not a file's" {
+  volume.create("v")
+  var files = store.open("v", :changing)
+  files.add("-v", [], "")
+  files.add("other", ["-old"], "")
+  (typed, candidates) = each(
+    ("cat ", "--old/ -v other"),
+    ("cat -", "--old/ ---old/ -v"),
+    ("cat -o", ""),
+    ("cat --o", "--old/"),
+    ("cat ---", "---old/"),
+  )
+
+  found = offer(edit files, Folder {}, typed) else panic("nothing is offered")
+  expect found.candidates.join(" ") == candidates
+}
+
 test "a quoted slash ends a tag too" {
   expect completed("cat 'old stuff/'n").map(line => commands.split_line(line))
     == [["cat", "old stuff/notes"]]
@@ -49,7 +74,12 @@ fn quoted_somehow(edit rng: random.Rng, text: Str) -> Text {
 
 test "however a path is quoted, Tab leads to the same paths" (seed: u64) {
   var rng = random.new(seed)
-  for whole in ["old stuff/notes", "/work/old stuff/it's here", "work/../work/old stuff/"] {
+  for whole in [
+    "old stuff/notes",
+    "/work/old stuff/it's here",
+    "work/../work/old stuff/",
+    "-old stuff/notes",
+  ] {
     path = whole[..rng.below(whole.size + 1)]
     plain = completed("cat {commands.escape(path)}").map(line => commands.split_line(line))
     expect not plain.is_empty() or path.ends_with(".")

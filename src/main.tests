@@ -575,6 +575,8 @@ test "Tab completes tags and names" with scenarios {
     press(shell, "cat h\t", "cat home/")
     press(shell, "\t", "cat home/notes.txt")
     press(shell, "\r", "home notes")
+    press(shell, "cd -w\t", "cd -work/")
+    press(shell, "\r", "/-work/>")
     press(shell, "cat nowhere/\t\r", "there's no file 'nowhere/'")
     shell.type_text("exit\r")
     expect shell.wait_for_exit(1s) == 0
