@@ -19,8 +19,12 @@ pub type Command =
   | untag(file: TypedPath, tags: List<Text>)
   | rename(file: TypedPath, name: Text)
   | rm(file: TypedPath)
+  | all(folder: TypedPath, action: Action)
   | explain(folder: TypedPath)
   | check
+
+// What `all` does to each file.
+pub type Action = mv(destination: TypedPath) | tag(tags: List<Text>) | untag(tags: List<Text>)
 
 table Verb | operands: Str | summary: Str {
   ls       | "[FOLDER]"    | "list the tags that narrow a folder, and its files"
@@ -38,6 +42,13 @@ table Verb | operands: Str | summary: Str {
   check    | ""            | "read the whole volume, and look for damage"
 }
 
+// The words that can follow `all`.
+table AllVerb | operands: Str        | summary: Str {
+  mv          | "FOLDER DESTINATION" | "move every file that a folder lists"
+  tag         | "FOLDER TAG..."      | "add tags to them all"
+  untag       | "FOLDER TAG..."      | "take tags from them all"
+}
+
 pub data Usage { message: Text }
 
 pub type EmptyPath {}
@@ -47,6 +58,7 @@ pub type EmptyPath {}
 pub fn parse<E>(words: [Text], input: fn() -> List<u8> fails E) -> Command {
   require not words.is_empty()
 
+  if words[0] == "all" { return parse_all(words[1..]) }
   verb = Verb.from_name(words[0])
     else fail Usage { message: "there's no command '{words[0]}'. Try 'help'" }
   match (verb, words[1..]) {
@@ -69,6 +81,17 @@ pub fn parse<E>(words: [Text], input: fn() -> List<u8> fails E) -> Command {
     (:explain, [folder]) => :explain(path(folder))
     (:check, []) => :check
     else => fail Usage { message: "usage: {verb.name} {verb.operands}".trim_end() }
+  }
+}
+
+fn parse_all(words: [Text]) -> Command {
+  verb = AllVerb.from_name(words.first() else "")
+    else fail Usage { message: "usage: all {all_verbs().join("|")} FOLDER ..." }
+  match (verb, words[1..]) {
+    (:mv, [folder, destination]) => :all(path(folder), :mv(path(destination)))
+    (:tag, [folder, _, ..]) => :all(path(folder), :tag(words[2..]))
+    (:untag, [folder, _, ..]) => :all(path(folder), :untag(words[2..]))
+    else => fail Usage { message: "usage: all {verb.name} {verb.operands}" }
   }
 }
 
@@ -129,16 +152,22 @@ pub fn Command.access(self) -> Access {
   match self {
     :ls(_) | :cd(_) | :cat(_) | :stat(_) | :explain(_) | :check => :reading
     :put(_, _) | :write(_, _) | :rename(_, _) | :rm(_) => :changing
-    :mv(_, _) | :tag(_, _) | :untag(_, _) => :changing
+    :mv(_, _) | :tag(_, _) | :untag(_, _) | :all(_, _) => :changing
   }
 }
 
-pub fn verbs() -> List<Text> { Verb.all.map(verb => "{verb.name}") }
+pub fn verbs() -> List<Text> { Verb.all.map(verb => "{verb.name}") + ["all"] }
+
+pub fn all_verbs() -> List<Text> { AllVerb.all.map(verb => "{verb.name}") }
 
 // A table of the commands, after those that only the caller knows.
 pub fn help(others: [(Str, Str)]) -> Text {
   var rows = List<List<Text>>()
   for (usage, summary) in others { rows.push(["  {usage}", summary]) }
   for verb in Verb.all { rows.push(["  {verb.name} {verb.operands}", verb.summary]) }
+  for verb in AllVerb.all {
+    rows.push(["  all {verb.name} {verb.operands}", verb.summary])
+  }
+
   unicode.format_table(rows, [])
 }

@@ -29,3 +29,17 @@ test "every command refuses an empty path, and no other empty operand" {
     }
   }
 }
+
+test "all refuses an empty path, and no other empty operand" {
+  verb = each(AllVerb.all)
+  operands = verb.operands.words().list()
+  for at, operand in operands {
+    var words: List<Text> = ["all", "{verb.name}"].list() + operands.map(_ => "a")
+    words[2 + at] = ""
+    if operand is "FOLDER" | "DESTINATION" {
+      expect parse(words, () => []) fails EmptyPath {}
+    } else {
+      _ = parse(words, () => [])
+    }
+  }
+}

@@ -89,6 +89,7 @@ test "however a path is quoted, Tab leads to the same paths" (seed: u64) {
 }
 
 test "what's offered depends on the place in the command" {
+  expect completed("a") == ["all "]
   expect completed("r") == ["rename ", "rm "]
   expect completed("cd work/") == [`cd work/old\ stuff/`]
   expect completed("mv notes~2 w") == ["mv notes~2 work/"]

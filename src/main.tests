@@ -370,6 +370,7 @@ table Changing | arguments: Str {
   write        | "v write plan.md rewritten"
   mv           | "v mv tax/return.pdf filed/"
   rm           | "v rm home/notes.txt"
+  all_mv       | "v all mv work 2026/filed/"
 }
 
 test "whatever fails, a change is made completely or not at all" with scenarios {
@@ -735,5 +736,81 @@ test "explain shows left-out tags last, and counts the files that remain" with s
       "-best: 2 files, read 0 of 1 block",
       "0 files in /best/-best/",
     ]
+  })
+}
+
+test "all moves, tags and untags a folder's files, and counts those that changed" with scenarios {
+  with_library(() => {
+    expect ok("all mv reciepts receipts/") == "changed 1 of 1 file\n"
+    expect ok("all tag trip rome") == "changed 2 of 4 files\n"
+    expect ok("all untag -best rome") == "changed 2 of 4 files\n"
+    expect ok("all tag trip/paper seen") == "changed 0 of 0 files\n"
+    expect ok("all mv paper paper") == "changed 0 of 2 files\n"
+    expect ok("batch", input: "cd trip/-best\nall mv . ../later/\ncd ..\nls\n").lines() == [
+      "changed 2 of 2 files",
+      "best/\t2 files",
+      "later/\t2 files",
+      "rome/\t2 files",
+      "a.jpg~1\tin best/rome",
+      "a.jpg~2\tin later",
+      "b.jpg",
+      "c.jpg",
+    ]
+    expect ok("ls receipts") == "d.pdf\ne.pdf\n"
+  })
+}
+
+test "all goes by the files and tags that there are as it starts" with scenarios {
+  with_library(() => {
+    expect ok("all tag -best best") == "changed 4 of 4 files\n"
+    expect ok("all mv / -best") == "changed 6 of 6 files\n"
+    expect_failure("ls best", 1, "no file has the tag 'best'")
+    expect ok("all untag / trip paper trip") == "changed 6 of 6 files\n"
+    expect ok("check").starts_with("ok: 6 files, 3 tags")
+  })
+}
+
+test "all refuses a wrong folder, destination or tag, even with no files to change" with scenarios {
+  folder = each("trip", "trip/paper")
+  with_library(() => {
+    expect_failure("all tag {folder}/-bset seen", 1, "no file has the tag 'bset'")
+    expect_failure("all tag {folder}/b.jpg seen", 1, "no file has the tag 'b.jpg'")
+    expect_failure("all mv {folder} -bset/", 1, "no file has the tag 'bset'")
+    expect_failure("all untag {folder} best bset", 1, "no file has the tag 'bset'")
+    expect_failure("all tag {folder} a/b", 1, "'a/b' can't be a name or a tag")
+    expect_failure(
+      "all mv {folder} best/-best/",
+      1,
+      "no file can be in a folder that has 'best' and leaves it out",
+    )
+    expect_failure(
+      "all mv {folder} later",
+      1,
+      "there's no folder 'later'. End it with a slash to make a new tag, or use 'rename'",
+    )
+    for verb in ["tag", "untag"] {
+      expect_failure(
+        "all {verb} {folder} -best",
+        1,
+        "'-best' leaves a tag out. A tag's own dashes are typed twice",
+      )
+    }
+  })
+}
+
+test "any other use of all is mistyped" with scenarios {
+  with_library(() => {
+    for command in ["all", "all trip", "all ls trip", "all all mv trip paper", "all '' trip"] {
+      expect_failure(command, 2, "usage: all mv|tag|untag FOLDER ...")
+    }
+
+    for command in ["all mv", "all mv trip", "all mv trip paper best"] {
+      expect_failure(command, 2, "usage: all mv FOLDER DESTINATION")
+    }
+
+    expect_failure("all tag trip", 2, "usage: all tag FOLDER TAG...")
+    expect_failure("all untag trip", 2, "usage: all untag FOLDER TAG...")
+    expect ok("help").contains("all mv FOLDER DESTINATION")
+    expect ok("", input: "help").contains("all untag FOLDER TAG...")
   })
 }

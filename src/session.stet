@@ -1,6 +1,8 @@
 // Carries out commands on a store, from a current folder.
+part session_all
+
 import unicode
-import ./commands { Command }
+import ./commands { Action, Command }
 import ./folders { Destination, Folder, Query }
 import ./listing
 import ./names { Name, Step, tag_text }
@@ -50,7 +52,14 @@ pub fn Session.run(edit self, edit files: Store, command: Command) {
     }
   }
 
-  claim never uses Store.set_tags except [move]
+  claim never uses Store.set_tags except [move, Session.run_all]
+
+  // `all` acts on the whole path that was typed, as `ls` does.
+  claim before Session.run_all(_, _, folder, action) {
+    command is :all(path, typed) and folder == (old @here).enter(path) and action == typed
+  }
+
+  claim if succeeds and command is :all(_, _) { Session.run_all returned _ }
 
   // A new file is in the folder that it was put in, and has no other tag.
   claim before Store.add(_, _, tags, _) {
@@ -106,6 +115,7 @@ pub fn Session.run(edit self, edit files: Store, command: Command) {
     }
     :rename(path, name) => files.set_name(@file_to_change(edit files, path), folders.name_of(name))
     :rm(path) => files.remove(@file_to_change(edit files, path))
+    :all(path, action) => @run_all(edit files, @here.enter(path), action)
     :explain(path) => @explain(edit files, @here.enter(path))
     :check => {
       totals = files.check()

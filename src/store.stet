@@ -83,24 +83,40 @@ pub fn Store.commit(take self) {
 
 // A folder's files, in order of their numbers.
 pub fn Store.files_with(edit self, query: Query) -> List<File> {
+  // So `ls` and `all` have the same files.
   claim if succeeds {
-    every file in result { listing.belongs(file.tags, query) }
+    last Store.records_with(query: query) returned found
+      and result == found.map(record => record.file)
+  }
+
+  var files = List<File>()
+  for record in take @records_with(query) { files.push(take record.file) }
+  files
+}
+
+pub fn Store.records_with(edit self, query: Query) -> List<Record> {
+  claim if succeeds {
+    every record in result { listing.belongs(record.file.tags, query) }
   }
 
   // Every file of the intersection is there, however many it has.
   claim if succeeds and not query.is_root() {
-    last Store.intersect(query: query) returned found and result.map(file => file.id) == found.ids
+    last Store.intersect(query: query) returned found
+      and result.map(record => record.file.id) == found.ids
   }
 
-  var files = List<File>()
+  var found = List<Record>()
   if query.is_root() {
-    @each_record(record => files.push(take record.file))
+    @each_record(record => found.push(record))
   } else {
-    for record in take @records_of(@intersect(query).ids) { files.push(take record.file) }
+    found = @records_of(@intersect(query).ids)
   }
 
-  if files.first_where(file => not file.is_in(query)) is some(stray) { fail disagreement(stray.id) }
-  files
+  if found.first_where(record => not record.file.is_in(query)) is some(stray) {
+    fail disagreement(stray.file.id)
+  }
+
+  found
 }
 
 pub fn Store.intersect(edit self, query: Query) -> Intersection {
