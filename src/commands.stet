@@ -24,7 +24,11 @@ pub type Command =
   | check
 
 // What `all` does to each file.
-pub type Action = mv(destination: TypedPath) | tag(tags: List<Text>) | untag(tags: List<Text>)
+pub type Action =
+  | mv(destination: TypedPath)
+  | tag(tags: List<Text>)
+  | untag(tags: List<Text>)
+  | rm(expected: Int?)  // none if COUNT is missing, or isn't plain digits
 
 table Verb | operands: Str | summary: Str {
   ls       | "[FOLDER]"    | "list the tags that narrow a folder, and its files"
@@ -47,6 +51,7 @@ table AllVerb | operands: Str        | summary: Str {
   mv          | "FOLDER DESTINATION" | "move every file that a folder lists"
   tag         | "FOLDER TAG..."      | "add tags to them all"
   untag       | "FOLDER TAG..."      | "take tags from them all"
+  rm          | "FOLDER COUNT"       | "delete them all, if there are just that many"
 }
 
 pub data Usage { message: Text }
@@ -91,6 +96,8 @@ fn parse_all(words: [Text]) -> Command {
     (:mv, [folder, destination]) => :all(path(folder), :mv(path(destination)))
     (:tag, [folder, _, ..]) => :all(path(folder), :tag(words[2..]))
     (:untag, [folder, _, ..]) => :all(path(folder), :untag(words[2..]))
+    (:rm, [folder]) => :all(path(folder), :rm(none))
+    (:rm, [folder, count]) => :all(path(folder), :rm(count.parse_digits(10)))
     else => fail Usage { message: "usage: all {verb.name} {verb.operands}" }
   }
 }

@@ -371,6 +371,7 @@ table Changing | arguments: Str {
   mv           | "v mv tax/return.pdf filed/"
   rm           | "v rm home/notes.txt"
   all_mv       | "v all mv work 2026/filed/"
+  all_rm       | "v all rm work/-tax 2"
 }
 
 test "whatever fails, a change is made completely or not at all" with scenarios {
@@ -798,10 +799,56 @@ test "all refuses a wrong folder, destination or tag, even with no files to chan
   })
 }
 
+test "all rm deletes a folder's files, and no others" with scenarios {
+  with_library(() => {
+    expect ok("all rm trip/paper 0") == "deleted 0 files\n"
+    expect ok("all rm trip/-best 2") == "deleted 2 files\n"
+    expect ok("ls trip") == "rome/\t1 file\na.jpg\nc.jpg\n"
+
+    // The folder's last part isn't taken for this file.
+    _ = ok("batch", input: "tag d.pdf --old\nput paper/--old 8")
+    expect ok("all rm paper/--old 1") == "deleted 1 file\n"
+    expect ok("ls paper") == "receipts/\t1 file\n--old\ne.pdf\n"
+
+    expect ok("all rm / 4") == "deleted 4 files\n"
+    expect ok("check").starts_with("ok: 0 files, 0 tags")
+  })
+}
+
+test "all rm is refused without the right count, and says what it is" with scenarios {
+  with_library(() => {
+    // The last two are 4 more than 2^32 and 2^64.
+    for count in [
+      "", "''", "0", "3", "5", "+4", "-4", "4.0", "four", "4294967300", "18446744073709551620",
+    ] {
+      expect_failure("all rm trip {count}", 1, "'/trip/' has 4 files, so COUNT has to be 4")
+    }
+
+    expect_failure("all rm trip/paper", 1, "'/trip/paper/' has 0 files, so COUNT has to be 0")
+    expect_failure("all rm trip/-bset 4", 1, "no file has the tag 'bset'")
+    expect_failure("all rm b.jpg 1", 1, "no file has the tag 'b.jpg'")
+    expect run_command("v batch", input: "all tag / seen\nall rm trip 3\n") == CommandResult {
+      exit_code: 1,
+      stderr: "tagfs: line 2: '/trip/' has 4 files, so COUNT has to be 4\n",
+    }
+
+    expect_failure("ls seen", 1, "no file has the tag 'seen'")
+  })
+}
+
+test "all prints its counts with commas, but COUNT has none" with scenarios {
+  with_empty_volume(() => {
+    expect ok("batch", input: "put inbox/a x\n".repeat(1200) + "all tag inbox seen")
+      == "changed 1,200 of 1,200 files\n"
+    expect_failure("all rm seen 1,200", 1, "'/seen/' has 1,200 files, so COUNT has to be 1200")
+    expect ok("all rm seen 1200") == "deleted 1,200 files\n"
+  })
+}
+
 test "any other use of all is mistyped" with scenarios {
   with_library(() => {
     for command in ["all", "all trip", "all ls trip", "all all mv trip paper", "all '' trip"] {
-      expect_failure(command, 2, "usage: all mv|tag|untag FOLDER ...")
+      expect_failure(command, 2, "usage: all mv|tag|untag|rm FOLDER ...")
     }
 
     for command in ["all mv", "all mv trip", "all mv trip paper best"] {
@@ -810,6 +857,8 @@ test "any other use of all is mistyped" with scenarios {
 
     expect_failure("all tag trip", 2, "usage: all tag FOLDER TAG...")
     expect_failure("all untag trip", 2, "usage: all untag FOLDER TAG...")
+    expect_failure("all rm", 2, "usage: all rm FOLDER COUNT")
+    expect_failure("all rm trip 4 4", 2, "usage: all rm FOLDER COUNT")
     expect ok("help").contains("all mv FOLDER DESTINATION")
     expect ok("", input: "help").contains("all untag FOLDER TAG...")
   })

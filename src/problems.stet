@@ -74,6 +74,9 @@ fn refusal_text(refusal: Refusal) -> Text {
     :impossible_destination(tag) => {
       "no file can be in a folder that has '{tag_text(tag)}' and leaves it out"
     }
+    :wrong_count(folder, actual) => {
+      "'{folder}' has {session.count(actual, "file")}, so COUNT has to be {actual}"
+    }
     :lacks_tag(path, tag) => "'{path}' doesn't have the tag '{tag_text(tag)}'"
     :ambiguous(path, labels) => {
       more = if labels.size > 5 { ", ..." } else { "" }

@@ -16,6 +16,7 @@ pub type Refusal =
   | ambiguous(path: Text, labels: List<Text>)
   | unclear_destination(path: Text)
   | impossible_destination(tag: Name)
+  | wrong_count(folder: Text, actual: Int)
   | lacks_tag(path: Text, tag: Name)
 
 // For people, a listing is in columns, with names as they're typed. For programs, it has exact
@@ -143,7 +144,7 @@ fn Session.print(edit self, line: Str) {
   @output.push('\n')
 }
 
-fn count(number: Int, noun: Str) -> Text {
+pub fn count(number: Int, noun: Str) -> Text {
   "{number.with_commas()} {noun}{if number == 1 { "" } else { "s" }}"
 }
 

@@ -14,11 +14,24 @@ fn Session.run_all(edit self, edit files: Store, folder: Folder, action: Action)
         from == folder.query().tags and to == (old @here).enter(destination).query()
       :tag(tags) => from.is_empty() and to == folder_of(tags)
       :untag(tags) => from == tags_of(tags) and to.is_root()
+      :rm(_) => false
     }
   }
 
-  claim changes_only_tags() and (fails or move_all returned _)
+  // Nothing is deleted unless there are exactly as many files as the user expected.
+  claim before remove_all(_, records) {
+    Store.records_with returned records and remove_all never called and action == :rm(records.size)
+  }
+
+  claim if action is :rm(_) {
+    Store.set_tags never called and (fails or remove_all returned _)
+  } else {
+    changes_only_tags() and (fails or move_all returned _)
+  }
+
+  claim Store.add never called and Store.set_name never called and Store.set_contents never called
   claim never uses Store.set_tags except [move_all]
+  claim never uses Store.remove except [remove_all]
 
   looked_up = folder.query()
   listed = files.records_with(looked_up)
@@ -31,6 +44,11 @@ fn Session.run_all(edit self, edit files: Store, folder: Folder, action: Action)
       from = tags_of(tags)
       files.expect_known(from)
       move_all(edit files, listed, from, to: Query {})
+    }
+    :rm(expected) => {
+      if expected != listed.size { fail Refusal.wrong_count(folder.text(), listed.size) }
+      remove_all(edit files, listed)
+      return @print("deleted {count(listed.size, "file")}")
     }
   }
 
@@ -62,4 +80,13 @@ fn move_all(edit files: Store, records: [Record], from: [Name], to: Destination)
   }
 
   changed
+}
+
+fn remove_all(edit files: Store, records: [Record]) {
+  claim before Store.remove(_, record) { records.has(record) }
+  claim if succeeds {
+    every record in records { Store.remove(record: record) returned _ }
+  }
+
+  for record in records { files.remove(record) }
 }
