@@ -22,7 +22,9 @@ pub fn offer(edit files: Store, here: Folder, before_cursor: Str) -> Offer? {
   word = try last_word(before_cursor)
   entries = match word.earlier {
     [] if not word.has_quoted_slash => commands.verbs().map(verb => "{verb} ")
-    ["ls" | "cd" | "explain" | "put"] | ["mv", _] => {
+    ["all"] if word.folder.is_empty() => commands.all_verbs().map(verb => "{verb} ")
+    ["all"] => return none
+    ["ls" | "cd" | "explain" | "put"] | ["mv" | "all", _] | ["all", "mv", _] => {
       subfolders(files.files_with(here.enter(word.folder).query()), word.prefix)
     }
     [_] => {
@@ -33,7 +35,7 @@ pub fn offer(edit files: Store, here: Folder, before_cursor: Str) -> Offer? {
   }
 
   fitting = entries.filter(name => name.starts_with(word.prefix))
-  candidates = if word.earlier.is_empty() {
+  candidates = if word.earlier is [] | ["all"] {
     fitting
   } else if word.has_quoted_slash {
     // The prefix may begin inside a quote, so what's been typed is kept and added to.

@@ -97,6 +97,16 @@ test "what's offered depends on the place in the command" {
   expect completed("cat 'it").is_empty()
 }
 
+test "after all, Tab offers its verbs, and then only folders" {
+  expect completed("all ") == ["all mv ", "all tag ", "all untag ", "all rm "]
+  expect completed("all u") == ["all untag "]
+  expect completed("all work/").is_empty()
+  verb = each("mv", "tag", "untag", "rm")
+  expect completed("all {verb} work/") == ["all {verb} work/old\\ stuff/"]
+  expect completed("all {verb} -w") == ["all {verb} -work/"]
+  expect completed("all {verb} work w").size == Int(verb == "mv")
+}
+
 test "an accent may be typed either way before Tab" {
   volume.create("v")
   var files = store.open("v", :changing)

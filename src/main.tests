@@ -585,6 +585,20 @@ test "Tab completes tags and names" with scenarios {
   })
 }
 
+test "all works at the prompt, with Tab" with scenarios {
+  with_sample(() => {
+    shell = start_command("v", has_terminal: true)
+    press(shell, "", "/>")
+    press(shell, "all m\t", "all mv")
+    press(shell, "-w\t", "all mv -work/")
+    press(shell, " t\t", "all mv -work/ tax/")
+    press(shell, "\r", "changed 1 of 1 file")
+    shell.type_text("exit\r")
+    expect shell.wait_for_exit(1s) == 0
+    expect ok("stat notes.txt~2") == "/2026/home/tax/notes.txt~2\t11 bytes\n"
+  })
+}
+
 test "Tab completes after a quoted slash, even if it takes two steps" with scenarios {
   with_empty_volume(() => {
     _ = ok("put 'old stuff/notes' first")
