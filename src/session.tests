@@ -1,4 +1,5 @@
 // Compares the commands with a plain list of files, written from the spec's words.
+import io
 import random
 import system { FakeDisk }
 import ./format
@@ -150,11 +151,56 @@ fn change_a_file(edit model: List<ModelFile>, edit rng: random.Rng, step: Int) {
   }
 }
 
+// Runs `all` on a folder, which usually has files.
+fn change_a_folder(edit model: List<ModelFile>, edit rng: random.Rng) {
+  folder = if rng.below(4) == 0 {
+    some_folder(edit rng)
+  } else {
+    folder_with(edit rng, model, model[rng.below(model.size)])
+  }
+
+  total = model.count(file => folder.has(file))
+  to = some_folder(edit rng)
+  tags = [pick(edit rng, some_tags)].list() + some_of(edit rng, some_tags).first_items(1)
+  count = total + [0, 0, 1, -1][rng.below(4)]
+  verb = pick(edit rng, ["mv", "mv", "tag", "untag", "rm"])
+  (operands, is_allowed): (List<Text>, Bool) = match verb {
+    "mv" => ([path(to.components())], to.can_be_filled(model))
+    "tag" => (tags, true)
+    "untag" => (tags, are_known(model, tags))
+    else => (["{count}"], count == total)
+  }
+
+  command = ["all", verb, path(folder.components())].list() + operands
+  if not is_allowed or not folder.can_be_listed(model) { return expect_refused(command) }
+
+  files = total.with_noun("file", "files")
+  if verb == "rm" {
+    expect run(command) == "deleted {files}\n"
+    return model.retain(file => not folder.has(file))
+  }
+
+  var changed = 0
+  for edit file in model {
+    if not folder.has(file) { continue }
+    before = copy file.tags
+    match verb {
+      "mv" => file.move(from: folder, to)
+      "tag" => file.tags.extend(tags)
+      else => file.tags = file.tags.difference(Set.of(tags))
+    }
+
+    if file.tags != before { changed += 1 }
+  }
+
+  expect run(command) == "changed {changed} of {files}\n"
+}
+
 test "every folder agrees with a plain list of files, after any commands" (seed: u64) {
   volume.create("v")
   var rng = random.new(seed), model = List<ModelFile>()
-  for step in 0..30 {
-    if model.is_empty() or rng.below(5) < 2 {
+  for step in 0..45 {
+    if model.is_empty() or rng.below(2) == 0 {
       name = pick(edit rng, some_names)
       to = some_folder(edit rng)
       command: List<Text> = ["put", path(to.components(), name), "made at {step}"]
@@ -164,6 +210,8 @@ test "every folder agrees with a plain list of files, after any commands" (seed:
       } else {
         expect_refused(command)
       }
+    } else if rng.below(3) == 0 {
+      change_a_folder(edit model, edit rng)
     } else {
       change_a_file(edit model, edit rng, step)
     }
@@ -346,7 +394,10 @@ test "a forged volume never gives wrong bytes, and works if it passes its check"
   var rng = random.new(seed)
   forge_an_entry(edit rng)
 
-  changes = ["put a/c/new five", "mv a/n~2 c/", "write m six", "rename n~1 o", "rm k", "rm m"]
+  changes = [
+    "put a/c/new five", "mv a/n~2 c/", "write m six", "rename n~1 o", "rm k", "rm m",
+    "all mv b/-c c/", "all rm a/-b 2",
+  ]
   written = ["one", "two", "three", "four", "five", "six"].map(text => "{text}\n")
   for change in changes {
     is_sound = attempt("check") is not none
@@ -409,6 +460,26 @@ test "a batch that lists nothing adds only a few blocks, however long it is" (se
   }
 
   expect work_of(lines).added_blocks < 15
+}
+
+test "all makes no more work for the disk than a batch of the single commands" {
+  (verb, single, operand) = each(
+    ("mv", "done/", "done/"),
+    ("tag", "seen", "seen"),
+    ("untag", "inbox", "inbox"),
+    ("rm", "", "1000"),
+  )
+
+  puts = List.filled_by(2000, n => "put inbox/{if n % 2 == 0 { "old" } else { "new" }}/{n} x")
+  volume.create("v")
+  _ = work_of(puts)
+  one_by_one = work_of(List.filled_by(1000, n => "{verb} inbox/old/{2 * n} {single}"))
+
+  io.remove("v")
+  volume.create("v")
+  _ = work_of(puts)
+  together = work_of(["all {verb} inbox/old {operand}"])
+  expect together.reads <= one_by_one.reads and together.added_blocks <= one_by_one.added_blocks
 }
 
 // Each album has a file of the same name.

@@ -19,7 +19,11 @@ expect_folder() {
   awk -v folder="$1" '
     BEGIN { wanted = split(folder, tags, "/") }
     {
-      for (i = 1; i <= wanted; i++) if (!index($0 " ", " " tags[i] " ")) next
+      for (i = 1; i <= wanted; i++) {
+        tag = tags[i]
+        is_left_out = sub(/^-/, "", tag)
+        if ((index($0 " ", " " tag " ") > 0) == is_left_out) next
+      }
       print $1
       total++
       for (i = 3; i <= NF; i++) count[$i]++
@@ -33,7 +37,8 @@ expect_folder() {
 }
 
 expect_folders() {
-  for folder in month3 rare/all all/rare year2/month5/all month5/all/year2 year1/year2; do
+  for folder in month3 rare/all all/rare year2/month5/all month5/all/year2 year1/year2 \
+    rare/-year3 -month5/year2/-rare -all; do
     expect_folder $folder
   done
   "$PROGRAM" v check | grep -q '^ok'
@@ -47,6 +52,7 @@ expect_folder ""
 
 # Only 19 files are rare, so only 19 blocks of the longest list can matter.
 "$PROGRAM" v explain all/rare | grep -qx 'all: 200,000 files, read 19 of 1,563 blocks'
+"$PROGRAM" v explain rare/-all | grep -qx -- '-all: 200,000 files, read 19 of 1,563 blocks'
 
 # Delete every fifth file, and move the rest of one month to another.
 awk '$1 % 5 == 0 { print "rm", $2 "~" $1; next }
@@ -69,3 +75,24 @@ for others in 0 100 2000; do
   if "$PROGRAM" v rm all/same 2> err; then exit 1; fi
   grep -q 'matches 2 files: same~1, same~200021$' err
 done
+
+# Go back to the model's files, and then sort whole folders at once.
+"$PROGRAM" v batch > /dev/null <<'LINES'
+rename same~1 f1
+all rm -all 2100
+all rm race 20
+rm same
+LINES
+
+"$PROGRAM" v all tag / seen | grep -qx 'changed 160,000 of 160,000 files'
+"$PROGRAM" v all mv year4 year3/-seen | grep -qx 'changed 16,000 of 16,000 files'
+"$PROGRAM" v all untag -rare/-year2 month3 > /dev/null
+awk '{ $0 = $0 ($4 == "year4" ? "" : " seen"); sub(/year4/, "year3") }
+  !/rare|year2/ { sub(/ month3/, "") }
+  { print }' model > changed
+"$PROGRAM" v all rm seen/-month5/-month3/-rare \
+  "$(grep seen changed | grep -cvE 'month5|month3|rare')" > /dev/null
+awk '!/seen/ || /month5|month3|rare/' changed > model
+expect_folders
+expect_folder ""
+expect_folder -seen
