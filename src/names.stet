@@ -45,6 +45,12 @@ pub fn parse_step(typed: Str) -> Step? {
 
 fn leading_dashes(text: Str) -> Size { text.bytes.skip(0, "-") }
 
+// However many dashes a tag begins with, it's never taken for another, or for one that's left out.
+pub proof fn step_reads_back(step: Step) {
+  claim parse_step(step.text()) == step
+  claim is_component(step.text())
+}
+
 // What a listing calls a file: "notes.txt", or "notes.txt~7" to pick out file 7.
 pub data Label { name: Text, id: FileId? = none }
 

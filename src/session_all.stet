@@ -70,6 +70,9 @@ fn move_all(edit files: Store, records: [Record], from: [Name], to: Destination)
     }
   }
 
+  claim before Store.set_tags(_, record, tags) { tags != record.file.tags }
+  claim if succeeds { result == Store.set_tags.calls.size }
+
   var changed = 0
   for record in records {
     tags = folders.tags_after_move(record.file.tags, from, to)

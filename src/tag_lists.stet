@@ -132,6 +132,10 @@ fn read_blocks(disk: Volume, blocks: Blocks) -> Ids {
     every id in result { not is_ruled_out(id) }
   }
 
+  claim if succeeds {
+    every id: FileId { result.has(id) == was_read(id) }
+  }
+
   claim before read_block(_, block) { blocks.has(block) }
   claim never uses Volume.read except [read_block]
 
@@ -144,6 +148,7 @@ fn read_blocks(disk: Volume, blocks: Blocks) -> Ids {
     }
 
     invariant every id in ids { has_block_for(blocks[..at], id) and not is_ruled_out(id) }
+    invariant every id: FileId { ids.has(id) == was_read(id) }
     invariant every read_block(_, earlier) returned _ { blocks[..at].has(earlier) }
 
     invariant every i in 1..ids.size { ids[i - 1] < ids[i] }
