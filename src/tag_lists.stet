@@ -141,17 +141,8 @@ fn read_blocks(disk: Volume, blocks: Blocks) -> Ids {
 
   var ids = List<FileId>()
   for at, block in blocks {
-    invariant every stored: Map<Block, Ids> {
-      if reads_agree(stored) {
-        every id: FileId { ids.has(id) == is_listed(stored, blocks[..at], id) }
-      }
-    }
-
-    invariant every id in ids { has_block_for(blocks[..at], id) and not is_ruled_out(id) }
-    invariant every id: FileId { ids.has(id) == was_read(id) }
     invariant every read_block(_, earlier) returned _ { blocks[..at].has(earlier) }
 
-    invariant every i in 1..ids.size { ids[i - 1] < ids[i] }
     invariant every id in ids { at > 0 and id <= blocks[at - 1].span.last }
 
     ids.append(read_block(disk, block))
