@@ -34,6 +34,21 @@ work: 2 files, read 1 of 1 block
 files' numbers. A word that could mean two files is refused, unless the listing shows it for one of
 them. `./tagfs my.vol` by itself gives a prompt, with a current folder, history and Tab completion.
 
+In a path, `-best` leaves out the files that have `best`, so `trip/-best` is the rest of the trip. An
+unknown tag can't be left out, and `all` does one thing to every file that `ls` would list:
+
+```console
+$ ./tagfs my.vol all mv work/-filed later/
+changed 1 of 1 file
+$ ./tagfs my.vol all rm -home
+tagfs: '/-home/' has 2 files, so COUNT has to be 2
+$ ./tagfs my.vol all rm -home 2
+deleted 2 files
+```
+
+A tag's own leading dashes are doubled: `--old` is the tag `-old`, and `---old` leaves it out. Files'
+names are typed as they are, and `cat paper/-old` looks for a file of that name first.
+
 | Command | What it does |
 |-|-|
 | `init` | Makes an empty volume |
@@ -42,9 +57,12 @@ them. `./tagfs my.vol` by itself gives a prompt, with a current folder, history 
 | `cat FILE`, `stat FILE` | Prints a file, or its tags and size. Tags alone will do, if just one file has them all |
 | `put FILE [TEXT]` | Makes a new file with the path's tags, from a line of text or standard input |
 | `write FILE [TEXT]` | Replaces a file's contents |
-| `mv FILE FOLDER` | Trades the tags in the file's path for the folder's, and keeps its others |
+| `mv FILE FOLDER` | Trades the tags in the file's path for the folder's, takes away those that the folder leaves out, and keeps the rest |
 | `tag FILE TAG...`, `untag FILE TAG...` | Adds or removes tags |
 | `rename FILE NAME`, `rm FILE` | Renames or deletes a file, in every folder |
+| `all mv FOLDER DESTINATION` | Moves every file of the folder, as `mv` would |
+| `all tag FOLDER TAG...`, `all untag FOLDER TAG...` | Adds tags to them all, or removes tags from those that have them |
+| `all rm FOLDER COUNT` | Deletes them all, if there are just that many |
 | `batch` | Runs the lines of standard input as one change: all of them or none |
 | `explain [FOLDER]` | Shows how many blocks of each tag's list it takes to enter the folder |
 | `check` | Reads the whole volume, and looks for damage. One damaged copy of the header is only a warning |
@@ -68,30 +86,37 @@ archive. That rule has limits:
   src/store.stet, src/records.stet).
 - Each tag has a sorted list of file numbers, 128 to a block. Its skip table has each block's lowest
   and highest number. Entering a folder starts from the shortest list, and reads a block only if its
-  range could still hold a match (src/tag_lists.stet, src/skipping.stet). A change rewrites the
-  blocks that it falls in, and leaves most others alone (src/tag_lists_plan.stet).
+  range could still hold a match. Left-out tags' lists come last, and are read only where a file is
+  still left (src/tag_lists.stet, src/skipping.stet). A change rewrites the blocks that it falls in,
+  and leaves most others alone (src/tag_lists_plan.stet).
 
 With a million files, a batch that stored them all took 2 s. Opening one, moving one or listing a
 folder of 20 took under 10 ms, and listing them all took 0.8 s and 400 MB. A file is held in memory
 while it's stored or printed. Entering a folder reads its tags' whole skip tables, which have an
-entry for every 128 files or so.
+entry for every 128 files or so. One that only leaves tags out starts from every file's number.
+`all` took 1 to 2 s and 350 MB for the million, where a batch of the single commands took 2 to 15 s.
 
 ## What's proved
 The numbers are those of the rules in NOTES.md. No proof sees inside the B+ tree or the disk, so
 each one starts from what those return, and ends at what they're given.
 
 **Which files a folder has (1, 7)**
-- Two folders with the same tags, in any order and with any repeats, look up the same set of tags.
-- If a path isn't refused, then however long it is, its folder has every tag in it that no `..`
-  follows. Any other tag is also from the path, or from the folder that it starts in. `ls` looks up
-  just those. Which tags a `..` drops is only tested.
+- Two folders that have and leave out the same tags, in any order and with any repeats, look up the
+  same thing.
+- If a path isn't refused, then however long it is, its folder has or leaves out every tag in it that
+  no `..` follows. Any other tag is also from the path, or from the folder that it starts in. `ls`
+  looks up just those. Which tags a `..` drops is only tested.
+- A tag that's shown, left out or not, is read back as the same, however many dashes it begins with.
+  That it's one dash that leaves it out, and that its own are doubled, is only tested.
 - No command is given an empty path.
 - Given the tags' skip tables and what their blocks hold, an intersection has exactly the files that
-  are in every list. Each of those files reaches the listing's rows, however many there are, because
-  it's checked on every call that each has its record. The root needs no intersection, and that it
-  lists every file is only tested. So is loading a whole skip table.
-- It reads a block only if some number in the block's range is in range for every list, and no list
-  that was read before has ruled it out.
+  are in every needed list and in no left-out one. Each of those files reaches the listing's rows,
+  however many there are, because it's checked on every call that each has its record. That the root
+  lists every file is only tested, and so is that a folder like `/-best` starts from them all. So is
+  loading a whole skip table.
+- It reads a needed tag's block only if some number in the block's range is in range for every needed
+  list, and no list that was read before has ruled it out. It reads a left-out tag's block only if
+  its range has a file that's still left.
 - Adding, moving or deleting a file queues a change for just the tags that it gains or loses. A
   list's changes are made before it's intersected or committed.
 - The blocks that an update leaves and writes have exactly the files that should have the tag, and
@@ -103,18 +128,28 @@ each one starts from what those return, and ends at what they're given.
 - Each file gets one row, with its label, in order of name.
 - If the files' numbers differ, then a label that's typed as a path, alone or after a folder, matches
   its own file and no other. That includes the normalizing of accents.
-- A file that's found by its label has that name, any number that was given, and the path's tags.
+- A file that's found by its label has that name, any number that was given and the path's tags, and
+  none that the path leaves out.
 - A search for a name reads all the files that the index has under it, or all of those in the whole
   folder, however large that is. If more than one fits the path, the search picks none. That the
   index gives them all, and that a tag's count of files is right, is only tested.
 
-**Moves (4)**
+**Moves (4, 9)**
 - `mv`, `tag` and `untag` change the tags of the one file that was found for the path, and add,
   delete, rename or rewrite none.
-- Its new tags include the destination's, leave out the rest of the source's, and are otherwise as
-  they were.
+- Its new tags include the destination's, lack those that it leaves out and the rest of the source's,
+  and are otherwise as they were.
+- `put` asks to store a file with just its folder's tags, and none that the folder leaves out.
 - Just that file's record is saved, with the same name and contents, under a key that no other
   file's record has. A record's bytes decode to the same record.
+
+**`all` (10)**
+- It finds its files by the same lookup as `ls`, before it changes any.
+- `all mv`, `all tag` and `all untag` give each of those files the tags that the single command
+  would. They change no other file, and add, delete, rename or rewrite none. A file's tags are saved
+  only if they differ, and that's what's counted. Printing the count is only tested.
+- `all rm` asks to delete each of those files and no other, and only if there are COUNT of them.
+  Reading COUNT, and that a deleted file is gone, are only tested.
 
 **The volume (5, 6)**
 - Apart from the header, a change writes only to blocks that the last commit left free, and is never
@@ -134,7 +169,7 @@ If one of these fails, the volume is reported as damaged.
 - A tree node's keys have to be in order, and the tree can have at most 64 levels. A node that's
   searched or listed also has to be within the range that its parents give it.
 - Skip tables, list blocks, records, names and the free list have to be well formed.
-- Every file that's listed in a folder has to have its tags.
+- Every file that's listed in a folder has to have its tags, and none that it leaves out.
 - A change is refused if it would free a block twice, or if a file's number is above the last one.
 
 Only `check` notices a file that's missing from an index, a block with no owner, or a free list that
@@ -149,9 +184,12 @@ claims a block in use. In the last case, a change can overwrite that block.
 - That the order of writes is enough for a change to be made completely or not at all, under
   simulated kills, power cuts and failing disks, and beside another command.
 - That a word that's one file's label and another's name is refused, unless it's listed (3).
+- That every command refuses to leave out an unknown tag.
 - That a file with a volume inside it is left alone (8), and that `check` reports a damaged header.
 - That a volume with a corrupt block or a forged entry never gives wrong bytes.
 - That a batch of moves doesn't rewrite a list for each one, and that opening a file in a small
   folder doesn't read all the others of its name.
+- That `all` takes no more reads or new blocks than a batch of the single commands, and works on a million
+  files.
 - Following a path's `..`, reaching a file by its tags alone, quoting, printing a listing's
   rows, the prompt, pasting and Tab.

@@ -215,7 +215,7 @@ fn rows_for(matches: [listing.File], tags: names.Tags) -> List<Row> {
   // There's a row for each subfolder, and then one with each file's label.
   spec offered = listing.subfolders(matches)
   claim result.size == offered.size + matches.size
-  claim every i, each in offered { result[i].name == each.text() }
+  claim every i, each in offered { result[i].name == "{Step { tag: each.tag }.text()}/" }
   claim every i, at in listing.by_name(matches) {
     result[offered.size + i].name == listing.labels(matches)[at]
   }
