@@ -1,8 +1,8 @@
 # Notes
 
 ## Open questions
-- Should a folder stay usable once a tag that it leaves out is gone? If I move the last `best` file into `trip/-best`, the move works, but `best` is then unknown, so `ls trip/-best` is refused until some file has it again. That follows "every command refuses", though rule 9 could be read to want the listing.
-- Is a COUNT that isn't plain digits, such as `1,200` or `four`, wrong or mistyped? It's taken as wrong: exit 1, with how many files there are.
+- Should a listed name win over a file whose extension is left off? With `notes` and `notes.txt` in one folder, `rm notes` deletes `notes`, as rule 3 asks, even if I meant the other.
+- Should `report~1` be refused if the folder has both file 1, listed as `report`, and `report~1.txt`? It used to mean file 1. It could now mean either, so rule 3 refuses it.
 
 ## Rules that must always hold
 1. The order in which I type tags never changes which files I see: I see every file that has all of a folder's tags and none that it leaves out, and no other.
@@ -15,11 +15,13 @@
 8. A file that isn't a volume is never changed, within the limit that README.md gives.
 9. A file that I put or move into a folder is then in that folder, and keeps every tag that I didn't name.
 10. `all` changes every file that `ls` would list as it starts, and no other.
+11. A file that I reach without its extension is in the folder that I typed.
+12. Leaving off an extension never takes it off the file's name, unless I rename the file.
 
 ## Other rules
 - Names and tags are case-sensitive, and the two ways to type an accented letter are the same. They can't be empty, `.` or `..`, or have a slash or a control character.
 - A tag exists while some file has it. Listing or entering an unknown tag is refused, but known tags with no file in common make an empty folder.
-- Every command refuses a path that leaves out an unknown tag, and names that tag. That includes what the current folder leaves out, except that `cd` checks only what's typed, so I can still leave such a folder.
+- Every command refuses a path that leaves out an unknown tag, and names that tag. That includes what the current folder leaves out, except that `cd` checks only what's typed, so I can still leave such a folder. So if I move the last `best` file into `trip/-best`, the move works, and `ls trip/-best` is then refused.
 - A dash with no tag after it, as in `-` or `-..`, is refused in a folder's path. It can still be a file's name.
 - `explain` shows left-out tags shortest first, as it does the others, each with how many files have it. It reads no block for a folder like `best/-best`.
 - Tab offers to leave out the tags that a listing would offer, once a dash is typed.
@@ -29,13 +31,17 @@
 - A move takes away the tags of the folder that the file was named in, and those that the destination leaves out. It adds the destination's, and keeps the rest. So `mv /inbox/a /done/` leaves a tag `2026` alone.
 - `put` never replaces a file, and neither does `mv` or `rename`. Equal names just get numbers.
 - TEXT is stored with a line break after it. At the prompt and in a batch it's required.
-- A file's number never changes and is never reused, so `name~7` works even where the listing shows the bare name, unless that's another file's name there. A volume has 4,294,967,295 numbers.
+- A file's number never changes and is never reused, so `name~7` works even where the listing shows the bare name, unless that's another file's name there, with or without its extension. A volume has 4,294,967,295 numbers.
 - A name may itself end like a label, such as `draft~2`. It's always listed and opened with its own number too, as `draft~2~9`.
-- If a path's last component is one file's label and another's whole name, both in that folder, it's refused with their listed names. But if that folder's listing shows that very word, it means the file that it's listed for.
-- If a path's last component is both a file's name there and a tag, or a left-out tag, `cat` and `stat` take the file. A slash after it means the tag.
+- A path to a file that exists may leave off its extension: the name's last dot and what follows, if there's something on each side. A number may still follow, as in `notes~7`. New names are taken as typed.
+- A word with no number means the folder's files of that whole name, if it has any, and only otherwise those that have an extension after it. If that's several, as with `notes.txt` and `notes.md`, it's refused with their listed names.
+- `draft~2.txt` can be typed as `draft~2`.
+- If a word that ends in a number could mean several of the folder's files, as a label or as a name, with or without an extension, it's refused with their listed names. But if that folder's listing shows that very word, it means the file that it's listed for.
+- If a path's last component is both a file's name there, with or without its extension, and a tag, or a left-out tag, `cat` and `stat` take the file, or are refused if it fits several. A slash after it means the tag.
 - A command that changes a file needs its name, and never goes by tags alone. Only `all` does, and it never goes by a name.
 - If `mv`'s destination ends in a tag that doesn't exist yet, it needs a slash after it, so that `mv a.txt b.txt` doesn't make a tag.
 - `untag` is refused if the file lacks one of the tags. `all untag` is refused only if no file on the volume has one.
+- A COUNT that isn't plain digits, such as `1,200` or `four`, is wrong: exit 1, with how many files there are.
 - `all` checks its destination or its tags once, before it changes anything, even if the folder is empty.
 - Files are listed in the byte order of their names, and then by number. Equally useful tags are in byte order too.
 - On a terminal, a listing has a backslash before each space, quote or backslash in a name, as it's typed. In a pipe, names are exact, and a tab comes before any note.
