@@ -33,7 +33,18 @@ pub fn Tree.new(root: Extent, max_node_size: NodeSize = 128) -> Tree {
 
 // Visits the entries from the key `from` on, in order, until `visit` returns false.
 pub fn Tree.scan<E>(self, disk: Volume, from: [u8], visit: fn([u8], [u8]) -> Bool fails E) {
-  _ = scan_below(disk, @root, unbounded(), from, visit)
+  @skim(disk, copy from, (key, value, edit _) => visit(key, value))
+}
+
+// Like `scan`, but `visit` may raise `from`. The keys below it are then skipped, and a node that
+// has only those isn't read.
+pub fn Tree.skim<E>(
+  self,
+  disk: Volume,
+  take from: List<u8>,
+  visit: fn([u8], [u8], edit List<u8>) -> Bool fails E,
+) {
+  _ = skim_below(disk, @root, unbounded(), edit from, visit)
 }
 
 // Visits the entries whose keys begin with `prefix`, in order, and passes the rest of each key.
@@ -45,22 +56,29 @@ pub fn Tree.each_with_prefix<E>(self, disk: Volume, prefix: [u8], visit: fn([u8]
   })
 }
 
-fn scan_below<E>(
+fn skim_below<E>(
   disk: Volume,
   link: Link,
   bounds: Bounds,
-  from: [u8],
-  visit: fn([u8], [u8]) -> Bool fails E,
+  edit from: List<u8>,
+  visit: fn([u8], [u8], edit List<u8>) -> Bool fails E,
 ) -> Bool {
   max_depth max_height
 
   with_node(disk, link, bounds, node => match node {
-    :leaf(entries) => entries[position(entries, from)..].all(entry => visit(entry.key, entry.value))
+    :leaf(entries) => {
+      for entry in entries[position(entries, from)..] {
+        if entry.key.less(from) { continue }
+        if not visit(entry.key, entry.value, edit from) { return false }
+      }
+
+      true
+    }
     :branch(children) => {
       for at in child_for(children, from)..children.size {
-        if not scan_below(disk, children[at].link, bounds.of_child(children, at), from, visit) {
-          return false
-        }
+        inner = bounds.of_child(children, at)
+        if inner.high is some(high) and not from.less(high) { continue }
+        if not skim_below(disk, children[at].link, inner, edit from, visit) { return false }
       }
 
       true

@@ -20,8 +20,19 @@ fn expect_same(tree: Tree, disk: Volume, model: Map<Text, Text>, from: Str) {
     scanned.size < 40
   })
 
-  expected = model.keys().sorted().filter(key => key >= from).map(key => "{key}={model[key]}")
+  var expected = model.keys().sorted().filter(key => key >= from).map(key => "{key}={model[key]}")
   expect scanned == expected.first_items(40)
+
+  // After each key, this skips the others that have its first digit.
+  var skimmed = List<Text>()
+  tree.skim(disk, copy from.bytes, (key, value, edit next) => {
+    skimmed.push("{key.utf8_lossy()}={value.utf8_lossy()}")
+    next = [key[0] + 1]
+    true
+  })
+
+  expected.dedup_by(entry => entry[0])
+  expect skimmed == expected
 
   wanted = List.filled_by(40, i => "{i * 3}").sorted()
   var found = List<Text>()
@@ -62,6 +73,22 @@ test "a tree agrees with a map as it grows and shrinks" (seed: u64) {
       expect_same(tree, disk, model, "{rng.below(120)}")
     })
   }
+}
+
+test "a skim doesn't read the nodes that it skips" {
+  volume.create("v")
+  change((edit tree, edit disk) => for n in 1000..2000 { tree.put(edit disk, "{n}", "value") })
+  disk = volume.open("v", :reading)
+  reads = Disk.read_at.calls.size
+  var keys = List<Text>()
+  Tree(disk.header.root).skim(disk, [], (key, _, edit from) => {
+    keys.push(key.utf8_lossy())
+    from = copy "1999".bytes
+    true
+  })
+
+  // That's two ways down a tree of nine levels.
+  expect keys == ["1000", "1999"] and Disk.read_at.calls.size - reads < 18
 }
 
 test "a tree that's emptied gives back all of its blocks" {
