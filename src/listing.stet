@@ -101,6 +101,11 @@ pub fn answers_to(file: File, label: Label) -> Bool {
   file.name == label.name and (label.id is none or label.id == file.id)
 }
 
+// Whether this would be a label of the file, if its extension were left off.
+pub fn answers_to_stem(file: File, label: Label) -> Bool {
+  names.stem_of(file.name) == label.name and (label.id is none or label.id == file.id)
+}
+
 // A label for each of a folder's files. It has a number only if the bare name wouldn't do.
 pub fn labels(files: [File]) -> List<Text> {
   // Each label, as it's read back when it's typed, picks out its own file and no other.

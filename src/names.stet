@@ -28,6 +28,13 @@ pub fn normalized(typed: Str) -> Text {
 
 pub fn parse_name(typed: Str) -> Name? { Name.of(normalized(typed)) }
 
+// A name without its extension, if it has one: its last dot and what follows, with something on
+// each side.
+pub fn stem_of(name: Str) -> Str? {
+  (stem, some(ending)) = name.cut_last('.') else return none
+  if stem.is_empty() or ending.is_empty() { none } else { stem }
+}
+
 // One component of a folder's path: a tag that its files have, or one that they lack.
 pub data Step { tag: Name, is_left_out: Bool = false }
 

@@ -22,6 +22,19 @@ test "both ways to type an accent give the same name" {
   expect parse_label("cafe\u{301}~7") == Label { name: "caf\u{e9}", id: 7 }
 }
 
+test stem_of {
+  "notes.txt"     => "notes"
+  "backup.tar.gz" => "backup.tar"
+  ".profile.old"  => ".profile"
+  "a..b"          => "a."
+  "..a"           => "."
+  "notes.txt~7"   => "notes"
+  "notes"         => none
+  ".profile"      => none
+  "draft."        => none
+  "draft.txt."    => none
+}
+
 test parse_label {
   "a"            => Label { name: "a", id: none }
   "a~7"          => Label { name: "a", id: 7 }

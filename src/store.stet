@@ -5,7 +5,7 @@
 //   'n', name, 0, number    =>  nothing
 //
 // Numbers in keys are big-endian, so that they sort.
-part store_check
+part store_check, store_stems
 
 import ./folders { Query }
 import ./format { Damaged }
@@ -266,8 +266,7 @@ fn Store.candidates(edit self, name: Name, query: Query) -> List<FileId> {
   few = @first_named(name, few_records)
   if few.size < few_records { return few }
 
-  var shortest = Int.max_value()
-  for tag in query.tags { shortest = min(shortest, @file_count(tag)) }
+  shortest = @shortest_list(query.tags)
   if shortest <= 0 { return [] }
 
   block_count = shortest.ceil_div(tag_lists.ids_per_block)
@@ -277,6 +276,12 @@ fn Store.candidates(edit self, name: Name, query: Query) -> List<FileId> {
   }
 
   @named_among(name, @intersect(query).ids)
+}
+
+fn Store.shortest_list(edit self, tags: Tags) -> Int {
+  var shortest = Int.max_value()
+  for tag in tags { shortest = min(shortest, @file_count(tag)) }
+  shortest
 }
 
 // The first `limit` files that have the name, or all of them if there are fewer.

@@ -83,6 +83,91 @@ test "a name is found in just its folders, however many files share it" {
   expect files.find(having(["all", "unknown"]), same).is_empty()
 }
 
+fn Store.stem_ids(edit self, query: Query, stem: Str, id: FileId? = none) -> List<Int> {
+  @find_by_stem(query, Label { name: stem, id }).map(record => Int(record.file.id))
+}
+
+test "files are found by their stems, and not by names that only begin alike" {
+  volume.create("v")
+  var files = open_with_small_nodes()
+  all_names: List<Name> = [
+    "a.z", "a", "a.", "a..", "a..b", "a.b", "a.b-c", "a.b.", "a.b.c", "a.b0", "a-b.c", "ab.c",
+    ".a", "..a",
+  ]
+
+  for name in all_names { files.add(name, [], "") }
+  expect files.stem_ids(everywhere, "a") == [1, 6, 7, 10]
+  expect files.stem_ids(everywhere, "a.") == [5]
+  expect files.stem_ids(everywhere, "a.b") == [9]
+  expect files.stem_ids(everywhere, ".", id: 14) == [14]
+  for id in 0..=15 {
+    expect files.stem_ids(everywhere, "a", FileId(id))
+      == if id is 1 | 6 | 7 | 10 { [id].list() } else { [] }
+    expect files.stem_ids(everywhere, "", FileId(id)).is_empty()
+  }
+}
+
+test "a NUL in a stem doesn't reach into a file's number" {
+  var files = sample()
+  files.last_id = FileId('.') << 24
+  files.add("a", [], "")
+  expect files.stem_ids(everywhere, "a\u{0}").is_empty()
+}
+
+test "a stem is found in just its folders, however many files and extensions share it" {
+  volume.create("v")
+  var files = open("v", :changing)
+  for _ in 0..2000 { files.add("other", ["all"], "") }
+
+  // These are on each side of `few_records`, and of the 16 blocks that the long list has.
+  count = each(7, 8, 9, 15, 16, 17, 200)
+  extensions = each(1, 3, 200)
+  for n in 0..count {
+    name = folders.name_of("same.{n % extensions}")
+    files.add(name, if n == count - 1 { ["all", "last"] } else { ["early"] }, "")
+  }
+
+  last_folders: List<Tags> = [["all"], ["last"], ["all", "last"]]
+  for tags in last_folders {
+    expect files.stem_ids(Query { tags }, "same") == [2000 + count]
+  }
+
+  expect files.stem_ids(everywhere, "same").size == count
+  expect files.stem_ids(having(["early"]), "same") == List.filled_by(count - 1, n => 2001 + n)
+  expect files.stem_ids(having(["all", "early"]), "same").is_empty()
+  expect files.stem_ids(Query { left_out: ["early"] }, "same").size == 1
+  expect files.stem_ids(Query { tags: ["all"], left_out: ["last"] }, "same").is_empty()
+  expect files.stem_ids(having(["all", "unknown"]), "same").is_empty()
+  expect files.stem_ids(Query { left_out: ["wor"] }, "same") fails UnknownTag { tag: "wor" }
+}
+
+test "a search by stem agrees with a filter of the folder's files" (seed: u64) {
+  volume.create("v")
+  var files = open_with_small_nodes(), rng = random.new(seed)
+  files.add("anchor", some_names, "")
+  for _ in 0..rng.below(80) {
+    ending = List.filled_by(rng.below(4), _ => [".", "b", "c", "-"][rng.below(4)]).join("")
+    name = folders.name_of(["a", "a.", "a.", "a.b."][rng.below(4)] + ending)
+    files.add(name, some_names.filter(_ => rng.below(3) == 0), "")
+  }
+
+  for _ in 0..8 {
+    query = Query {
+      tags: some_names.filter(_ => rng.below(2) == 0),
+      left_out: some_names.filter(_ => rng.below(5) == 0),
+    }
+
+    for stem in ["a", "a.", "a.b"] {
+      expect files.find_by_stem(query, Label { name: stem }).map(record => record.file)
+        == files.files_with(query).filter(file => {
+          file.name.strip_prefix("{stem}.") is some(rest)
+            and not rest.is_empty()
+            and not rest.has('.')
+        })
+    }
+  }
+}
+
 test "a namesake is found in just its folders, however many files come before it" {
   volume.create("v")
   var files = open("v", :changing)
@@ -289,6 +374,21 @@ test "a file that's indexed but has no record is reported" {
   expect files.files_with(having(["work"])) fails Damaged { problem }
   expect files.find(everywhere, Label { name: "plan" }) fails Damaged { problem }
   expect files.find(everywhere, Label { name: "plan", id: 3 }) fails Damaged { problem }
+}
+
+test "a search by stem reports a lost record, a bad key, or a file that's indexed twice" {
+  var files = sample()
+  files.add("new.txt", [], "")
+  (key, id, problem): (List<u8>, FileId?, Text) = match each(0..5) {
+    0 => (name_key("new.md", 9), none, "a file is indexed, but has no record")
+    1 => (name_key("new.md", 9), 9, "a file is indexed, but has no record")
+    2 => (concat(["nnew.md"]), none, "a key is malformed")
+    3 => (concat([name_prefix("new.md"), [0, 0, 3]]), none, "a key is malformed")
+    else => (name_key("new.md", 4), none, "the index of names is malformed")
+  }
+
+  files.index.put(edit files.disk, key, [])
+  expect files.stem_ids(everywhere, "new", id) fails Damaged { problem }
 }
 
 test "a key of the wrong length isn't taken for a file's" {
