@@ -877,3 +877,141 @@ test "any other use of all is mistyped" with scenarios {
     expect ok("", input: "help").contains("all untag FOLDER TAG...")
   })
 }
+
+// Files with and without extensions.
+fn with_papers(scene: fn()) {
+  with_empty_volume(() => {
+    lines = [
+      "put work/2026/notes.txt 'ship it'",
+      "put home/2026/budget.ods 1200",
+      "put work/backup.tar.gz zip",
+      "put home/.profile dots",
+      "put work/draft. unfinished",
+      "put home/tax/return.pdf 42",
+      "put home/tax.txt 'due in April'",
+    ]
+
+    _ = ok("batch", input: lines.join("\n"))
+    scene()
+  })
+}
+
+test "a file is opened without its extension, before a tag that's spelled the same" with scenarios {
+  with_papers(() => {
+    expect ok("cat notes") == "ship it\n"
+    lines = [
+      "cat 2026/work/notes",
+      "stat budget",
+      "cat -home/backup.tar",
+      "stat notes~1",
+      "cat home/tax",
+      "cat home/tax/",
+      "cat .profile",
+      "cd work",
+      "cat notes.txt",
+      "cat notes",
+    ]
+
+    expect ok(each("batch", ""), input: lines.join("\n")).lines() == [
+      "ship it",
+      "/2026/home/budget.ods~2\t5 bytes",
+      "zip",
+      "/2026/work/notes.txt~1\t8 bytes",
+      "due in April",
+      "42",
+      "dots",
+      "ship it",
+      "ship it",
+    ]
+  })
+}
+
+test "only a whole extension is left off, and only for a file of that folder" with scenarios {
+  with_papers(() => {
+    paths = [
+      "backup", "backup.tar.g", "backup.tar.", "work/draft", "draft~5", "~4", "home/notes",
+      "-work/notes", "home/notes~1", "notes~2", "notes~99", "notes/",
+    ]
+
+    for path in paths { expect_failure("cat {path}", 1, "there's no file '{path}'") }
+    for path in ["home/notes", "notes~2"] {
+      expect_failure("rm {path}", 1, "there's no file '{path}'")
+    }
+
+    for command in ["ls work/notes", "cd notes", "explain notes", "all rm notes 1"] {
+      expect_failure(command, 1, "no file has the tag 'notes'")
+    }
+
+    expect_failure("cat -wrok/notes", 1, "no file has the tag 'wrok'")
+  })
+}
+
+test "a file keeps the extension that was left off, but new names are as typed" with scenarios {
+  with_papers(() => {
+    lines = [
+      "write notes shipped",
+      "mv work/notes done/",
+      "tag notes best",
+      "untag best/notes 2026",
+      "stat notes",
+      "rename home/budget costs",
+      "stat costs",
+      "rm backup.tar~3",
+      "put work/todo call",
+      "ls work",
+      "ls best",
+    ]
+
+    expect ok("batch", input: lines.join("\n"))
+      == "/best/done/notes.txt~1\t8 bytes\n/2026/home/costs~2\t5 bytes\ndraft.\ntodo\nnotes.txt\n"
+    _ = ok("put best/notes new")
+    expect ok("ls best") == "done/\t1 file\nnotes\nnotes.txt\n"
+  })
+}
+
+test "a stem that fits two files is refused, and a whole name comes first" with scenarios {
+  with_papers(() => {
+    _ = ok("batch", input: "put work/notes.md other\nput home/notes.md third\ntag budget notes")
+    for command in ["cat", "rm"] {
+      expect_failure("{command} work/notes", 1, "'work/notes' matches 2 files: notes.txt, notes.md")
+    }
+
+    expect_failure("cat notes", 1, "'notes' matches 3 files: notes.txt, notes.md~8, notes.md~9")
+    expect ok("cat notes~8") == "other\n"
+
+    _ = ok("put work/notes bare")
+    expect ok("cat notes") == "bare\n"
+    expect ok("cat home/notes") == "third\n"
+    _ = ok("put work/notes again")
+    expect_failure("rm notes", 1, "'notes' matches 2 files: notes~10, notes~11")
+  })
+}
+
+test "a stem may end like a label, but is refused if it's one too" with scenarios {
+  with_empty_volume(() => {
+    _ = ok("batch", input: "put work/report real\nput work/old/report~1.txt backup")
+    expect ok("cat old/report~1") == "backup\n"
+    expect ok("cat report~1~2") == "backup\n"
+    expect_failure("rm report~1", 1, "'report~1' matches 2 files: report, report~1.txt")
+
+    // The root's listing now shows that word.
+    _ = ok("put report other")
+    expect ok("cat report~1") == "real\n"
+
+    _ = ok("rename report~1 report.md")
+    expect_failure("rm report~1", 1, "'report~1' matches 2 files: report.md, report~1.txt")
+    _ = ok("put old/report~1 whole")
+    expect_failure("rm old/report~1", 1, "'old/report~1' matches 2 files: report~1~4, report~1.txt")
+  })
+}
+
+test "the prompt takes a name without its extension, and Tab adds it" with scenarios {
+  with_papers(() => {
+    shell = start_command("v", has_terminal: true)
+    press(shell, "", "/>")
+    press(shell, "cat work/notes\r", "ship it")
+    press(shell, "cat budget\t", "cat budget.ods")
+    shell.type_text("\rexit\r")
+    expect shell.wait_for_exit(1s) == 0
+  })
+}

@@ -289,7 +289,8 @@ fn Session.file_to_change(self, edit files: Store, path: Str) -> Record {
 fn Session.find_named(self, edit files: Store, path: Str) -> Record? {
   claim if succeeds and result is some(record) {
     @here.target(path) is some(target)
-      and listing.answers_to(record.file, target.label)
+      and (listing.answers_to(record.file, target.label)
+        or listing.answers_to_stem(record.file, target.label))
       and every step in target.folder.trail { record.file.tags.has(step.tag) != step.is_left_out }
   }
 
@@ -305,32 +306,43 @@ fn Session.find_named(self, edit files: Store, path: Str) -> Record? {
   target = try @here.target(path)
   query = target.folder.query()
   var found = files.find(query, target.label)
+
+  // A listing shows whole names, so those come first.
+  if found.is_empty() { found = files.find_by_stem(query, target.label) }
   if found.size > 1 {
     fail Refusal.ambiguous(path, listing.labels(found.map(record => record.file)))
   }
 
-  record = try found.pop()
   if target.label.id is not none and @here.locate(path).1 is some(word) {
-    expect_one_meaning(edit files, path, query, word, labeled: record.file)
+    return one_meaning(edit files, path, query, word, labeled: found.pop())
   }
 
-  record
+  found.pop()
 }
 
-// A word such as "report~1" can be one file's label and another's whole name. It then means
-// neither, unless the folder's listing shows it for the first.
-fn expect_one_meaning(
+// A word such as "report~1" can be one file's label, another's whole name, and the stem of a third,
+// "report~1.txt". If it's several, it means none, unless the listing shows it for the first.
+fn one_meaning(
   edit files: Store,
   path: Str,
   query: Query,
-  word: Str,
-  labeled: listing.File,
-) {
-  rivals = files.find(query, names.Label { name: word }).map(record => record.file)
-  if rivals.is_empty() { return }
+  word: Name,
+  take labeled: Record?,
+) -> Record? {
+  if not files.has_name_starting(word) { return labeled }
 
-  listed = listing.label(labeled, is_shared: files.has_namesake(query, labeled))
-  if listed != word {
-    fail Refusal.ambiguous(path, [listed] + listing.labels(rivals))
+  var meanings = List<Text>()
+  if labeled is some(record) {
+    listed = listing.label(record.file, is_shared: files.has_namesake(query, record.file))
+    if listed == word { return labeled }
+    meanings.push(listed)
   }
+
+  // A whole name that ends like a label needs its own number, so it's only ever a rival.
+  stemmed = files.find_by_stem(query, names.Label { name: word })
+  meant = try (labeled else stemmed.first())
+  rivals = files.find(query, names.Label { name: word }) + stemmed
+  meanings.append(listing.labels(rivals.map(record => record.file)))
+  if meanings.size > 1 { fail Refusal.ambiguous(path, meanings) }
+  meant
 }

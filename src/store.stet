@@ -237,6 +237,18 @@ fn Store.numbered(self, name: Name, id: FileId) -> List<Record> {
   if found.is_empty() { @records_of(@named_among(name, [id])) } else { found }
 }
 
+// Whether any file's name begins with this one, which takes just one search to rule out.
+pub fn Store.has_name_starting(self, start: Name) -> Bool {
+  prefix = concat(["n", start])
+  var is_found = false
+  @index.scan(@disk, prefix, (key, _) => {
+    is_found = key.starts_with(prefix)
+    false
+  })
+
+  is_found
+}
+
 // Whether another file in the folder has this one's name.
 pub fn Store.has_namesake(edit self, query: Query, file: File) -> Bool {
   // If many have it, the first few usually settle the question.
