@@ -9,9 +9,11 @@ import ./volume
 
 with Fs, Disk, FileInfo, FileControl = FakeDisk.new()
 
-// The names are few, and collide with each other, with labels, with tags and with left-out tags.
+// The names are few, and collide with each other, with labels, with tags and with left-out tags,
+// with or without their extensions.
 const some_names: List<Text> = [
   "n", "n", "m", "n~1", "n~2", "n~1~2", "n~02", "~3", "a", "two words", "-a", "--a", "-",
+  "n.t", "n.u", "m.t", "n.t.u", "n~1.t", "a.t", "-a.t", "o.t", ".t", "n.",
 ]
 
 // The model keeps tags as they're typed.
@@ -42,6 +44,13 @@ fn ModelFolder.can_be_filled(self, model: [ModelFile]) -> Bool {
 
 fn ModelFile.move(edit self, from: ModelFolder, to: ModelFolder) {
   @tags = @tags.difference(Set.of(from.tags + to.left_out)).union(Set.of(to.tags))
+}
+
+// The name, and then the name without its extension, if it has one.
+fn ModelFile.spellings(self) -> List<Text> {
+  parts = @name.split('.').list()
+  before = parts[..parts.size - 1].join(".")
+  if before.is_empty() or @name.ends_with(".") { [@name] } else { [@name, before] }
 }
 
 fn run(words: [Text]) -> Text {
@@ -112,12 +121,19 @@ fn expect_folder(model: [ModelFile], folder: ModelFolder, reordered: [Text]) {
   expect opened.sorted() == inside.map(file => file.contents).sorted()
 }
 
-// Changes a file as a user would, by a label from the listing of one of its folders.
+// Changes a file as a user would, by a label from the listing of one of its folders, or without its
+// extension if nothing else there is spelled that way.
 fn change_a_file(edit model: List<ModelFile>, edit rng: random.Rng, step: Int) {
   from = folder_with(edit rng, model, model[rng.below(model.size)])
-  file = path(from.components(), pick(edit rng, labels_in(from.components())))
+  var file = path(from.components(), pick(edit rng, labels_in(from.components())))
   contents = run(["cat", file])
   at = model.find_where(each => each.contents == contents) else panic("an unknown file is listed")
+  if model[at].spellings() is [_, stem] and not stem.has('~') and rng.below(3) > 0 {
+    if model.count(each => from.has(each) and each.spellings().has(stem)) == 1 {
+      file = path(from.components(), stem)
+    }
+  }
+
   to = some_folder(edit rng)
   match rng.below(7) {
     0 | 1 => if to.can_be_filled(model) {
@@ -247,11 +263,13 @@ const file_commands: List<List<Text>> = [
   ["rm"],
 ]
 
-// Whether the word is the file's whole name, or that name and its number.
+// Whether the word is the file's name, with or without its extension, and perhaps its number.
 fn could_mean(word: Str, file: ModelFile) -> Bool {
   typed = word.replace("e\u{301}", "\u{e9}")
   number = file.contents.trim()
-  ["", "~{number}", "~0{number}"].any(suffix => typed == file.name + suffix)
+  file.spellings().any(name => {
+    ["", "~{number}", "~0{number}"].any(suffix => typed == name + suffix)
+  })
 }
 
 test "a word opens the file that it's listed for, or else never one of two" (seed: u64) {
@@ -259,9 +277,16 @@ test "a word opens the file that it's listed for, or else never one of two" (see
   var rng = random.new(seed), model = List<ModelFile>()
   (name, typed_name) = if rng.below(2) == 0 { ("n", "n") } else { ("\u{e9}", "e\u{301}") }
   suffixes: List<Text> = ["", "", "", "~1", "~1", "~2", "~3", "~01", "~1~2", "~1~3", "~2~1"]
+  endings: List<Text> = if each(false, true) {
+    ["", "", ".t", ".t", ".u", ".t.u", "."]
+  } else {
+    [""]
+  }
+
   for number in 1..=2 + rng.below(6) {
+    (suffix, ending) = (pick(edit rng, suffixes), pick(edit rng, endings))
     file = ModelFile {
-      name: name + pick(edit rng, suffixes),
+      name: name + if rng.below(4) == 0 { ending + suffix } else { suffix + ending },
       tags: Set.of(some_of(edit rng, ["a", "b"])),
       contents: "{number}\n",
     }
@@ -276,17 +301,25 @@ test "a word opens the file that it's listed for, or else never one of two" (see
   listed = Map.of(labels_in(tags), label => (run(["cat", path(tags, label)]), label))
   expect listed.keys().sorted() == inside.map(file => file.contents)
 
-  for suffix in suffixes {
+  for suffix in Set.of(endings.flat_map(ending => suffixes.map(number => ending + number))) {
     word = typed_name + suffix
     typed = path(tags, word)
-    meant = inside.filter(file => could_mean(word, file))
+    var meant = inside.filter(file => could_mean(word, file))
+
+    // With no number, whole names come first.
+    if not suffix.has('~') and meant.any(file => file.name == name + suffix) {
+      meant.retain(file => file.name == name + suffix)
+    }
 
     // A name that ends like a label needs its own number, so by itself it finds nothing.
-    finds_any = meant.any(file => file.name != name + suffix or suffix.is_empty())
+    finds_any = meant.any(file => file.name != name + suffix or not suffix.has('~'))
     if inside.first_where(file => listed[file.contents] == name + suffix) is some(file) {
       expect could_mean(word, file) and run(["cat", typed]) == file.contents
     } else if finds_any and meant.size > 1 {
-      labels = meant.sorted_by(file => file.name[..]).map(file => listed[file.contents])
+      // The file with that number is first, and then those with that whole name.
+      labels = meant
+        .sorted_by(file => (file.name.starts_with(name + suffix), file.name != name + suffix))
+        .map(file => listed[file.contents])
       for command in file_commands {
         expect run([command[0], typed] + command[1..]) fails Refusal.ambiguous(typed, labels)
       }
@@ -532,6 +565,35 @@ test "a label that's also a name doesn't read all the files that share its own" 
   make_albums(3000)
   _ = work_of(["put cover.jpg~1500 rival"])
   expect work_of(["cat cover.jpg~1500"]).reads < 30
+}
+
+test "leaving off an extension takes few more reads than typing it, whatever the other names are" {
+  volume.create("v")
+  (other, wanted) = each(
+    ("other#.txt", "notes"),
+    ("notes.txt", "album/notes"),
+    ("notes.txt", "odd/rare/notes"),
+    ("notes.txt", "many/notes"),
+    ("notes.#", "album/notes"),
+    ("notes.#.txt", "album/notes"),
+    ("notes.old.#", "notes"),
+    ("notes.tar.gz", "notes"),
+    ("notes-#.txt", "notes"),
+    ("notes.", "notes"),
+  )
+
+  _ = work_of(List.filled_by(6000, n => match n % 3 {
+    _ if n == 3000 => "put album/odd/rare/many/notes.txt found"
+    0 => "put many/filler x"
+    1 => "put odd/{other.replace("#", "{n}")} x"
+    else => "put rare/{other.replace("#", "{n}")} x"
+  }))
+
+  expect run(["cat", wanted]) == "found\n"
+  for number in ["", "~3001"] {
+    whole = work_of(["cat {wanted}.txt{number}"]).reads
+    expect work_of(["cat {wanted}{number}"]).reads <= whole + 25
+  }
 }
 
 test "a tag that was saved with a leading dash is kept, and is typed with two" {
