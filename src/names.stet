@@ -31,8 +31,17 @@ pub fn parse_name(typed: Str) -> Name? { Name.of(normalized(typed)) }
 // A name without its extension, if it has one: its last dot and what follows, with something on
 // each side.
 pub fn stem_of(name: Str) -> Str? {
+  claim every stem: Text { (result == stem) == is_stem(stem, name) }
+
   (stem, some(ending)) = name.cut_last('.') else return none
   if stem.is_empty() or ending.is_empty() { none } else { stem }
+}
+
+spec fn is_stem(stem: Str, name: Str) -> Bool {
+  0 < stem.size < name.size - 1
+    and name.bytes[..stem.size] == stem.bytes
+    and name[stem.size] == '.'
+    and every i in stem.size + 1..name.size { name[i] != '.' }
 }
 
 // One component of a folder's path: a tag that its files have, or one that they lack.

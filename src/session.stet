@@ -55,6 +55,26 @@ pub fn Session.run(edit self, edit files: Store, command: Command) {
 
   claim never uses Store.set_tags except [move, Session.run_all]
 
+  // However a file is named, only `rename` changes its name, and new names are as they were typed.
+  claim before Store.set_name(_, record, name) {
+    command is :rename(path, typed)
+      and Session.file_to_change(path: path) returned record
+      and name == names.parse_name(typed)
+  }
+
+  claim before Store.add(_, name, _, _) {
+    command is :put(path, _) and name == (old @here).locate(path).1
+  }
+
+  claim before Store.set_contents(_, record, _) {
+    command is :write(path, _) and Session.file_to_change(path: path) returned record
+  }
+
+  claim before Store.remove(_, record) {
+    command is :all(_, _)
+      or (command is :rm(path) and Session.file_to_change(path: path) returned record)
+  }
+
   // `all` acts on the whole path that was typed, as `ls` does.
   claim before Session.run_all(_, _, folder, action) {
     command is :all(path, typed) and folder == (old @here).enter(path) and action == typed
@@ -287,19 +307,34 @@ fn Session.file_to_change(self, edit files: Store, path: Str) -> Record {
 }
 
 fn Session.find_named(self, edit files: Store, path: Str) -> Record? {
+  // With or without its extension, the file is in the folder that was typed.
   claim if succeeds and result is some(record) {
     @here.target(path) is some(target)
-      and (listing.answers_to(record.file, target.label)
-        or listing.answers_to_stem(record.file, target.label))
       and every step in target.folder.trail { record.file.tags.has(step.tag) != step.is_left_out }
   }
 
-  // A path that several files answer to opens none of them.
+  claim if succeeds and result is some(record) {
+    @here.target(path) is some(target)
+      and (listing.answers_to(record.file, target.label)
+        or listing.answers_to_stem(record.file, target.label)
+        or names.stem_of(record.file.name) is some(stem) and @here.locate(path).1 == stem)
+  }
+
+  // A path that several files answer to opens none of them. If one file does, it's opened, and
+  // stems count only if no whole name fits.
   claim if succeeds and @here.target(path) is some(target) {
-    any Store.find(_, query, label) returned found {
-      query == target.folder.query()
-        and label == target.label
-        and found.size == Int(result is not none)
+    any Store.find(_, query, label) returned whole {
+      query == target.folder.query() and label == target.label and match whole {
+        [] => any Store.find_by_stem(_, folder, stem) returned found {
+          folder == query and stem == label and match found {
+            [] => result is none or label.id is not none
+            [only] => result == only
+            else => false
+          }
+        }
+        [only] => result == only
+        else => false
+      }
     }
   }
 
@@ -329,6 +364,11 @@ fn one_meaning(
   word: Name,
   take labeled: Record?,
 ) -> Record? {
+  claim if succeeds and old labeled is not none { result == old labeled }
+  claim if succeeds and old labeled is none and result is some(record) {
+    names.stem_of(record.file.name) == word and listing.belongs(record.file.tags, query)
+  }
+
   if not files.has_name_starting(word) { return labeled }
 
   var meanings = List<Text>()

@@ -342,6 +342,11 @@ pub fn Store.add(edit self, name: Name, tags: Tags, contents: [u8]) {
 
 // These take a record that was just found.
 pub fn Store.set_contents(edit self, record: Record, contents: [u8]) {
+  // The file keeps its name and its tags.
+  claim before Store.put_record(_, saved) { saved.file == record.file }
+  claim never uses Tree.put except [Store.put_record]
+  claim never uses Tree.remove
+
   @disk.release(record.contents)
   @put_record(Record { ..record, contents: @disk.write(contents) })
 }

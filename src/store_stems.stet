@@ -4,6 +4,26 @@ part of store
 
 // A folder's files that answer to the label once their extensions are left off.
 pub fn Store.find_by_stem(edit self, query: Query, label: Label) -> List<Record> {
+  claim if succeeds {
+    every record in result {
+      listing.answers_to_stem(record.file, label) and listing.belongs(record.file.tags, query)
+    }
+  }
+
+  claim if succeeds { Store.expect_known(tags: query.left_out) returned _ }
+
+  // It reads every file that could be meant, and keeps all of those that are.
+  claim if succeeds and not label.name.has(0) {
+    if label.id is some(id) {
+      last Store.numbered_by_stem(id: id) returned loaded
+        and result == fitting_by_stem(loaded, query, label)
+    } else {
+      last Store.records_of(ids: ids) returned loaded
+        and Store.stem_candidates(stem: label.name, query: query) returned ids
+        and result == fitting_by_stem(loaded, query, label)
+    }
+  }
+
   @expect_known(query.left_out)
   if label.name.has(0) { return [] }  // No name has a NUL, and in a key it would end one.
 
@@ -15,6 +35,10 @@ pub fn Store.find_by_stem(edit self, query: Query, label: Label) -> List<Record>
 
   found.retain(record => listing.answers_to_stem(record.file, label) and record.file.is_in(query))
   found
+}
+
+spec fn fitting_by_stem(loaded: [Record], query: Query, label: Label) -> [Record] {
+  loaded.filter(record => listing.answers_to_stem(record.file, label) and record.file.is_in(query))
 }
 
 // The record with that number, if there is one. If not, the index of names says whether it's lost.
@@ -29,6 +53,23 @@ const keys_per_record = 8
 // Files that include all of those in the folder that have the stem. As `candidates` does, it enters
 // the folder if that's quicker than reading each of their records.
 fn Store.stem_candidates(edit self, stem: Str, query: Query) -> Ids {
+  // They're never from a search that was cut short, or that left out part of the folder.
+  claim if succeeds {
+    (any Store.search_stem(_, searched, among, _) returned search {
+      searched == stem
+        and search.is_complete
+        and search.ids == result
+        and (among is none
+          or any Store.intersect(_, entered) returned folder {
+            entered == query and among == folder.ids[..]
+          })
+    })
+      or (any Store.intersect(_, entered) returned folder {
+        entered == query and folder.ids == result
+      })
+      or any Store.file_count(_, tag) returned count { query.tags.has(tag) and count <= 0 }
+  }
+
   if query.tags.is_empty() { return @search_stem(stem).ids }
   few = @search_stem(stem, max_keys: few_records)
   if few.is_complete { return few.ids }
@@ -58,6 +99,8 @@ fn Store.search_stem(
   among: [FileId]? = none,
   max_keys: Int = Int.max_value(),
 ) -> StemSearch {
+  claim if succeeds and max_keys == Int.max_value() { result.is_complete }
+
   prefix = concat(["n", stem, "."])
   var ids = List<FileId>(), key_count = 0
 
