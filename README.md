@@ -34,6 +34,20 @@ work: 2 files, read 1 of 1 block
 files' numbers. A word that could mean two files is refused, unless the listing shows it for one of
 them. `./tagfs my.vol` by itself gives a prompt, with a current folder, history and Tab completion.
 
+A path to a file that already exists can leave off its extension, which is the name's last dot and
+what follows, if there's something on each side. So `backup.tar.gz` can be typed as `backup.tar`:
+
+```console
+$ ./tagfs my.vol cat work/notes
+ship it
+$ ./tagfs my.vol stat notes~2
+/2026/home/notes.txt~2	9 bytes
+```
+
+A file that's called just `notes` comes first, and `notes` is refused if the folder has both
+`notes.txt` and `notes.md`. `cat` and `stat` try this before they go by tags alone, and `notes/` is
+always the tag. New names are taken as typed, so `rename notes plan` leaves no extension.
+
 In a path, `-best` leaves out the files that have `best`, so `trip/-best` is the rest of the trip. An
 unknown tag can't be left out, and `all` does one thing to every file that `ls` would list:
 
@@ -83,7 +97,8 @@ archive. That rule has limits:
 - The volume has 512-byte blocks, and checksums on all that's stored. A change goes to free blocks,
   and takes effect when the header is replaced (src/volume.stet, src/space.stet).
 - A B+ tree holds the files' records, an index of names and the skip tables (src/tree.stet,
-  src/store.stet, src/records.stet).
+  src/store.stet, src/records.stet). A name without its extension is found in the same index, among
+  the names that begin with it and a dot (src/store_stems.stet).
 - Each tag has a sorted list of file numbers, 128 to a block. Its skip table has each block's lowest
   and highest number. Entering a folder starts from the shortest list, and reads a block only if its
   range could still hold a match. Left-out tags' lists come last, and are read only where a file is
@@ -95,6 +110,11 @@ folder of 20 took under 10 ms, and listing them all took 0.8 s and 400 MB. A fil
 while it's stored or printed. Entering a folder reads its tags' whole skip tables, which have an
 entry for every 128 files or so. One that only leaves tags out starts from every file's number.
 `all` took 1 to 2 s and 350 MB for the million, where a batch of the single commands took 2 to 15 s.
+
+Leaving off an extension takes about as long as typing it, 1 to 2 ms among a million files. It's
+slower only if a great many other names are that word, or begin with it and a dot, and the folder is
+large too. With 750,000 like `notes.1.jpg`, finding `notes` took 45 to 70 ms. With as many like
+`notes.1` or `notes` itself, it took up to 0.5 s to find, and 0.8 s to refuse.
 
 ## What's proved
 The numbers are those of the rules in NOTES.md. No proof sees inside the B+ tree or the disk, so
@@ -128,11 +148,21 @@ each one starts from what those return, and ends at what they're given.
 - Each file gets one row, with its label, in order of name.
 - If the files' numbers differ, then a label that's typed as a path, alone or after a folder, matches
   its own file and no other. That includes the normalizing of accents.
-- A file that's found by its label has that name, any number that was given and the path's tags, and
-  none that the path leaves out.
+- A file that's found by its whole name has that name, any number that was given and the path's
+  tags, and none that the path leaves out.
 - A search for a name reads all the files that the index has under it, or all of those in the whole
   folder, however large that is. If more than one fits the path, the search picks none. That the
   index gives them all, and that a tag's count of files is right, is only tested.
+
+**Leaving off an extension (3, 11, 12)**
+- What's left off is exactly a name's last dot and all that follows, with something on each side.
+- A file that's found this way has the path's tags, and none that the path leaves out. The word that
+  was typed is its name without the extension, perhaps followed by its own number.
+- If a whole name fits the path, no other file is picked. Otherwise, the one file that fits without
+  its extension is picked, and none is if several fit. That the index gives them all is only tested,
+  and so is picking or refusing a file like `draft~2.txt` by the word `draft~2`.
+- Only `rename` asks to change a name. `write` and the moves save a file with the name that it was
+  found with, and `put` and `rename` use the new name as it was typed, apart from normalizing accents.
 
 **Moves (4, 9)**
 - `mv`, `tag` and `untag` change the tags of the one file that was found for the path, and add,
@@ -183,12 +213,14 @@ claims a block in use. In the last case, a change can overwrite that block.
   files, and the built program is compared with awk on 200,000 files.
 - That the order of writes is enough for a change to be made completely or not at all, under
   simulated kills, power cuts and failing disks, and beside another command.
-- That a word that's one file's label and another's name is refused, unless it's listed (3).
+- That a word that's one file's label and another's name, with or without its extension, is refused,
+  unless it's listed (3).
 - That every command refuses to leave out an unknown tag.
 - That a file with a volume inside it is left alone (8), and that `check` reports a damaged header.
 - That a volume with a corrupt block or a forged entry never gives wrong bytes.
 - That a batch of moves doesn't rewrite a list for each one, and that opening a file in a small
-  folder doesn't read all the others of its name.
+  folder doesn't read all the others of its name. Leaving off an extension takes few more reads than
+  typing it, and works on a million files.
 - That `all` takes no more reads or new blocks than a batch of the single commands, and works on a million
   files.
 - Following a path's `..`, reaching a file by its tags alone, quoting, printing a listing's
