@@ -118,7 +118,13 @@ large too. With 750,000 like `notes.1.jpg`, finding `notes` took 45 to 70 ms. Wi
 
 ## What's proved
 The numbers are those of the rules in NOTES.md. No proof sees inside the B+ tree or the disk, so
-each one starts from what those return, and ends at what they're given.
+each one starts from what those return, and ends at what they're given. Three more things that
+the rules below rely on are only tested:
+- That a good command isn't refused. The proofs say what a command does if it works.
+- Reading a command's words: which operand is which, the tags after `tag` and `untag`, and where
+  `put`'s path splits into a folder and a name.
+- That `cat` and `stat` show the file that the search for a name picks. For a command that changes
+  one file, it's proved that it acts on the one that's picked.
 
 **Which files a folder has (1, 7)**
 - Two folders that have and leave out the same tags, in any order and with any repeats, look up the
@@ -144,7 +150,7 @@ each one starts from what those return, and ends at what they're given.
 
 **Listings (2, 3)**
 - Given a folder's files, a tag is offered exactly when some of them have it but not all. It's
-  offered once, with the right count, and the most even splits are first.
+  offered once, and the most even splits are first. The count that's shown beside it is only tested.
 - Each file gets one row, with its label, in order of name.
 - If the files' numbers differ, then a label that's typed as a path, alone or after a folder, matches
   its own file and no other. That includes the normalizing of accents.
@@ -158,11 +164,15 @@ each one starts from what those return, and ends at what they're given.
 - What's left off is exactly a name's last dot and all that follows, with something on each side.
 - A file that's found this way has the path's tags, and none that the path leaves out. The word that
   was typed is its name without the extension, perhaps followed by its own number.
-- If a whole name fits the path, no other file is picked. Otherwise, the one file that fits without
-  its extension is picked, and none is if several fit. That the index gives them all is only tested,
-  and so is picking or refusing a file like `draft~2.txt` by the word `draft~2`.
+- If a whole name fits the path, the search picks no other file. Otherwise, it picks the one file
+  that fits without its extension, and none if several fit. That the index gives them all is only
+  tested.
+- In that rule, a word like `draft~2` stands for the name `draft` and the number 2. What it does
+  with a file that's itself called `draft~2` or `draft~2.txt` is only tested.
 - Only `rename` asks to change a name. `write` and the moves save a file with the name that it was
-  found with, and `put` and `rename` use the new name as it was typed, apart from normalizing accents.
+  found with.
+- `put` and `rename` ask for the new name as it was typed, apart from normalizing accents. That it's
+  the name that's saved is only tested.
 
 **Moves (4, 9)**
 - `mv`, `tag` and `untag` change the tags of the one file that was found for the path, and add,
@@ -188,8 +198,8 @@ each one starts from what those return, and ends at what they're given.
   synced before the other is replaced. The image is locked before it's read.
 - A command or batch that fails before its commit is never committed, and a change that succeeds
   has been. If its output is lost after that, it isn't reported as a plain I/O error.
-- A `put` or `write` in a line asks to store exactly its TEXT and a line break. That `cat` then
-  gives back those bytes is only tested.
+- A `put` or `write` in a line is read as exactly its TEXT and a line break. That those bytes are
+  stored, and that `cat` gives them back, is only tested.
 - Whatever the image holds, no index, sum or conversion in this program's own code can fail, short
   of a 64-bit counter overflowing. Three `panic` calls remain, for things that should never happen.
 
