@@ -1,9 +1,11 @@
 // These tests run the real main on a simulated machine.
+import io
 import random
+import tasks
 import extra/tui
 import server/scenarios {
   HostProcess, becomes_true, start_command, CommandResult, check_all_or_nothing, check_concurrent,
-  read_file_bytes, run_command, write_file,
+  main_host, read_file_bytes, run_command, write_file,
 }
 import ./format
 
@@ -529,6 +531,34 @@ test "lines that are pasted together are separate commands" with scenarios {
     paste("tag plan.md urgent\nrm return.pdf\n")
     expect ok("stat plan.md") == "/urgent/work/plan.md~4\t5 bytes\n"
     expect_failure("cat return.pdf", 1, "there's no file 'return.pdf'")
+  })
+}
+
+// Types the keys while a command waits for the volume.
+fn type_ahead(shell: HostProcess, keys: Str) {
+  main_host().run_function(() => {
+    _lock = io.lock("v")
+    shell.type_text("ls\r")
+    _ = tasks.sleep(1s)
+    shell.type_text(keys)
+    _ = tasks.sleep(1s)
+  })
+}
+
+const dropped_notice = "the input that was waiting was dropped"
+
+test "a line that's waiting isn't run after one that fails" with scenarios {
+  (terminal, is_busy) = (each("xterm", "dumb"), each(false, true))
+  with_sample(() => {
+    shell = start_command("TERM={terminal} v", has_terminal: true)
+    press(shell, "cat home\r", "home notes")
+    keys = "cd wrok\rrm plan.md\r"
+    if is_busy { type_ahead(shell, keys) } else { shell.type_text(keys) }
+    press(shell, "", "no file has the tag 'wrok'")
+    press(shell, "stat plan.md\r", "/work/plan.md~4")
+    expect screen(shell).contains(dropped_notice)
+    shell.type_text("exit\r")
+    expect shell.wait_for_exit(1s) == 0
   })
 }
 
