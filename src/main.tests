@@ -518,11 +518,15 @@ test "the prompt shows the folder, outlives mistakes, and lets other commands in
   })
 }
 
+fn marked(pasted: Str) -> Text { "\u{1b}[200~{pasted}\u{1b}[201~" }
+
 // Pastes the text at the prompt, as a terminal does, and then presses Enter and leaves.
 fn paste(text: Str) {
   shell = start_command("v", has_terminal: true)
   press(shell, "", "/>")
-  shell.type_text("\u{1b}[200~{text}\u{1b}[201~\r\u{4}")
+  shell.type_text("{marked(text)}\r")
+  _ = tasks.sleep(1s)
+  shell.type_text("\u{4}")
   expect shell.wait_for_exit(1s) == 0
 }
 
@@ -583,6 +587,52 @@ test "pasting lines changes the volume as piping them does" (lines: SampleLines)
     paste(text)
     expect ok("ls") == run_command("piped ls").stdout
     expect read_file_bytes("v") == read_file_bytes("piped")
+  })
+}
+
+// The ways that several lines can reach the prompt at once.
+table Arrival | terminal: Str {
+  keys        | "xterm"
+  ahead       | "xterm"
+  paste       | "xterm"
+  paste_first | "xterm"  // a marked paste of the first two lines, and then keys
+  dumb_keys   | "dumb"
+  dumb_ahead  | "dumb"
+}
+
+test "however lines arrive, they stop where piped ones do, and the next one runs" (
+  drawn: SampleLines,
+  arrival: Arrival,
+  has_unfinished_line: Bool,
+) with scenarios {
+  lines = drawn.filter(line => line is not :leave).map(line => "{line.typed}\n")
+  with_sample(() => {
+    write_file("piped", read_file_bytes("v") else panic("the volume is missing"))
+    piped = run_command("piped", input: lines.join(""))
+    failed_line = piped.stderr.trim_prefix("tagfs: line ").cut(':').0.to_int()
+    unfinished = if has_unfinished_line and failed_line is not none { "rm return.pdf " } else { "" }
+
+    shell = start_command("TERM={arrival.terminal} v", has_terminal: true)
+    press(shell, "cat home\r", "home notes")
+    keys = lines.map(line => line.replace("\n", "\r")) + [unfinished]
+    match arrival {
+      :keys | :dumb_keys => shell.type_text(keys.join(""))
+      :ahead | :dumb_ahead => type_ahead(shell, keys.join(""))
+      :paste => shell.type_text("{marked(lines.join(""))}\r{unfinished}")
+      :paste_first => {
+        first = lines.first_items(2)
+        shell.type_text("{marked(first.join(""))}\r{keys[first.size..].join("")}")
+      }
+    }
+
+    _ = tasks.sleep(1s)
+    expect read_file_bytes("v") == read_file_bytes("piped")
+    was_waiting = failed_line is some(number) and (number < lines.size or has_unfinished_line)
+    expect screen(shell).count(dropped_notice) == Int(was_waiting)
+
+    press(shell, "cat /tax/\r", "no newline")
+    shell.type_text("\u{4}")
+    expect shell.wait_for_exit(1s) == 0
   })
 }
 
