@@ -17,6 +17,7 @@
 10. `all` changes every file that `ls` would list as it starts, and no other.
 11. A file that I reach without its extension is in the folder that I typed.
 12. Leaving off an extension never takes it off the file's name, unless I rename the file.
+13. After a line fails at the prompt, nothing that was already waiting is run.
 
 ## Other rules
 - Names and tags are case-sensitive, and the two ways to type an accented letter are the same. They can't be empty, `.` or `..`, or have a slash or a control character.
@@ -48,7 +49,9 @@
 - Lines are quoted as in a Unix shell, and `#` is an ordinary character.
 - `init` and `batch` can't be used in a line, nor `help` and `exit` in a batch. They count as mistyped, and the message says so.
 - A batch or piped lines may begin with a byte-order mark.
-- Lines that are piped in without `batch` are separate changes, and stop at the first failure. So do lines that are pasted together at the prompt, where a quote may span several. A batch that fails prints only its error.
+- Lines that are piped in without `batch` are separate changes, and stop at the first failure. A batch that fails prints only its error.
+- Lines that are pasted together at the prompt are separate changes too. If the terminal marks the paste, a quote may span several.
+- What a failure at the prompt drops includes blank lines, an unfinished line and Ctrl-D. The message that says so comes after the error.
 - A volume is one image file, which grows as needed.
 - A change doesn't check the whole volume first, since that reads every file. So if a volume has the right checksums but its free list claims a block in use, a change can overwrite a file. Only a forger or a bug could make such a volume.
 - If the disk fails in the last step of a change, the message says that the change may have been saved.

@@ -34,6 +34,12 @@ work: 2 files, read 1 of 1 block
 files' numbers. A word that could mean two files is refused, unless the listing shows it for one of
 them. `./tagfs my.vol` by itself gives a prompt, with a current folder, history and Tab completion.
 
+When a line fails at the prompt, all the input that has already arrived is dropped, whether it was
+pasted or typed ahead, and a message says so if there was any. It's dropped until the terminal has
+been quiet for 50 ms, and then the error is shown. Input that arrives later can't be told from a new
+command, so the end of a paste can still run if it comes over a slow link. Use `batch` for lines that
+depend on each other.
+
 A path to a file that already exists can leave off its extension, which is the name's last dot and
 what follows, if there's something on each side. So `backup.tar.gz` can be typed as `backup.tar`:
 
@@ -190,6 +196,10 @@ the rules below rely on are only tested:
   only if they differ, and that's what's counted. Printing the count is only tested.
 - `all rm` asks to delete each of those files and no other, and only if there are COUNT of them.
   Reading COUNT, and that a deleted file is gone, are only tested.
+
+**The prompt (13)**
+- After a line fails, none of those that were entered with it is run, and no other is run until the
+  waiting input has been dropped. That this drops all that the terminal holds is only tested.
 
 **The volume (5, 6)**
 - Apart from the header, a change writes only to blocks that the last commit left free, and is never

@@ -631,7 +631,7 @@ test "however lines arrive, they stop where piped ones do, and the next one runs
     expect screen(shell).count(dropped_notice) == Int(was_waiting)
 
     press(shell, "cat /tax/\r", "no newline")
-    shell.type_text("\u{4}")
+    shell.type_text("exit\r")
     expect shell.wait_for_exit(1s) == 0
   })
 }

@@ -1,7 +1,9 @@
 // Reads commands a line at a time, and keeps a current folder between them.
 import io
 import screen_io
+import tasks
 import terminal
+import unix
 import extra/prompt
 import extra/term_ui { Completions }
 import ./commands
@@ -14,14 +16,19 @@ import ./store
 type Next = go_on | stop
 
 pub fn run(path: Path) {
+  // After a line fails, no other is run until the waiting input has been dropped.
+  claim before run_line(_, _, _) {
+    after run_line failed _ { drop_waiting_input returned _ }
+  }
+
   _ = store.open(path, :reading)  // A wrong path is reported before anything is typed.
-  var current = runner.new_session()
-  if Terminal.is_terminal(:input) and run_prompt(path, edit current) is :stop { return }
-  run_plain_lines(path, edit current)
+  var current = runner.new_session(), keys = io.stdin()
+  if Terminal.is_terminal(:input) and run_prompt(path, edit current, edit keys) is :stop { return }
+  run_plain_lines(path, edit current, edit keys)
 }
 
 // Returns :go_on if the terminal can't edit lines.
-fn run_prompt(path: Path, edit current: Session) -> Next {
+fn run_prompt(path: Path, edit current: Session, edit keys: io.Reader) -> Next {
   var input = prompt.Input.new("", [])
   loop {
     answer = ask(path, edit input, current) catch e {
@@ -34,7 +41,8 @@ fn run_prompt(path: Path, edit current: Session) -> Next {
 
     match answer {
       :text(entered) => {
-        if run_typed(path, edit current, commands.pasted_lines(entered)) is :stop { return :stop }
+        lines = commands.pasted_lines(entered)
+        if run_typed(path, edit current, edit keys, lines) is :stop { return :stop }
       }
       :interrupted => {}
       :eof => return :stop
@@ -63,12 +71,12 @@ fn complete(path: Path, current: Session, before_cursor: Str) -> Completions {
 }
 
 // A script stops at its first failure, since the lines after a failed `cd` would reach other files.
-fn run_plain_lines(path: Path, edit current: Session) {
-  var lines = io.stdin(), line_number = 0
-  while lines.read_line() is some(line) {
+fn run_plain_lines(path: Path, edit current: Session, edit keys: io.Reader) {
+  var line_number = 0
+  while keys.read_line() is some(line) {
     line_number += 1
     next = if Terminal.is_terminal(:input) {
-      run_typed(path, edit current, [line])
+      run_typed(path, edit current, edit keys, [line])
     } else {
       run_line(path, edit current, line) catch problem { fail problem.on_line(line_number) }
     }
@@ -77,11 +85,19 @@ fn run_plain_lines(path: Path, edit current: Session) {
   }
 }
 
-// A failure skips the rest of the lines that were entered together, but doesn't end the session.
-fn run_typed(path: Path, edit current: Session, lines: [[u8]]) -> Next {
-  for line in lines {
+// A failure drops the rest of the lines and any other input, but doesn't end the session.
+fn run_typed(path: Path, edit current: Session, edit keys: io.Reader, lines: [[u8]]) -> Next {
+  claim before run_line(_, _, _) { run_line never failed }
+
+  for at, line in lines {
     next = run_line(path, edit current, line) catch problem {
+      // This comes first, so that whatever is typed in answer to the message is kept.
+      was_waiting = drop_waiting_input(edit keys)
       _ = problem.report()
+      if was_waiting or lines[at + 1..] is not [] | [[]] {
+        io.print_error("tagfs: the input that was waiting was dropped")
+      }
+
       break
     }
 
@@ -89,6 +105,42 @@ fn run_typed(path: Path, edit current: Session, lines: [[u8]]) -> Next {
   }
 
   :go_on
+}
+
+// A terminal holds only so much, so a long paste comes in pieces. A pause this long ends it.
+const longest_pause = 50ms
+
+// Returns whether there was any.
+fn drop_waiting_input(edit keys: io.Reader) -> Bool {
+  // In its usual mode, a terminal holds back a line until it's finished.
+  usual = set_input_mode(:raw)
+  var was_waiting = false
+  while is_input_waiting(edit keys) {
+    keys.skip(keys.buffered().size)
+    was_waiting = true
+  }
+
+  _ = set_input_mode(usual)
+  was_waiting
+}
+
+fn is_input_waiting(edit keys: io.Reader) -> Bool {
+  loop {
+    buffered = tasks.limit_waits(longest_pause, () => keys.fill(1)) catch cause {
+      if cause.reason is :busy { return false }
+
+      // On a stalled machine, the time can run out before the read begins, which shows nothing.
+      if cause.reason is :canceled and not tasks.is_canceled() { continue }
+      fail cause
+    }
+
+    return buffered > 0
+  }
+}
+
+fn set_input_mode(mode: unix.InputMode) -> unix.InputMode {
+  :done(previous) = Terminal.set_input_mode(mode) else fail problems.terminal_failed()
+  previous
 }
 
 fn run_line(path: Path, edit current: Session, line: [u8]) -> Next {
