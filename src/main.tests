@@ -1049,6 +1049,42 @@ test "a file keeps the extension that was left off, but new names are as typed" 
   })
 }
 
+fn needs_whole_name(path: Str, listed: Str) -> Text {
+  "'{path}' leaves off an extension, but 'rm' and 'write' need the whole name: {listed}"
+}
+
+test "rm and write refuse a name without its extension, and give the whole one" with scenarios {
+  with_empty_volume(() => {
+    lines = [
+      "put home/notes.txt.bak backup",
+      "put home/notes.txt precious",
+      "put home/tax.txt due",
+      "put tax/return.pdf 42",
+      "rm notes.txt",
+      "cat notes.txt",
+    ]
+
+    expect ok("batch", input: lines.join("\n")) == "backup\n"
+    expect_failure("rm notes.txt", 1, needs_whole_name("notes.txt", "notes.txt.bak"))
+    expect_failure(
+      "write home/notes.txt new",
+      1,
+      needs_whole_name("home/notes.txt", "notes.txt.bak"),
+    )
+    expect_failure("rm tax", 1, needs_whole_name("tax", "tax.txt"))
+    expect run_command("v batch", input: "stat return~4\nrm return~4\n") == CommandResult {
+      exit_code: 1,
+      stderr: "tagfs: line 2: {needs_whole_name("return~4", "return.pdf")}\n",
+    }
+
+    // The name is given as the folder lists it, so that it can be typed.
+    _ = ok("put old/return.pdf 41")
+    expect_failure("rm return~4", 1, needs_whole_name("return~4", "return.pdf~4"))
+    _ = ok("batch", input: "write tax.txt paid\nrm return.pdf~4")
+    expect ok("batch", input: "cat tax\ncat return\ncat notes.txt.bak") == "paid\n41\nbackup\n"
+  })
+}
+
 test "a stem that fits two files is refused, and a whole name comes first" with scenarios {
   with_papers(() => {
     _ = ok("batch", input: "put work/notes.md other\nput home/notes.md third\ntag budget notes")
