@@ -75,6 +75,20 @@ pub fn Session.run(edit self, edit files: Store, command: Command) {
       or (command is :rm(path) and Session.file_to_change(path: path) returned record)
   }
 
+  // Contents are never lost unless their file's whole name was typed, or `all` was.
+  claim before Store.set_contents(_, record, _) {
+    command is :write(path, _)
+      and (old @here).target(path) is some(target)
+      and listing.answers_to(record.file, target.label)
+  }
+
+  claim before Store.remove(_, record) {
+    command is :all(_, _)
+      or (command is :rm(path)
+        and (old @here).target(path) is some(target)
+        and listing.answers_to(record.file, target.label))
+  }
+
   // `all` acts on the whole path that was typed, as `ls` does.
   claim before Session.run_all(_, _, folder, action) {
     command is :all(path, typed) and folder == (old @here).enter(path) and action == typed
