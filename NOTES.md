@@ -18,6 +18,7 @@
 11. A file that I reach without its extension is in the folder that I typed.
 12. Leaving off an extension never takes it off the file's name, unless I rename the file.
 13. After a line fails at the prompt, nothing that was already waiting is run.
+14. `rm` and `write` change only a file whose whole name I typed.
 
 ## Other rules
 - Names and tags are case-sensitive, and the two ways to type an accented letter are the same. They can't be empty, `.` or `..`, or have a slash or a control character.
@@ -35,6 +36,7 @@
 - A file's number never changes and is never reused, so `name~7` works even where the listing shows the bare name, unless that's another file's name there, with or without its extension. A volume has 4,294,967,295 numbers.
 - A name may itself end like a label, such as `draft~2`. It's always listed and opened with its own number too, as `draft~2~9`.
 - A path to a file that exists may leave off its extension: the name's last dot and what follows, if there's something on each side. A number may still follow, as in `notes~7`. New names are taken as typed.
+- `rm` and `write` look for a file as the other commands do. If they find it without its extension, they're refused, and give its name as that folder lists it.
 - A word with no number means the folder's files of that whole name, if it has any, and only otherwise those that have an extension after it. If that's several, as with `notes.txt` and `notes.md`, it's refused with their listed names.
 - `draft~2.txt` can be typed as `draft~2`.
 - If a word that ends in a number could mean several of the folder's files, as a label or as a name, with or without an extension, it's refused with their listed names. But if that folder's listing shows that very word, it means the file that it's listed for.

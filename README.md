@@ -52,7 +52,8 @@ $ ./tagfs my.vol stat notes~2
 
 A file that's called just `notes` comes first, and `notes` is refused if the folder has both
 `notes.txt` and `notes.md`. `cat` and `stat` try this before they go by tags alone, and `notes/` is
-always the tag. New names are taken as typed, so `rename notes plan` leaves no extension.
+always the tag. New names are taken as typed, so `rename notes plan` leaves no extension. There's no
+undo, so `rm` and `write` need the whole name. They refuse `notes`, and say that it's `notes.txt`.
 
 In a path, `-best` leaves out the files that have `best`, so `trip/-best` is the rest of the trip. An
 unknown tag can't be left out, and `all` does one thing to every file that `ls` would list:
@@ -166,7 +167,7 @@ the rules below rely on are only tested:
   folder, however large that is. If more than one fits the path, the search picks none. That the
   index gives them all, and that a tag's count of files is right, is only tested.
 
-**Leaving off an extension (3, 11, 12)**
+**Leaving off an extension (3, 11, 12, 14)**
 - What's left off is exactly a name's last dot and all that follows, with something on each side.
 - A file that's found this way has the path's tags, and none that the path leaves out. The word that
   was typed is its name without the extension, perhaps followed by its own number.
@@ -175,6 +176,8 @@ the rules below rely on are only tested:
   tested.
 - In that rule, a word like `draft~2` stands for the name `draft` and the number 2. What it does
   with a file that's itself called `draft~2` or `draft~2.txt` is only tested.
+- `rm` and `write` act only on a file whose whole name the path ends in, perhaps with its number.
+  Nothing else deletes or rewrites a file, except `all rm`.
 - Only `rename` asks to change a name. `write` and the moves save a file with the name that it was
   found with.
 - `put` and `rename` ask for the new name as it was typed, apart from normalizing accents. That it's

@@ -1029,18 +1029,24 @@ test "only a whole extension is left off, and only for a file of that folder" wi
 test "a file keeps the extension that was left off, but new names are as typed" with scenarios {
   with_papers(() => {
     lines = [
-      "write notes shipped",
+      "write notes.txt shipped",
       "mv work/notes done/",
       "tag notes best",
       "untag best/notes 2026",
       "stat notes",
       "rename home/budget costs",
       "stat costs",
-      "rm backup.tar~3",
+      "rm backup.tar.gz~3",
       "put work/todo call",
       "ls work",
       "ls best",
     ]
+
+    expect run_command("v batch", input: lines.join("\n").replace("write notes.txt", "write notes"))
+      == CommandResult {
+        exit_code: 1,
+        stderr: "tagfs: line 1: {needs_whole_name("notes", "notes.txt")}\n",
+      }
 
     expect ok("batch", input: lines.join("\n"))
       == "/best/done/notes.txt~1\t8 bytes\n/2026/home/costs~2\t5 bytes\ndraft.\ntodo\nnotes.txt\n"

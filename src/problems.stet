@@ -68,6 +68,9 @@ fn refusal_text(refusal: Refusal) -> Text {
       "there's no file '{path}', and no file has the tag '{tag_text(tag)}'"
     }
     :not_a_file(path) => "'{path}' is a folder. Add a file's name"
+    :needs_whole_name(path, label) => {
+      "'{path}' leaves off an extension, but 'rm' and 'write' need the whole name: {label}"
+    }
     :unclear_destination(path) => {
       "there's no folder '{path}'. End it with a slash to make a new tag, or use 'rename'"
     }

@@ -14,6 +14,7 @@ pub type Refusal =
   | no_such_file_or_tag(path: Text, tag: Name)
   | not_a_file(path: Text)
   | ambiguous(path: Text, labels: List<Text>)
+  | needs_whole_name(path: Text, label: Text)
   | unclear_destination(path: Text)
   | impossible_destination(tag: Name)
   | wrong_count(folder: Text, actual: Int)
@@ -66,18 +67,10 @@ pub fn Session.run(edit self, edit files: Store, command: Command) {
     command is :put(path, _) and name == (old @here).locate(path).1
   }
 
-  claim before Store.set_contents(_, record, _) {
-    command is :write(path, _) and Session.file_to_change(path: path) returned record
-  }
-
-  claim before Store.remove(_, record) {
-    command is :all(_, _)
-      or (command is :rm(path) and Session.file_to_change(path: path) returned record)
-  }
-
   // Contents are never lost unless their file's whole name was typed, or `all` was.
   claim before Store.set_contents(_, record, _) {
     command is :write(path, _)
+      and Session.file_to_change(path: path) returned record
       and (old @here).target(path) is some(target)
       and listing.answers_to(record.file, target.label)
   }
@@ -85,6 +78,7 @@ pub fn Session.run(edit self, edit files: Store, command: Command) {
   claim before Store.remove(_, record) {
     command is :all(_, _)
       or (command is :rm(path)
+        and Session.file_to_change(path: path) returned record
         and (old @here).target(path) is some(target)
         and listing.answers_to(record.file, target.label))
   }
@@ -129,7 +123,7 @@ pub fn Session.run(edit self, edit files: Store, command: Command) {
       (folder, some(name)) = @here.locate(path) else fail Refusal.not_a_file(path)
       files.add(name, as_destination(edit files, folder).tags, contents)
     }
-    :write(path, contents) => files.set_contents(@file_to_change(edit files, path), contents)
+    :write(path, contents) => files.set_contents(@file_to_erase(edit files, path), contents)
     :mv(path, destination) => {
       target = @here.target(path) else fail Refusal.not_a_file(path)
       record = @file_to_change(edit files, path)
@@ -149,7 +143,7 @@ pub fn Session.run(edit self, edit files: Store, command: Command) {
       move(edit files, record, from, to: Query {})
     }
     :rename(path, name) => files.set_name(@file_to_change(edit files, path), folders.name_of(name))
-    :rm(path) => files.remove(@file_to_change(edit files, path))
+    :rm(path) => files.remove(@file_to_erase(edit files, path))
     :all(path, action) => @run_all(edit files, @here.enter(path), action)
     :explain(path) => @explain(edit files, @here.enter(path))
     :check => {
@@ -310,6 +304,18 @@ fn Session.file_to_open(self, edit files: Store, path: Str) -> Record {
     else fail store.disagreement(only.id)
 }
 
+// There's no undo, so a file's contents are given up only for its whole name.
+fn Session.file_to_erase(self, edit files: Store, path: Str) -> Record {
+  record = @file_to_change(edit files, path)
+  target = @here.target(path) else fail Refusal.not_a_file(path)
+  if listing.answers_to(record.file, target.label) { return record }
+  fail Refusal.needs_whole_name(path, listed_as(edit files, target.folder.query(), record.file))
+}
+
+fn listed_as(edit files: Store, query: Query, file: listing.File) -> Text {
+  listing.label(file, is_shared: files.has_namesake(query, file))
+}
+
 fn Session.file_to_change(self, edit files: Store, path: Str) -> Record {
   claim if succeeds {
     last Session.find_named(path: named) returned found and named == path and found == result
@@ -387,7 +393,7 @@ fn one_meaning(
 
   var meanings = List<Text>()
   if labeled is some(record) {
-    listed = listing.label(record.file, is_shared: files.has_namesake(query, record.file))
+    listed = listed_as(edit files, query, record.file)
     if listed == word { return labeled }
     meanings.push(listed)
   }

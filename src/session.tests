@@ -122,10 +122,11 @@ fn expect_folder(model: [ModelFile], folder: ModelFolder, reordered: [Text]) {
 }
 
 // Changes a file as a user would, by a label from the listing of one of its folders, or without its
-// extension if nothing else there is spelled that way.
+// extension if nothing else there is spelled that way. That won't do for `rm` or `write`.
 fn change_a_file(edit model: List<ModelFile>, edit rng: random.Rng, step: Int) {
   from = folder_with(edit rng, model, model[rng.below(model.size)])
-  var file = path(from.components(), pick(edit rng, labels_in(from.components())))
+  whole = path(from.components(), pick(edit rng, labels_in(from.components())))
+  var file = copy whole
   contents = run(["cat", file])
   at = model.find_where(each => each.contents == contents) else panic("an unknown file is listed")
   if model[at].spellings() is [_, stem] and not stem.has('~') and rng.below(3) > 0 {
@@ -157,11 +158,13 @@ fn change_a_file(edit model: List<ModelFile>, edit rng: random.Rng, step: Int) {
     }
     5 => {
       text = "rewritten at {step}. ".repeat(1 + rng.below(80))
-      _ = run(["write", file, text])
+      if file != whole { expect_refused(["write", file, text]) }
+      _ = run(["write", whole, text])
       model[at].contents = "{text}\n"
     }
     else => {
-      _ = run(["rm", file])
+      if file != whole { expect_refused(["rm", file]) }
+      _ = run(["rm", whole])
       model.remove(at)
     }
   }
@@ -325,6 +328,13 @@ test "a word opens the file that it's listed for, or else never one of two" (see
       }
     } else if finds_any and meant is [only] {
       expect run(["cat", typed]) == only.contents
+      if (name + suffix).starts_with(only.name) {
+        _ = run(["write", typed, only.contents.trim()])
+      } else {
+        label = listed[only.contents]
+        expect run(["rm", typed]) fails Refusal.needs_whole_name(typed, label)
+        expect run(["write", typed, "text"]) fails Refusal.needs_whole_name(typed, label)
+      }
     } else {
       expect run(["cat", typed]) fails Refusal.no_such_file(typed)
     }

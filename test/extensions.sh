@@ -19,14 +19,14 @@ cat album7/all/cover
 cat today/log
 cat log~4935
 cat img
-write f9 nine
+write f9.txt nine
 mv album9/f9 moved/
 tag f9 best
 untag best/f9 all
 stat f9
 rename today/log latest
 stat latest
-rm album7/cover
+rm album7/cover.jpg
 LINES
 
 printf '250000\n7\n1234\n1234\npicture\n/best/moved/f9.txt~33\t5 bytes\n/all/logs/today/latest~4935\t5 bytes\n' |
@@ -34,6 +34,8 @@ printf '250000\n7\n1234\n1234\npicture\n/best/moved/f9.txt~33\t5 bytes\n/all/log
 
 if "$PROGRAM" v cat album7/cover 2> err; then exit 1; fi
 grep -q "there's no file" err
+if "$PROGRAM" v rm album8/cover 2> err; then exit 1; fi
+grep -q 'whole name: cover.jpg$' err
 if "$PROGRAM" v rm logs/log 2> err; then exit 1; fi
 grep -q 'matches 249999 files' err
 
