@@ -249,6 +249,26 @@ test "a word that's one file's label and another's name is refused" with scenari
   })
 }
 
+test "a name that ends like a label needs its number, and isn't taken for a tag" with scenarios {
+  has_tag = each(true, false)
+  with_empty_volume(() => {
+    _ = ok("put draft~2 mine")
+    if has_tag {
+      _ = ok("put draft~2/other theirs")
+      expect ok("cat draft~2/") == "theirs\n"
+    }
+
+    for command in ["cat", "stat", "rm"] {
+      expect_failure("{command} draft~2", 1, "'draft~2' needs its own number: draft~2~1")
+    }
+
+    expect ok("cat draft~2~1") == "mine\n"
+    _ = ok("put draft~2 again")
+    second = if has_tag { "draft~2~3" } else { "draft~2~2" }
+    expect_failure("cat draft~2", 1, "'draft~2' needs its own number: draft~2~1, {second}")
+  })
+}
+
 test "an empty path is refused, but an empty TEXT and a dot aren't" with scenarios {
   with_sample(() => {
     expect_failure("mv work/plan.md ''", 1, "the path is empty")
