@@ -341,6 +341,43 @@ test "a word opens the file that it's listed for, or else never one of two" (see
   }
 }
 
+test "a tag never changes the answer for a word that's a file's name there" (seed: u64) {
+  volume.create("v")
+  var rng = random.new(seed), model = List<ModelFile>()
+  for number in 1..=1 + rng.below(4) {
+    file = ModelFile {
+      name: pick(edit rng, some_names),
+      tags: Set.of(some_of(edit rng, ["x", "y"])),
+      contents: "{number}\n",
+    }
+
+    _ = run(["put", path(file.tags.keys(), file.name), "{number}"])
+    model.push(file)
+  }
+
+  // Another file gets the word as a tag, or gets the tag that the word would leave out.
+  folder = some_of(edit rng, model[0].tags.keys())
+  for word in model[0].spellings() {
+    step = names.parse_step(word) else continue
+    tag = names.tag_text(step.tag)
+    lines = ["cat", "stat"].map(verb => "{verb} {commands.escape(path(folder, word))}")
+    before = lines.map(answer)
+    _ = run(["put", path(if step.is_left_out { [tag] } else { folder + [tag] }, "other"), "text"])
+    expect lines.map(answer) == before
+    _ = run(["rm", "other"])
+  }
+}
+
+// What a line prints, or why it's refused.
+fn answer(line: Str) -> Text {
+  var output = ""
+  problems.explained(() => output = run(commands.split_line(line))) catch problem {
+    return problem.message
+  }
+
+  output
+}
+
 // Characters that a line, a label, a terminal or the normalizing of accents treats specially.
 const awkward: List<Text> = [
   "e",
