@@ -34,7 +34,7 @@
 - `put` never replaces a file, and neither does `mv` or `rename`. Equal names just get numbers.
 - TEXT is stored with a line break after it. At the prompt and in a batch it's required.
 - A file's number never changes and is never reused, so `name~7` works even where the listing shows the bare name, unless that's another file's name there, with or without its extension. A volume has 4,294,967,295 numbers.
-- A name may itself end like a label, such as `draft~2`. It's always listed and opened with its own number too, as `draft~2~9`.
+- A name may itself end like a label, such as `draft~2`. It's always listed and opened with its own number too, as `draft~2~9`. Without that number, every command refuses it and gives its listed name, even if it's also a tag.
 - A path to a file that exists may leave off its extension: the name's last dot and what follows, if there's something on each side. A number may still follow, as in `notes~7`. New names are taken as typed.
 - `rm` and `write` look for a file as the other commands do. If they find it without its extension, they're refused, and give its name as that folder lists it.
 - A word with no number means the folder's files of that whole name, if it has any, and only otherwise those that have an extension after it. If that's several, as with `notes.txt` and `notes.md`, it's refused with their listed names.

@@ -237,7 +237,7 @@ claims a block in use. In the last case, a change can overwrite that block.
 - That the order of writes is enough for a change to be made completely or not at all, under
   simulated kills, power cuts and failing disks, and beside another command.
 - That a word that's one file's label and another's name, with or without its extension, is refused,
-  unless it's listed (3).
+  unless it's listed (3), and that a file's name comes before a tag.
 - That every command refuses to leave out an unknown tag.
 - That a file with a volume inside it is left alone (8), and that `check` reports a damaged header.
 - That a volume with a corrupt block or a forged entry never gives wrong bytes.

@@ -68,6 +68,7 @@ fn refusal_text(refusal: Refusal) -> Text {
       "there's no file '{path}', and no file has the tag '{tag_text(tag)}'"
     }
     :not_a_file(path) => "'{path}' is a folder. Add a file's name"
+    :needs_number(path, labels) => "'{path}' needs its own number: {first_few(labels)}"
     :needs_whole_name(path, label) => {
       "'{path}' leaves off an extension, but 'rm' and 'write' need the whole name: {label}"
     }
@@ -81,9 +82,10 @@ fn refusal_text(refusal: Refusal) -> Text {
       "'{folder}' has {session.count(actual, "file")}, so COUNT has to be {actual}"
     }
     :lacks_tag(path, tag) => "'{path}' doesn't have the tag '{tag_text(tag)}'"
-    :ambiguous(path, labels) => {
-      more = if labels.size > 5 { ", ..." } else { "" }
-      "'{path}' matches {labels.size} files: {labels.first_items(5).join(", ")}{more}"
-    }
+    :ambiguous(path, labels) => "'{path}' matches {labels.size} files: {first_few(labels)}"
   }
+}
+
+fn first_few(labels: [Text]) -> Text {
+  labels.first_items(5).join(", ") + if labels.size > 5 { ", ..." } else { "" }
 }

@@ -14,6 +14,7 @@ pub type Refusal =
   | no_such_file_or_tag(path: Text, tag: Name)
   | not_a_file(path: Text)
   | ambiguous(path: Text, labels: List<Text>)
+  | needs_number(path: Text, labels: List<Text>)
   | needs_whole_name(path: Text, label: Text)
   | unclear_destination(path: Text)
   | impossible_destination(tag: Name)
@@ -398,11 +399,13 @@ fn one_meaning(
     meanings.push(listed)
   }
 
-  // A whole name that ends like a label needs its own number, so it's only ever a rival.
+  // A whole name that ends like a label needs its own number, so it's never what's meant. It still
+  // comes before a tag.
   stemmed = files.find_by_stem(query, names.Label { name: word })
-  meant = try (labeled else stemmed.first())
   rivals = files.find(query, names.Label { name: word }) + stemmed
   meanings.append(listing.labels(rivals.map(record => record.file)))
+  if meanings.is_empty() { return none }
+  meant = (labeled else stemmed.first()) else fail Refusal.needs_number(path, meanings)
   if meanings.size > 1 { fail Refusal.ambiguous(path, meanings) }
   meant
 }

@@ -314,7 +314,7 @@ test "a word opens the file that it's listed for, or else never one of two" (see
       meant.retain(file => file.name == name + suffix)
     }
 
-    // A name that ends like a label needs its own number, so by itself it finds nothing.
+    // A name that ends like a label needs its own number, so by itself it's refused.
     finds_any = meant.any(file => file.name != name + suffix or not suffix.has('~'))
     if inside.first_where(file => listed[file.contents] == name + suffix) is some(file) {
       expect could_mean(word, file) and run(["cat", typed]) == file.contents
@@ -334,6 +334,11 @@ test "a word opens the file that it's listed for, or else never one of two" (see
         label = listed[only.contents]
         expect run(["rm", typed]) fails Refusal.needs_whole_name(typed, label)
         expect run(["write", typed, "text"]) fails Refusal.needs_whole_name(typed, label)
+      }
+    } else if not meant.is_empty() {
+      labels = meant.map(file => listed[file.contents])
+      for command in file_commands {
+        expect run([command[0], typed] + command[1..]) fails Refusal.needs_number(typed, labels)
       }
     } else {
       expect run(["cat", typed]) fails Refusal.no_such_file(typed)
