@@ -527,6 +527,21 @@ test "a batch of moves doesn't rewrite the destination's list for each one" {
   expect work_of(List.filled_by(200, n => "mv inbox/{n} done{slash}")).added_blocks < 30
 }
 
+test "a batch takes about as much space without its files' numbers as with them" {
+  (verb, operand) = each(("mv", "done/"), ("rm", ""))
+  paths = List.filled_by(400, n => "inbox/album{n / 20}/img{n % 20}.jpg")
+  [by_number, by_name] = [true, false].map(has_number => {
+    io.remove("v")
+    volume.create("v")
+    _ = work_of(paths.map(file => "put {file} x"))
+    work_of(List.filled_by(400, n => {
+      "{verb} {paths[n]}{if has_number { "~{n + 1}" } else { "" }} {operand}"
+    }))
+  }) else panic("there are two batches")
+
+  expect by_name.added_blocks <= by_number.added_blocks + 5
+}
+
 test "a batch that lists nothing adds only a few blocks, however long it is" (seed: u64) {
   volume.create("v")
   _ = work_of(["put a/b/c/anchor text"] + List.filled_by(20, n => "put {n} text"))
