@@ -562,6 +562,71 @@ test "a batch that lists nothing adds only a few blocks, however long it is" (se
   expect work_of(lines).added_blocks < 15
 }
 
+// A line about one of 12 albums of 100 photos. It may well be refused.
+fn some_album_line(edit rng: random.Rng) -> Text {
+  above = pick(edit rng, ["", "inbox/", "inbox/", "inbox/", "-done/", "-inbox/", "done/"])
+  folder = "{above}album{rng.below(12)}/"
+  file = "{folder}img{rng.below(12) * 9}{pick(edit rng, [".jpg", ".jpg", ""])}"
+  pick(edit rng, [
+    "mv {file} done/",
+    "mv {file} done/album{rng.below(12)}/",
+    "tag {file} inbox",
+    "untag {file} inbox",
+    "rm {file}",
+    "stat {file}",
+    "ls {folder}",
+    "cat {folder}done/",
+    "all tag {folder}done/ inbox",
+    "put {folder}img0.jpg ''",
+  ])
+}
+
+// An album's files are stored together, or else the albums take turns.
+fn make_inbox(is_mixed: Bool) {
+  io.remove("v")
+  volume.create("v")
+  var files = store.open("v", :changing)
+  for n in 0..1200 {
+    (album, photo) = if is_mixed { (n % 12, n / 12) } else { (n / 100, n % 100) }
+    files.add(folders.name_of("img{photo}.jpg"), folder_of(["inbox", "album{album}"]).tags, "")
+  }
+
+  files.commit()
+}
+
+test "a batch answers as separate commands do, and writes each list just a few times" (
+  seed: u64,
+  is_mixed: Bool,
+) {
+  set_time_limit(120s)
+  make_inbox(is_mixed)
+  var rng = random.new(seed)
+  lines = List.filled_by(150, _ => some_album_line(edit rng)) + ["ls inbox", "ls done"]
+  separate = lines.map(attempt)
+
+  make_inbox(is_mixed)
+  size = Fs.files["v"].size
+  var files = store.open("v", :changing), current = Session(:tabs)
+  for at, line in lines {
+    command = commands.parse_typed(commands.split_line(line))
+    if separate[at] is some(output) {
+      current.run(edit files, command)
+      expect replace(edit current.output, []) == output.bytes
+    } else {
+      expect problems.explained(() => current.run(edit files, command)) fails problems.Problem {
+        exit_code: 1,
+        ..,
+      }
+    }
+  }
+
+  files.commit()
+  expect run(["check"]).starts_with("ok")
+
+  // That's less than the tree and the lists took to begin with.
+  expect Fs.files["v"].size - size < size
+}
+
 test "all makes no more work for the disk than a batch of the single commands" {
   (verb, single, operand) = each(
     ("mv", "done/", "done/"),

@@ -1,0 +1,68 @@
+#!/usr/bin/env python3
+# Times long batches against quicker ways to say the same thing. It goes by processor time, and by
+# ratios, so that a slow or busy machine doesn't matter.
+import os, resource, shutil, subprocess
+
+PROGRAM = os.environ["PROGRAM"]
+
+
+def tagfs(volume, command, lines=()):
+    text = "".join(line + "\n" for line in lines)
+    done = subprocess.run(
+        [PROGRAM, volume, command], input=text, text=True, stdout=subprocess.PIPE, check=True
+    )
+    return done.stdout
+
+
+def make_volume(lines):
+    if os.path.exists("v"):
+        os.remove("v")
+    tagfs("v", "init")
+    tagfs("v", "batch", lines)
+
+
+# Runs the batch on a copy of the volume. Returns its output, its seconds and the bytes it added.
+def measure(lines):
+    shutil.copyfile("v", "copy")
+    start = sum(resource.getrusage(resource.RUSAGE_CHILDREN)[:2])
+    output = tagfs("copy", "batch", lines)
+    seconds = sum(resource.getrusage(resource.RUSAGE_CHILDREN)[:2]) - start
+    return output, seconds, os.path.getsize("copy") - os.path.getsize("v")
+
+
+failures = []
+
+
+def expect_alike(files, form, quick_form):
+    output, seconds, added = measure(form.format(*file) for file in files)
+    quick_output, quick_seconds, quick_added = measure(quick_form.format(*file) for file in files)
+    assert output == quick_output, form
+    if seconds > 5 * quick_seconds + 0.2 or added > 1.2 * quick_added + 100_000:
+        failures.append(
+            f"{form}: {seconds:.1f} s and {added:,} bytes, "
+            f"against {quick_seconds:.1f} s and {quick_added:,}"
+        )
+
+
+# A million photos, each with its album, its name and its number. An album's are stored together, or
+# else the albums take turns.
+for is_mixed in [False, True]:
+    photos = [
+        (n % 10_000, n // 10_000, n + 1) if is_mixed else (n // 100, n % 100, n + 1)
+        for n in range(1_000_000)
+    ]
+    make_volume(f"put inbox/album{album}/img{photo}.jpg x" for album, photo, _ in photos)
+    tagfs("v", "batch", ["put elsewhere/img0.jpg x"])
+    some = photos[500_000:520_000]
+    for form in ["mv {}.jpg{} done/", "rm {}.jpg{}", "mv {}{} -inbox/done/"]:
+        path = "inbox/album{0}/img{1}"
+        expect_alike(some, form.format(path, ""), form.format(path, "~{2}"))
+    expect_alike(some, "stat inbox/album{0}/img{1}.jpg", "stat album{0}/img{1}.jpg")
+    expect_alike(some, "stat -elsewhere/inbox/album{0}/img{1}", "stat album{0}/img{1}")
+    expect_alike(some[:500], "ls inbox/album{0}", "ls album{0}")
+
+make_volume(f"put inbox/t{n}/f{n} x" for n in range(1_000_000))
+some = [(n,) for n in range(0, 1_000_000, 50)]
+expect_alike(some, "cat inbox/t{0}/", "cat t{0}/")
+
+assert not failures, "\n" + "\n".join(failures)
