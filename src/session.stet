@@ -182,7 +182,7 @@ fn Session.explain(edit self, edit files: Store, folder: Folder) {
     return @print("The root has every file, so it needs no list.")
   }
 
-  found = files.intersect(folder.query())
+  found = files.explain(folder.query())
   for effort in found.efforts {
     @print(
       "{effort.step.text()}: {count(effort.file_count, "file")}, "

@@ -562,6 +562,18 @@ test "a batch that lists nothing adds only a few blocks, however long it is" (se
   expect work_of(lines).added_blocks < 15
 }
 
+test "explain shows the same blocks in a batch as it does after it" {
+  make_inbox(is_mixed: false)
+  var files = store.open("v", :changing), current = Session(:tabs)
+  current.run(edit files, :ls("inbox/album0"))
+  current.run(edit files, :all("inbox/album0", :mv("done/")))
+  current.run(edit files, :ls("inbox/album1"))
+  current.output.clear()
+  current.run(edit files, :explain("inbox"))
+  files.commit()
+  expect current.output == run(["explain", "inbox"]).bytes
+}
+
 // A line about one of 12 albums of 100 photos. It may well be refused.
 fn some_album_line(edit rng: random.Rng) -> Text {
   above = pick(edit rng, ["", "inbox/", "inbox/", "inbox/", "-done/", "-inbox/", "done/"])

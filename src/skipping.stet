@@ -9,7 +9,12 @@ pub data Span { first: FileId, last: FileId } where first <= last
 pub type Spans = List<Span> where every i in 1..it.size { it[i - 1].last < it[i].first }
 
 // What's known of a list's block without reading it: its lowest and highest numbers, and its place.
-pub data Block { span: Span, extent: Extent } where extent.size <= block_size
+// One that has `unsaved` numbers is only in memory, and its extent is empty.
+pub data Block { span: Span, extent: Extent, unsaved: Ids? = none } where extent.size <= block_size
+
+pub fn Block.file_count(self) -> Size {
+  if @unsaved is some(ids) { ids.size } else { @extent.size / 4 }
+}
 
 pub type Blocks = List<Block> where every i in 1..it.size { it[i - 1].span.last < it[i].span.first }
 

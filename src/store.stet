@@ -29,13 +29,15 @@ pub type Store {
   index: Tree,
   last_id: FileId,
 
-  // Changes wait here until their list is needed, so a block is rewritten once for all of them.
+  // Changes wait here until the commit, so a block is rewritten once for all of them.
   pending: Map<Name, List<Change>> = Map(),
 
-  // How many files have each tag that's been asked about, counting the pending changes. So asking
-  // again doesn't need the list.
-  file_counts: Map<Name, Int> = Map(),
+  // The lists that have been asked about, so that asking again doesn't load or write one.
+  lists: Map<Name, OpenList> = Map(),
 }
+
+// A tag's list as it is now, once the `unseen` changes are made to it. Those are pending too.
+data OpenList { table: SkipTable, unseen: List<Change> = [] }
 
 pub fn open(path: Path, access: volume.Access) -> Store {
   disk = volume.open(path, access)
@@ -135,6 +137,8 @@ pub fn Store.intersect(edit self, query: Query) -> Intersection {
 
   claim if succeeds { tag_lists.subtract returned result }
 
+  @expect_known(query.left_out)
+  @expect_known(query.tags)
   left_out = @skip_tables(query.left_out)
   needed = @skip_tables(query.tags)
   found = if needed.is_empty() {
@@ -148,26 +152,37 @@ pub fn Store.intersect(edit self, query: Query) -> Intersection {
   tag_lists.subtract(@disk, found, left_out)
 }
 
-spec fn are_up_to_date(tables: [SkipTable], tags: Tags) -> Bool {
-  tables.map(table => table.tag) == tags
-    and (every tag in tags { Store.update_list(tag: tag) returned _ })
-    and every table in tables {
-      tag_lists.skip_table returned table and not table.blocks.is_empty()
-    }
+// Enters a folder through its lists as they're saved, so that the efforts are in real blocks.
+pub fn Store.explain(edit self, query: Query) -> Intersection {
+  for tag in query.tags + query.left_out { @update_list(tag) }
+  @intersect(query)
 }
 
-fn Store.skip_tables(edit self, tags: Tags) -> List<SkipTable> {
-  claim if succeeds { are_up_to_date(result, tags) }
+spec fn are_up_to_date(tables: [read SkipTable], tags: Tags) -> Bool {
+  tables.map(table => table.tag) == tags
+}
 
-  var loaded = List<SkipTable>()
-  for tag in tags {
+fn Store.skip_tables(self, tags: Tags) -> List<read SkipTable> { tags.map(tag => @table(tag)) }
+
+fn Store.table(self, tag: Name) -> read SkipTable {
+  from self
+  proved require is_open(@lists, tag)
+
+  (@lists.get(tag) else panic("the list is open")).table
+}
+
+spec fn is_open(lists: Map<Name, OpenList>, tag: Name) -> Bool {
+  lists.get(tag) is some(list) and list.unseen.is_empty()
+}
+
+// Loads a tag's skip table if this is the first time, and otherwise brings it up to date.
+fn Store.open_list(edit self, tag: Name) {
+  if edit @lists.get(tag) is some(list) {
+    if not list.unseen.is_empty() { list.table.apply(@disk, replace(edit list.unseen, [])) }
+  } else {
     @update_list(tag)
-    table = tag_lists.skip_table(@index, @disk, tag)
-    if table.blocks.is_empty() { fail UnknownTag { tag } }
-    loaded.push(table)
+    @lists[tag] = OpenList { table: tag_lists.skip_table(@index, @disk, tag) }
   }
-
-  loaded
 }
 
 fn Store.all_ids(self) -> Ids {
@@ -180,12 +195,8 @@ fn Store.all_ids(self) -> Ids {
 pub fn Store.is_tag(edit self, tag: Name) -> Bool { @file_count(tag) > 0 }
 
 fn Store.file_count(edit self, tag: Name) -> Int {
-  if @file_counts.get(tag) is some(known) { return known }
-
-  @update_list(tag)
-  count = tag_lists.skip_table(@index, @disk, tag).file_count()
-  @file_counts[tag] = count
-  count
+  @open_list(tag)
+  @table(tag).file_count
 }
 
 pub fn Store.expect_known(edit self, tags: [Name]) {
@@ -434,9 +445,7 @@ fn Store.note_change(edit self, tag: Name, change: Change) {
   }
 
   @pending.get_or_insert(tag, []).push(change)
-  if edit @file_counts.get(tag) is some(count) {
-    if change.has_tag { count += 1 } else { count -= 1 }
-  }
+  if edit @lists.get(tag) is some(list) { list.unseen.push(change) }
 }
 
 fn Store.update_list(edit self, tag: Name) {
@@ -449,6 +458,7 @@ fn Store.update_list(edit self, tag: Name) {
   }
 
   changes = @pending.swap_remove(tag) else return
+  _ = @lists.swap_remove(tag)
   tag_lists.update(edit @index, edit @disk, tag, changes)
 }
 

@@ -5,7 +5,7 @@
 // table:
 //
 //   't', tag, 0, last number  =>  first number, extent
-part tag_lists_plan
+part tag_lists_plan, tag_lists_unsaved
 
 import ./format { Damaged, block_size }
 import ./names { FileId, Name, Step }
@@ -21,14 +21,17 @@ pub data Effort { step: Step, file_count: Int, block_count: Int, blocks_read: In
 
 pub data Intersection { ids: Ids, efforts: List<Effort> }
 
-pub data SkipTable { tag: Name, blocks: Blocks }
-
-pub fn SkipTable.file_count(self) -> Int { @blocks.sum(block => block.extent.size / 4) }
+pub type SkipTable {
+  pub readonly tag: Name,
+  pub readonly blocks: List<Block>,
+  pub readonly file_count: Int,
+}
+  claim every i in 1..@blocks.size { @blocks[i - 1].span.last < @blocks[i].span.first }
 
 fn SkipTable.effort(self, blocks_read: Int, is_left_out: Bool = false) -> Effort {
   Effort {
     step: Step { tag: @tag, is_left_out },
-    file_count: @file_count(),
+    file_count: @file_count,
     block_count: @blocks.size,
     blocks_read,
   }
@@ -46,12 +49,14 @@ spec fn has_block_for(blocks: [Block], id: FileId) -> Bool {
 
 // A proof can't see the volume, so claims are about any `stored` that the reads so far agree with.
 spec fn reads_agree(stored: Map<Block, Ids>) -> Bool {
-  every read_block(_, block) returned ids { stored.get(block) == ids }
+  every read_block(_, block) returned ids { held(stored, block) == ids }
 }
+
+spec fn held(stored: Map<Block, Ids>, block: Block) -> Ids? { block.unsaved else stored.get(block) }
 
 spec fn is_listed(stored: Map<Block, Ids>, blocks: [Block], id: FileId) -> Bool {
   any block in blocks {
-    holds(block.span, id) and stored.get(block) is some(ids) and ids.has(id)
+    holds(block.span, id) and held(stored, block) is some(ids) and ids.has(id)
   }
 }
 
@@ -64,7 +69,7 @@ spec fn was_read(id: FileId) -> Bool {
   any read_block(_, _) returned ids { ids.has(id) }
 }
 
-spec fn could_hold_match(block: Block, tables: [SkipTable]) -> Bool {
+spec fn could_hold_match(block: Block, tables: [read SkipTable]) -> Bool {
   any id: FileId {
     holds(block.span, id)
       and not is_ruled_out(id)
@@ -86,7 +91,11 @@ pub fn skip_table(index: Tree, disk: Volume, tag: Name) -> SkipTable {
     blocks.push(decode_block(last, value))
   })
 
-  SkipTable { tag, blocks: Blocks.of(blocks) else fail format.malformed(list_name(tag)) }
+  SkipTable {
+    tag,
+    file_count: blocks.sum(block => block.file_count()),
+    blocks: Blocks.of(blocks) else fail format.malformed(list_name(tag)),
+  }
 }
 
 fn list_name(tag: Name) -> Text { "the list of {names.tag_text(tag)}" }
@@ -109,14 +118,16 @@ fn read_block(disk: Volume, block: Block) -> Ids {
     every id in result { holds(block.span, id) }
   }
 
-  bytes = disk.read(block.extent)
-  if bytes.size % 4 == 0
-      and Ids.of(bytes.load_le32s(id => id)) is some(ids)
-      and ids.first() == block.span.first
-      and ids.last() == block.span.last {
-    return ids
-  }
+  claim if succeeds and block.unsaved is some(ids) { result == ids }
 
+  ids = if block.unsaved is some(unsaved) { copy unsaved } else { load_ids(disk, block.extent) }
+  if ids.first() == block.span.first and ids.last() == block.span.last { return ids }
+  fail format.malformed("a list block")
+}
+
+fn load_ids(disk: Volume, extent: format.Extent) -> Ids {
+  bytes = disk.read(extent)
+  if bytes.size % 4 == 0 and Ids.of(bytes.load_le32s(id => id)) is some(ids) { return ids }
   fail format.malformed("a list block")
 }
 
@@ -153,7 +164,7 @@ fn read_blocks(disk: Volume, blocks: Blocks) -> Ids {
 
 // The files that are in all of these lists. The shortest list supplies candidates, and each of the
 // others is read only where it could confirm one that's still left.
-pub fn intersect(disk: Volume, take tables: List<SkipTable>) -> Intersection {
+pub fn intersect(disk: Volume, take tables: List<read SkipTable>) -> Intersection {
   require not tables.is_empty()
 
   claim every stored: Map<Block, Ids> {
@@ -171,7 +182,7 @@ pub fn intersect(disk: Volume, take tables: List<SkipTable>) -> Intersection {
 
   claim never uses Volume.read except [read_blocks]
 
-  tables.sort_by_int(table => table.file_count())
+  tables.sort_by_int(table => table.file_count)
   possible = common_spans(tables)
 
   var ids: Ids = [], efforts = List<Effort>()
@@ -219,8 +230,8 @@ pub fn intersect(disk: Volume, take tables: List<SkipTable>) -> Intersection {
 }
 
 // The intersection of lists that are already known to hold no match.
-pub fn unread(take tables: List<SkipTable>) -> Intersection {
-  tables.sort_by_int(table => table.file_count())
+pub fn unread(take tables: List<read SkipTable>) -> Intersection {
+  tables.sort_by_int(table => table.file_count)
   Intersection { ids: [], efforts: tables.map(table => table.effort(blocks_read: 0)) }
 }
 
@@ -228,7 +239,7 @@ pub fn unread(take tables: List<SkipTable>) -> Intersection {
 pub fn subtract(
   disk: Volume,
   take found: Intersection,
-  take tables: List<SkipTable>,
+  take tables: List<read SkipTable>,
 ) -> Intersection {
   claim every stored: Map<Block, Ids> {
     if succeeds and reads_agree(stored) {
@@ -249,7 +260,7 @@ pub fn subtract(
 
   claim never uses Volume.read except [read_blocks]
 
-  tables.sort_by_int(table => table.file_count())
+  tables.sort_by_int(table => table.file_count)
   for at, table in tables {
     invariant every stored: Map<Block, Ids> {
       if reads_agree(stored) {
@@ -272,7 +283,7 @@ pub fn subtract(
 }
 
 // The ranges that every list has a block for.
-fn common_spans(tables: [SkipTable]) -> Spans {
+fn common_spans(tables: [read SkipTable]) -> Spans {
   require not tables.is_empty()
   claim every id: FileId {
     covers(result, id) == every table in tables { has_block_for(table.blocks, id) }
@@ -323,13 +334,15 @@ fn drop_block(edit index: Tree, edit disk: Volume, tag: Name, block: Block) {
 fn write_block(edit index: Tree, edit disk: Volume, tag: Name, ids: Contents) {
   var bytes = List<u8>()
   for id in ids { bytes.put_le32(id) }
-  block = Block { span: Span { first: ids[0], last: ids[ids.size - 1] }, extent: disk.write(bytes) }
+  block = Block { span: span_of(ids), extent: disk.write(bytes) }
 
   var value = List<u8>()
   value.put_le32(block.span.first)
   format.put_extent(edit value, block.extent)
   index.put(edit disk, block_key(tag, block), value)
 }
+
+fn span_of(ids: Contents) -> Span { Span { first: ids[0], last: ids[ids.size - 1] } }
 
 // Checks that these are the only lists, and what they hold. Returns the blocks that they're in.
 pub fn check(index: Tree, disk: Volume, expected: Map<Name, List<FileId>>) -> List<Run> {

@@ -15,8 +15,15 @@ fn Fixture.add(edit self, tag: Name, ids: [Int]) {
 }
 
 fn Fixture.find(self, tags: [Name], left_out: [Name] = []) -> Intersection {
-  found = intersect(@disk, tags.map(tag => skip_table(@index, @disk, tag)))
-  subtract(@disk, found, left_out.map(tag => skip_table(@index, @disk, tag)))
+  needed = tags.map(tag => skip_table(@index, @disk, tag))
+  unwanted = left_out.map(tag => skip_table(@index, @disk, tag))
+  subtract(@disk, intersect(@disk, borrowed(needed)), borrowed(unwanted))
+}
+
+fn borrowed(tables: [SkipTable]) -> List<read SkipTable> {
+  var list = List<read SkipTable>()
+  for table in tables { list.push(table) }
+  list
 }
 
 fn Fixture.block_sizes(self, tag: Name) -> List<Int> {
@@ -100,7 +107,7 @@ test "the lowest and highest numbers are kept, and the later of two changes coun
 test "a tag isn't confused with a longer one" {
   var lists = fixture()
   lists.add("ab", [1])
-  expect skip_table(lists.index, lists.disk, "ab").file_count() > 0
+  expect skip_table(lists.index, lists.disk, "ab").file_count > 0
   expect skip_table(lists.index, lists.disk, "a").blocks.is_empty()
   expect lists.find(["a"]).ids.is_empty()
 }
@@ -128,6 +135,27 @@ test "lists agree with plain sets, through changes that come in clumps" (seed: u
     remaining = lists.find(chosen.map(tag => tags[tag]), left_out: others.map(tag => tags[tag]))
     expect remaining.ids.map(id => Int(id))
       == expected.filter(id => not others.any(tag => model.has((tag, id))))
+  }
+}
+
+test "a list that's changed in memory agrees with a plain set" (seed: u64) {
+  var lists = fixture(), rng = random.new(seed)
+  var model = Set.of(numbers(rng.below(300), rng.below(500), step: 1 + rng.below(2)))
+  lists.add("a", model.keys())
+  var table = skip_table(lists.index, lists.disk, "a")
+  for _ in 0..20 {
+    var changes = List<Change>()
+    for _ in 0..1 + rng.below(3) {
+      has_tag = rng.below(2) == 0
+      for id in numbers(rng.below(900), [1, 2, 50, 400][rng.below(4)], step: 1 + rng.below(2)) {
+        changes.push(Change { id: u32(id), has_tag })
+        if has_tag { model.add(id) } else { _ = model.swap_remove(id) }
+      }
+    }
+
+    table.apply(lists.disk, changes)
+    expect read_blocks(lists.disk, table.blocks).map(id => Int(id)) == model.keys().sorted()
+    expect table.file_count == model.size
   }
 }
 
