@@ -31,37 +31,6 @@ pub fn may_hold_any(span: Span, ids: Ids) -> Bool {
   ids.get(ids.partition_point(id => id < span.first)) is some(next) and next <= span.last
 }
 
-pub fn touches_any(span: Span, spans: Spans) -> Bool {
-  claim result == any other in spans { other.first <= span.last and span.first <= other.last }
-
-  at = spans.partition_point(other => other.last < span.first)
-  spans.get(at) is some(next) and next.first <= span.last
-}
-
-// The ranges that both lists have blocks for. A file that's in both can be nowhere else.
-pub fn overlap(a: Spans, b: Spans) -> Spans {
-  claim every id: FileId { covers(result, id) == (covers(a, id) and covers(b, id)) }
-
-  var shared = List<Span>(), i = 0, j = 0
-  while i < a.size and j < b.size {
-    invariant every id: FileId {
-      (covers(shared, id) or (covers(a[i..], id) and covers(b[j..], id)))
-        == (covers(a, id) and covers(b, id))
-    }
-
-    invariant if shared.last() is some(span) and i < a.size and j < b.size {
-      span.last < max(a[i].first, b[j].first)
-    }
-
-    first = max(a[i].first, b[j].first)
-    last = min(a[i].last, b[j].last)
-    if first <= last { shared.push(Span { first, last }) }
-    if a[i].last < b[j].last { i += 1 } else { j += 1 }
-  }
-
-  shared
-}
-
 pub fn inside(ids: Ids, spans: Spans) -> Ids {
   claim every id: FileId { result.has(id) == (ids.has(id) and covers(spans, id)) }
 

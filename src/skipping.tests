@@ -6,14 +6,6 @@ test "a block is wanted only if a number is within its span" {
   span = Span { first: 10, last: 20 }
   expect may_hold_any(span, [10]) and may_hold_any(span, [3, 20])
   expect not may_hold_any(span, [9, 21]) and not may_hold_any(span, [])
-  expect touches_any(span, spans([(1, 2), (20, 30)]))
-  expect not touches_any(span, spans([(1, 9), (21, 30)]))
-}
-
-test "overlap keeps the ranges that both lists cover" {
-  expect overlap(spans([(1, 5), (8, 20)]), spans([(5, 9), (12, 13), (21, 30)]))
-    == spans([(5, 5), (8, 9), (12, 13)])
-  expect overlap(spans([(1, 5)]), []).is_empty()
 }
 
 test "numbers are narrowed by spans and by other numbers" {

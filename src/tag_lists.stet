@@ -9,7 +9,7 @@ part tag_lists_plan, tag_lists_unsaved
 
 import ./format { Damaged, block_size }
 import ./names { FileId, Name, Step }
-import ./skipping { Block, Blocks, Ids, Span, Spans, covers, holds }
+import ./skipping { Block, Blocks, Ids, Span, holds }
 import ./space { Run }
 import ./tree { Tree }
 import ./volume { Volume }
@@ -37,10 +37,22 @@ fn SkipTable.effort(self, blocks_read: Int, is_left_out: Bool = false) -> Effort
   }
 }
 
-fn SkipTable.spans(self) -> Spans {
-  claim every id: FileId { covers(result, id) == has_block_for(@blocks, id) }
+// The first block that doesn't end before the number.
+fn SkipTable.block_from(self, id: FileId) -> read Block? {
+  @blocks.get(@blocks.partition_point(block => block.span.last < id))
+}
 
-  @blocks.map(block => block.span)
+// The blocks that could have one of the numbers. It doesn't pass over the others, so a long list
+// costs a small folder little.
+fn SkipTable.blocks_for(self, ids: Ids) -> Blocks {
+  var wanted = List<Block>(), at = 0
+  while at < ids.size {
+    block = @block_from(ids[at]) else break
+    if skipping.may_hold_any(block.span, ids) { wanted.push(block) }
+    at = ids.partition_point(id => id <= block.span.last)
+  }
+
+  wanted
 }
 
 spec fn has_block_for(blocks: [Block], id: FileId) -> Bool {
@@ -183,50 +195,41 @@ pub fn intersect(disk: Volume, take tables: List<read SkipTable>) -> Intersectio
   claim never uses Volume.read except [read_blocks]
 
   tables.sort_by_int(table => table.file_count)
-  possible = common_spans(tables)
-
-  var ids: Ids = [], efforts = List<Effort>()
-  for at, table in tables {
-    invariant every stored: Map<Block, Ids> {
-      if at > 0 and reads_agree(stored) {
-        every id: FileId {
-          ids.has(id)
-            == (covers(possible, id)
-              and every done in tables[..at] { is_listed(stored, done.blocks, id) })
-        }
-      }
-    }
-
-    invariant every id in ids { covers(possible, id) and not is_ruled_out(id) }
-    invariant at > 0 or read_block never called
-
-    wanted = table.blocks.filter(block => if at == 0 {
-      skipping.touches_any(block.span, possible)
-    } else {
-      skipping.may_hold_any(block.span, ids)
-    })
-
-    prove every block in wanted {
-      any id: FileId {
-        holds(block.span, id) and covers(possible, id) and not is_ruled_out(id)
-      }
-    } by {
-      if at == 0 {
-        prove every other in possible {
-          if other.first <= block.span.last and block.span.first <= other.last {
-            holds(block.span, max(other.first, block.span.first))
-              and covers(possible, max(other.first, block.span.first))
-          }
-        }
-      }
-    }
-
-    found = read_blocks(disk, wanted)
-    ids = if at == 0 { skipping.inside(found, possible) } else { skipping.intersect(ids, found) }
-    efforts.push(table.effort(wanted.size))
+  var found = read_in_range(disk, tables[0], tables)
+  for table in tables[1..] {
+    found.ids = skipping.inside(found.ids, table.blocks_for(found.ids).map(block => block.span))
   }
 
-  Intersection { ids, efforts }
+  for table in tables[1..] {
+    wanted = table.blocks_for(found.ids)
+    found.ids = skipping.intersect(found.ids, read_blocks(disk, wanted))
+    found.efforts.push(table.effort(wanted.size))
+  }
+
+  found
+}
+
+// The files in those of a list's blocks that could hold a match, going by the other skip tables.
+pub fn read_in_range(disk: Volume, table: SkipTable, tables: [read SkipTable]) -> Intersection {
+  wanted = table.blocks.filter(block => is_in_range(block.span, tables))
+  Intersection { ids: read_blocks(disk, wanted), efforts: [table.effort(wanted.size)] }
+}
+
+// Whether the span has a number that every list has a block for.
+fn is_in_range(span: Span, tables: [read SkipTable]) -> Bool {
+  var id = span.first
+  while id <= span.last {
+    var next = id
+    for table in tables {
+      block = table.block_from(id) else return false
+      next = max(next, block.span.first)
+    }
+
+    if next == id { return true }
+    id = next
+  }
+
+  false
 }
 
 // The intersection of lists that are already known to hold no match.
@@ -274,25 +277,12 @@ pub fn subtract(
 
     invariant every id in found.ids { (old found).ids.has(id) and not was_read(id) }
 
-    wanted = table.blocks.filter(block => skipping.may_hold_any(block.span, found.ids))
+    wanted = table.blocks_for(found.ids)
     found.ids = skipping.subtract(found.ids, read_blocks(disk, wanted))
     found.efforts.push(table.effort(wanted.size, is_left_out: true))
   }
 
   found
-}
-
-// The ranges that every list has a block for.
-fn common_spans(tables: [read SkipTable]) -> Spans {
-  require not tables.is_empty()
-  claim every id: FileId {
-    covers(result, id) == every table in tables { has_block_for(table.blocks, id) }
-  }
-
-  var common = tables[0].spans()
-  for at in 1..tables.size { common = skipping.overlap(common, tables[at].spans()) }
-
-  common
 }
 
 // Rewrites the blocks that the changes fall in. Of two changes to a file, the later one counts.

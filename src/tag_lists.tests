@@ -66,6 +66,19 @@ test "the shortest list is skipped too, where the others have no block in common
   expect reads(lists.find(["low", "high", "short"])) == ["short 0/1", "low 0/2", "high 0/3"]
 }
 
+test "a block is read only if one number is in range for all the lists at once" {
+  var lists = fixture()
+  lists.add("short", [0, 5000])
+  lists.add("a", numbers(100, 128) + numbers(500, 128) + numbers(900, 128))
+  lists.add("b", numbers(300, 128) + numbers(700, 128) + numbers(1100, 129))
+  expect reads(lists.find(["a", "b", "short"])) == ["short 0/1", "a 0/3", "b 0/4"]
+
+  // The ranges now meet at 1027, but 0 and 5000 are each outside one of them.
+  lists.add("a", [5000])
+  lists.add("b", [0, 1027])
+  expect reads(lists.find(["a", "b", "short"])).first_items(2) == ["short 1/1", "a 0/4"]
+}
+
 test "a left-out list is read only where a file is still left" {
   var lists = fixture()
   lists.add("common", numbers(0, 1280))
