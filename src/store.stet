@@ -298,7 +298,26 @@ fn Store.candidates(edit self, name: Name, query: Query) -> List<FileId> {
     if named.size < block_count { return named }
   }
 
+  if @around(query) is some(near) {
+    named = @named_among(name, near)
+    if named.size < few_records { return named }
+  }
+
   @named_among(name, @intersect(query).ids)
+}
+
+// The files of the folder's shortest list that could be in it, if another list is far longer. That
+// one could cost a block for each of them, so it's better to look for the name first.
+fn Store.around(edit self, query: Query) -> Ids? {
+  if query.conflict() is not none { return none }
+  @expect_known(query.left_out)
+  @expect_known(query.tags)
+  needed = @skip_tables(query.tags)
+  shortest = try needed.min_by(table => table.file_count)
+  is_far_longer = (needed + @skip_tables(query.left_out)).any(
+    table => table.blocks.size > few_records * shortest.blocks.size
+  )
+  if is_far_longer { tag_lists.read_in_range(@disk, shortest, needed).ids } else { none }
 }
 
 fn Store.shortest_list(edit self, tags: Tags) -> Int {
@@ -324,11 +343,14 @@ fn Store.first_named(self, name: Name, limit: Int) -> List<FileId> {
 }
 
 fn Store.named_among(self, name: Name, ids: [FileId]) -> List<FileId> {
-  claim before Tree.look_up(keys: keys) { keys == ids.map(id => name_key(name, id)) }
-
+  first = ids.first() else return []
+  prefix = name_prefix(name)
   var named = List<FileId>()
-  @index.look_up(@disk, ids.map(id => name_key(name, id)), (key, _) => {
-    named.push(id_in(key.last_items(4)))
+  @index.skim(@disk, name_key(name, first), (key, _, edit next) => {
+    id = id_in(key.strip_prefix(prefix) else return false)
+    nearest = ids.get(ids.partition_point(each => each < id)) else return false
+    if nearest == id { named.push(id) } else { next = name_key(name, nearest) }
+    true
   })
 
   named

@@ -168,6 +168,39 @@ test "a search by stem agrees with a filter of the folder's files" (seed: u64) {
   }
 }
 
+test "a name is found in a small folder of a long list, with or without its extension" {
+  volume.create("v")
+  var files = open("v", :changing)
+
+  // The album's files are spread over the whole list, and some of those of that name aren't in it.
+  strays = each(0, 6, 7, 8, 20)
+  for n in 0..3000 {
+    name: Name = if n < 100 or (n % 100 == 0 and n <= 100 * strays) { "a.jpg" } else { "other" }
+    files.add(
+      name,
+      match n % 100 {
+        0 if n < 100 * strays => ["album"]
+        0 => ["album", "long"]
+        else => ["long"]
+      },
+      "",
+    )
+  }
+
+  files.commit()
+  var reopened = open("v", :reading)
+  reads = Disk.read_at.calls.size
+  inside = having(["album", "long"])
+  expect reopened.find(inside, Label { name: "a.jpg" }).map(record => Int(record.file.id))
+    == [100 * strays + 1]
+  expect strays > 0 or Disk.read_at.calls.size - reads < 20
+  expect reopened.stem_ids(inside, "a") == [100 * strays + 1]
+
+  outside = Query { tags: ["album"], left_out: ["long"] }
+  expect reopened.find(outside, Label { name: "a.jpg" }).size == strays
+  expect reopened.stem_ids(outside, "a").size == strays
+}
+
 test "a namesake is found in just its folders, however many files come before it" {
   volume.create("v")
   var files = open("v", :changing)

@@ -83,6 +83,11 @@ fn Store.stem_candidates(edit self, stem: Str, query: Query) -> Ids {
     if more.is_complete { return more.ids }
   }
 
+  if @around(query) is some(near) {
+    found = @search_stem(stem, among: near, max_keys: near.size * keys_per_record)
+    if found.is_complete and found.ids.size < few_records { return found.ids }
+  }
+
   // A stem may have far more extensions than the folder has files, as with log.1, log.2 and so on.
   folder = @intersect(query).ids
   inside = @search_stem(stem, among: folder, max_keys: folder.size * keys_per_record)
