@@ -698,6 +698,13 @@ test "a command needs little more than its folder, whether or not it has the fil
     < 2 * listing_reads + numbered_reads + 10
 }
 
+test "a batch doesn't read the index of names again for each line" {
+  make_inbox(is_mixed: each(false, true))
+  extension = each(".jpg", "")
+  lines = List.filled_by(300, n => "mv inbox/album{n / 100}/img{n % 100}{extension} done/")
+  expect work_of(lines).reads < lines.size / 2
+}
+
 test "a label takes no more reads than a name does" {
   volume.create("v")
   _ = work_of(List.filled_by(3000, n => "put f{n + 1} text"))

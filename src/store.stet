@@ -243,16 +243,16 @@ spec fn fitting(loaded: [Record], query: Query, label: Label) -> [Record] {
 }
 
 // The record with that number, if there is one. If not, the index of names says whether it's lost.
-fn Store.numbered(self, name: Name, id: FileId) -> List<Record> {
+fn Store.numbered(edit self, name: Name, id: FileId) -> List<Record> {
   found = @existing_records([id])
   if found.is_empty() { @records_of(@named_among(name, [id])) } else { found }
 }
 
 // Whether any file's name begins with this one, which takes just one search to rule out.
-pub fn Store.has_name_starting(self, start: Name) -> Bool {
+pub fn Store.has_name_starting(edit self, start: Name) -> Bool {
   prefix = concat(["n", start])
   var is_found = false
-  @index.scan(@disk, prefix, (key, _) => {
+  @index.skim(@disk, prefix, (key, _, edit _) => {
     is_found = key.starts_with(prefix)
     false
   })
@@ -327,10 +327,10 @@ fn Store.shortest_list(edit self, tags: Tags) -> Int {
 }
 
 // The first `limit` files that have the name, or all of them if there are fewer.
-fn Store.first_named(self, name: Name, limit: Int) -> List<FileId> {
+fn Store.first_named(edit self, name: Name, limit: Int) -> List<FileId> {
   prefix = name_prefix(name)
   var ids = List<FileId>()
-  @index.scan(@disk, prefix, (key, _) => {
+  @index.skim(@disk, prefix, (key, _, edit _) => {
     // It stops only at another name or at the limit.
     claim if succeeds { result == (key.starts_with(prefix) and ids.size < limit) }
 
@@ -342,7 +342,7 @@ fn Store.first_named(self, name: Name, limit: Int) -> List<FileId> {
   ids
 }
 
-fn Store.named_among(self, name: Name, ids: [FileId]) -> List<FileId> {
+fn Store.named_among(edit self, name: Name, ids: [FileId]) -> List<FileId> {
   first = ids.first() else return []
   prefix = name_prefix(name)
   var named = List<FileId>()

@@ -42,7 +42,7 @@ spec fn fitting_by_stem(loaded: [Record], query: Query, label: Label) -> [Record
 }
 
 // The record with that number, if there is one. If not, the index of names says whether it's lost.
-fn Store.numbered_by_stem(self, stem: Str, id: FileId) -> List<Record> {
+fn Store.numbered_by_stem(edit self, stem: Str, id: FileId) -> List<Record> {
   found = @existing_records([id])
   if found.is_empty() { @records_of(@search_stem(stem, among: [id].list()).ids) } else { found }
 }
@@ -99,7 +99,7 @@ data StemSearch { ids: Ids, is_complete: Bool }
 // The files that have the stem, or those of them that are `among` some. It's complete unless the
 // index has more than `max_keys` keys that it has to look at.
 fn Store.search_stem(
-  self,
+  edit self,
   stem: Str,
   among: [FileId]? = none,
   max_keys: Int = Int.max_value(),

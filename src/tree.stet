@@ -1,7 +1,8 @@
 // A copy-on-write B+ tree that maps bytes to bytes, with a node in each extent.
 //
-// A node is read from the volume whenever it's needed. Once it's changed it stays in memory, along
-// with the nodes above it, until `save`. Empty nodes are removed, but sparse ones aren't merged.
+// A node is read from the volume whenever it's needed, unless `skim` has kept it. Once it's changed
+// it stays in memory, along with the nodes above it, until `save`. Empty nodes are removed, but
+// sparse ones aren't merged.
 import cursor { Cursor }
 import io
 import ./format { Extent }
@@ -24,7 +25,14 @@ const max_height = 64
 
 type NodeSize = Size where it >= 3
 
-pub type Tree { root: Link, max_node_size: NodeSize }
+pub type Tree {
+  root: Link,
+  max_node_size: NodeSize,
+
+  // Saved nodes that needn't be read again. No block is reused before the commit, so none goes
+  // stale.
+  kept: Map<Extent, Frozen<Node>> = Map(),
+}
 
 // `max_node_size` is how many entries or children a node may have. Tests make it small.
 pub fn Tree.new(root: Extent, max_node_size: NodeSize = 128) -> Tree {
@@ -33,18 +41,29 @@ pub fn Tree.new(root: Extent, max_node_size: NodeSize = 128) -> Tree {
 
 // Visits the entries from the key `from` on, in order, until `visit` returns false.
 pub fn Tree.scan<E>(self, disk: Volume, from: [u8], visit: fn([u8], [u8]) -> Bool fails E) {
-  @skim(disk, copy from, (key, value, edit _) => visit(key, value))
+  var start = copy from
+  _ = skim_below(
+    disk,
+    @root,
+    unbounded(),
+    edit start,
+    (key, value, edit _) => visit(key, value),
+    recall: _ => none,
+  )
 }
 
 // Like `scan`, but `visit` may raise `from`. The keys below it are then skipped, and a node that
-// has only those isn't read.
+// has only those isn't read. It's for short searches that recur, so it keeps the nodes that it
+// reads.
 pub fn Tree.skim<E>(
-  self,
+  edit self,
   disk: Volume,
   take from: List<u8>,
   visit: fn([u8], [u8], edit List<u8>) -> Bool fails E,
 ) {
-  _ = skim_below(disk, @root, unbounded(), edit from, visit)
+  _ = skim_below(disk, @root, unbounded(), edit from, visit, recall: extent => {
+    @kept.get_or_insert_by(extent, () => Frozen.of(load(disk, extent)))
+  })
 }
 
 // Visits the entries whose keys begin with `prefix`, in order, and passes the rest of each key.
@@ -62,10 +81,12 @@ fn skim_below<E>(
   bounds: Bounds,
   edit from: List<u8>,
   visit: fn([u8], [u8], edit List<u8>) -> Bool fails E,
+  recall: fn(Extent) -> Frozen<Node>? fails format.Damaged | io.Error,
 ) -> Bool {
   max_depth max_height
 
-  with_node(disk, link, bounds, node => match node {
+  known = if link is :saved(extent) { recall(extent) } else { none }
+  with_node(disk, link, bounds, known: known, use: node => match node {
     :leaf(entries) => {
       for entry in entries[position(entries, from)..] {
         if entry.key.less(from) { continue }
@@ -78,7 +99,7 @@ fn skim_below<E>(
       for at in child_for(children, from)..children.size {
         inner = bounds.of_child(children, at)
         if inner.high is some(high) and not from.less(high) { continue }
-        if not skim_below(disk, children[at].link, inner, edit from, visit) { return false }
+        if not skim_below(disk, children[at].link, inner, edit from, visit, recall) { return false }
       }
 
       true
@@ -145,13 +166,14 @@ fn with_node<T: Owned, E>(
   disk: Volume,
   link: Link,
   bounds: Bounds,
+  known: Frozen<Node>? = none,
   use: fn(Node) -> T fails E,
 ) -> T {
   match link {
     :saved(extent) => {
-      node = load(disk, extent)
-      if not bounds.fit(node) { fail format.malformed("the tree") }
-      use(node)
+      node = known else Frozen.of(load(disk, extent))
+      if not bounds.fit(node.value) { fail format.malformed("the tree") }
+      use(node.value)
     }
     :changed(node) => use(node)
   }

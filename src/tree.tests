@@ -13,7 +13,7 @@ fn change<E>(edit_tree: fn(edit Tree, edit Volume) fails E) {
 }
 
 // Keys are numbers in decimal, so that some are prefixes of others.
-fn expect_same(tree: Tree, disk: Volume, model: Map<Text, Text>, from: Str) {
+fn expect_same(edit tree: Tree, disk: Volume, model: Map<Text, Text>, from: Str) {
   var scanned = List<Text>()
   tree.scan(disk, from, (key, value) => {
     scanned.push("{key.utf8_lossy()}={value.utf8_lossy()}")
@@ -57,7 +57,7 @@ test "a tree agrees with a map as it grows and shrinks" (seed: u64) {
   var rng = random.new(seed), model = Map<Text, Text>()
   for percent_puts in [90, 90, 50, 10, 0, 60] {
     change((edit tree, edit disk) => {
-      expect_same(tree, disk, model, "")
+      expect_same(edit tree, disk, model, "")
       expect_no_block_lost(tree, disk)
       for step in 0..60 {
         key = "{rng.below(120)}"
@@ -70,7 +70,7 @@ test "a tree agrees with a map as it grows and shrinks" (seed: u64) {
         }
       }
 
-      expect_same(tree, disk, model, "{rng.below(120)}")
+      expect_same(edit tree, disk, model, "{rng.below(120)}")
     })
   }
 }
