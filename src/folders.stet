@@ -1,6 +1,6 @@
 // Paths. Each component is a tag or leaves one out. A folder holds the files that have all of its
 // tags, and none that it leaves out.
-import ./names { Label, Name, Step, Tags }
+import ./names { Label, Name, Step, Tags, has_tag }
 
 // The tags in the order that they were typed, which matters only to `..` and the prompt.
 pub data Folder { trail: List<Step> = [] }
@@ -11,7 +11,7 @@ pub data Query { tags: Tags = [], left_out: Tags = [] }
 pub fn Query.is_root(self) -> Bool { @tags.is_empty() and @left_out.is_empty() }
 
 // A tag that's both needed and left out, so that no file can match.
-pub fn Query.conflict(self) -> Name? { @tags.first_where(tag => @left_out.has(tag)) }
+pub fn Query.conflict(self) -> Name? { @tags.first_where(tag => has_tag(@left_out, tag)) }
 
 // A folder that a file could be in.
 pub type Destination = Query where every tag in it.tags { not it.left_out.has(tag) }
@@ -135,7 +135,7 @@ pub proof fn order_is_ignored(a: Folder, b: Folder) {
 pub fn Folder.text(self) -> Text { "/" + @trail.map(step => "{step.text()}/").join("") }
 
 // The tags of a file that had `tags`, once it's been moved from a folder with the tags `from`.
-pub fn tags_after_move(tags: [Name], from: [Name], to: Destination) -> Tags {
+pub fn tags_after_move(tags: [Name], from: Tags, to: Destination) -> Tags {
   // The file arrives, and it leaves behind each tag of `from` that it doesn't need there.
   claim every tag in to.tags { result.has(tag) }
   claim every tag in to.left_out { not result.has(tag) }
@@ -146,6 +146,6 @@ pub fn tags_after_move(tags: [Name], from: [Name], to: Destination) -> Tags {
     from.has(tag) or to.tags.has(tag) or to.left_out.has(tag) or result.has(tag) == tags.has(tag)
   }
 
-  kept = tags.filter(tag => not from.has(tag) and not to.left_out.has(tag))
+  kept = tags.filter(tag => not has_tag(from, tag) and not has_tag(to.left_out, tag))
   tag_set(kept + to.tags)
 }

@@ -1,13 +1,13 @@
 // What a folder shows: the tags that narrow it, and a label for each file that no other answers to.
 import ./folders { Folder, Query }
-import ./names { FileId, Label, Name, Tags }
+import ./names { FileId, Label, Name, Tags, has_tag }
 
 pub data File { id: FileId, name: Name, tags: Tags }
 
 pub fn File.is_in(self, query: Query) -> Bool {
   claim result == belongs(@tags, query)
 
-  query.tags.all(tag => @tags.has(tag)) and not query.left_out.any(tag => @tags.has(tag))
+  query.tags.all(tag => has_tag(@tags, tag)) and not query.left_out.any(tag => has_tag(@tags, tag))
 }
 
 pub spec fn belongs(tags: [Name], query: Query) -> Bool {

@@ -21,6 +21,37 @@ pub fn is_component(text: Str) -> Bool {
 // A set of tags, in order.
 pub type Tags = List<Name> where every i in 1..it.size { it[i - 1] < it[i] }
 
+// A file may have thousands of tags, so use these in place of `has`, which looks at them all.
+pub fn has_tag(tags: Tags, tag: Name) -> Bool {
+  claim result == tags.has(tag)
+
+  tags.get(tags.partition_point(each => each < tag)) is some(found) and found == tag
+}
+
+pub fn tags_without(tags: Tags, others: Tags) -> Tags {
+  claim every tag: Name { result.has(tag) == (tags.has(tag) and not others.has(tag)) }
+
+  var kept = List<Name>(), i = 0, j = 0
+  while i < tags.size {
+    invariant every tag: Name {
+      (kept.has(tag) or (tags[i..].has(tag) and not others[j..].has(tag)))
+        == (tags.has(tag) and not others.has(tag))
+    }
+
+    if j < others.size and others[j] == tags[i] {
+      i += 1
+      j += 1
+    } else if j < others.size and others[j] < tags[i] {
+      j += 1
+    } else {
+      kept.push(tags[i])
+      i += 1
+    }
+  }
+
+  kept
+}
+
 // Keyboards can send an accented letter in two ways that look the same, so only one is kept.
 pub fn normalized(typed: Str) -> Text {
   if typed.is_ascii() { typed } else { unicode.nfc(typed) }

@@ -5,7 +5,7 @@ import unicode
 import ./commands { Action, Command }
 import ./folders { Destination, Folder, Query }
 import ./listing
-import ./names { Name, Step, tag_text }
+import ./names { Name, Step, Tags, has_tag, tag_text, tags_without }
 import ./records { Record }
 import ./store { Store }
 
@@ -50,7 +50,7 @@ pub fn Session.run(edit self, edit files: Store, command: Command) {
         and from == target.folder.query().tags
         and to == (old @here).enter(destination).query()
       :tag(path, tags) => named == path and from.is_empty() and to == folder_of(tags)
-      :untag(path, tags) => named == path and from == tags_of(tags) and to.is_root()
+      :untag(path, tags) => named == path and from == folder_of(tags).tags and to.is_root()
       else => false
     }
   }
@@ -112,7 +112,7 @@ pub fn Session.run(edit self, edit files: Store, command: Command) {
       // The user may have just moved the last file out of a tag here, and can still go up from it.
       folder = @here.enter(path)
       files.expect_known(Folder {}.enter(path).query().left_out)
-      files.expect_known(folder.query().tags.filter(tag => not @here.trail.has(Step { tag })))
+      files.expect_known(tags_without(folder.query().tags, @here.query().tags))
       @here = folder
     }
     :cat(path) => {
@@ -136,12 +136,11 @@ pub fn Session.run(edit self, edit files: Store, command: Command) {
     }
     :untag(path, tags) => {
       record = @file_to_change(edit files, path)
-      from = tags_of(tags)
-      if from.first_where(tag => not record.file.tags.has(tag)) is some(tag) {
+      if tags_of(tags).first_where(tag => not has_tag(record.file.tags, tag)) is some(tag) {
         fail Refusal.lacks_tag(path, tag)
       }
 
-      move(edit files, record, from, to: Query {})
+      move(edit files, record, from: folder_of(tags).tags, to: Query {})
     }
     :rename(path, name) => files.set_name(@file_to_change(edit files, path), folders.name_of(name))
     :rm(path) => files.remove(@file_to_erase(edit files, path))
@@ -197,7 +196,7 @@ fn tags_of(typed: [Text]) -> List<Name> { typed.map(tag => folders.tag_of(tag)) 
 
 fn folder_of(typed: [Text]) -> Destination { Query { tags: folders.tag_set(tags_of(typed)) } }
 
-fn move(edit files: Store, record: Record, from: [Name], to: Destination) {
+fn move(edit files: Store, record: Record, from: Tags, to: Destination) {
   claim before Store.set_tags(_, changed, tags) {
     changed == record and tags == folders.tags_after_move(record.file.tags, from, to)
   }
@@ -240,7 +239,7 @@ fn Session.list(edit self, edit files: Store, folder: Folder) {
   @print_rows(rows_for(files.files_with(looked_up), looked_up.tags))
 }
 
-fn rows_for(matches: [listing.File], tags: names.Tags) -> List<Row> {
+fn rows_for(matches: [listing.File], tags: Tags) -> List<Row> {
   // There's a row for each subfolder, and then one with each file's label.
   spec offered = listing.subfolders(matches)
   claim result.size == offered.size + matches.size
@@ -258,7 +257,7 @@ fn rows_for(matches: [listing.File], tags: names.Tags) -> List<Row> {
     file = matches[at]
     var note = ""
     if labels[at] != file.name and file.tags.size > tags.size {
-      note = "in {file.tags.filter(tag => not tags.has(tag)).map(tag_text).join("/")}"
+      note = "in {tags_without(file.tags, tags).map(tag_text).join("/")}"
     }
 
     rows.push(Row { name: labels[at], note })

@@ -13,7 +13,7 @@ fn Session.run_all(edit self, edit files: Store, folder: Folder, action: Action)
       :mv(destination) =>
         from == folder.query().tags and to == (old @here).enter(destination).query()
       :tag(tags) => from.is_empty() and to == folder_of(tags)
-      :untag(tags) => from == tags_of(tags) and to.is_root()
+      :untag(tags) => from == folder_of(tags).tags and to.is_root()
       :rm(_) => false
     }
   }
@@ -41,9 +41,8 @@ fn Session.run_all(edit self, edit files: Store, folder: Folder, action: Action)
     }
     :tag(tags) => move_all(edit files, listed, from: [], to: folder_of(tags))
     :untag(tags) => {
-      from = tags_of(tags)
-      files.expect_known(from)
-      move_all(edit files, listed, from, to: Query {})
+      files.expect_known(tags_of(tags))
+      move_all(edit files, listed, from: folder_of(tags).tags, to: Query {})
     }
     :rm(expected) => {
       if expected != listed.size { fail Refusal.wrong_count(folder.text(), listed.size) }
@@ -56,7 +55,7 @@ fn Session.run_all(edit self, edit files: Store, folder: Folder, action: Action)
 }
 
 // Returns how many files' tags now differ.
-fn move_all(edit files: Store, records: [Record], from: [Name], to: Destination) -> Int {
+fn move_all(edit files: Store, records: [Record], from: Tags, to: Destination) -> Int {
   // No other file is changed.
   claim before Store.set_tags(_, record, tags) {
     records.has(record) and tags == folders.tags_after_move(record.file.tags, from, to)

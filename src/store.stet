@@ -439,24 +439,30 @@ fn Store.note_changes(edit self, id: FileId, from: Tags, to: Tags) {
     queued(@pending, tag) == queued(old @pending, tag) + change_to(tag, id, from, to)
   }
 
-  for at, tag in from {
+  lost = names.tags_without(from, to)
+  for at, tag in lost {
     invariant every each: Name {
       queued(@pending, each)
         == queued(old @pending, each)
-          + if from[..at].has(each) { change_to(each, id, from, to) } else { [] }
+          + if lost[..at].has(each) { change_to(each, id, from, to) } else { [] }
     }
 
-    if not to.has(tag) { @note_change(tag, Change { id, has_tag: false }) }
+    @note_change(tag, Change { id, has_tag: false })
   }
 
-  for at, tag in to {
+  gained = names.tags_without(to, from)
+  for at, tag in gained {
     invariant every each: Name {
       queued(@pending, each)
         == queued(old @pending, each)
-          + if from.has(each) or to[..at].has(each) { change_to(each, id, from, to) } else { [] }
+          + if lost.has(each) or gained[..at].has(each) {
+            change_to(each, id, from, to)
+          } else {
+            []
+          }
     }
 
-    if not from.has(tag) { @note_change(tag, Change { id, has_tag: true }) }
+    @note_change(tag, Change { id, has_tag: true })
   }
 }
 
