@@ -4,15 +4,23 @@ import ./names { FileId }
 
 pub type Ids = List<FileId> where every i in 1..it.size { it[i - 1] < it[i] }
 
+pub const ids_per_block = block_size / 4
+
+// What one block holds.
+pub type Contents = Ids where 1 <= it.size <= ids_per_block
+
 pub data Span { first: FileId, last: FileId } where first <= last
 
 pub type Spans = List<Span> where every i in 1..it.size { it[i - 1].last < it[i].first }
 
 // What's known of a list's block without reading it: its lowest and highest numbers, and its place.
 // One that has `unsaved` numbers is only in memory, and its extent is empty.
-pub data Block { span: Span, extent: Extent, unsaved: Ids? = none } where extent.size <= block_size
+pub data Block { span: Span, extent: Extent, unsaved: Contents? = none }
+  where extent.size <= block_size
 
 pub fn Block.file_count(self) -> Size {
+  claim result <= ids_per_block
+
   if @unsaved is some(ids) { ids.size } else { @extent.size / 4 }
 }
 

@@ -292,7 +292,7 @@ fn Store.candidates(edit self, name: Name, query: Query) -> List<FileId> {
   shortest = @shortest_list(query.tags)
   if shortest <= 0 { return [] }
 
-  block_count = shortest.ceil_div(tag_lists.ids_per_block)
+  block_count = shortest.ceil_div(skipping.ids_per_block)
   if block_count > few_records {
     named = @first_named(name, block_count)
     if named.size < block_count { return named }

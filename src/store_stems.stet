@@ -77,7 +77,7 @@ fn Store.stem_candidates(edit self, stem: Str, query: Query) -> Ids {
   shortest = @shortest_list(query.tags)
   if shortest <= 0 { return [] }
 
-  block_count = shortest.ceil_div(tag_lists.ids_per_block)
+  block_count = shortest.ceil_div(skipping.ids_per_block)
   if block_count > few_records {
     more = @search_stem(stem, max_keys: block_count)
     if more.is_complete { return more.ids }

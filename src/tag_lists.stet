@@ -9,12 +9,10 @@ part tag_lists_plan, tag_lists_unsaved
 
 import ./format { Damaged, block_size }
 import ./names { FileId, Name, Step }
-import ./skipping { Block, Blocks, Ids, Span, holds }
+import ./skipping { Block, Blocks, Contents, Ids, Span, holds, ids_per_block }
 import ./space { Run }
 import ./tree { Tree }
 import ./volume { Volume }
-
-pub const ids_per_block = block_size / 4
 
 // How much of one tag's list an intersection had to read.
 pub data Effort { step: Step, file_count: Int, block_count: Int, blocks_read: Int }
@@ -27,6 +25,13 @@ pub type SkipTable {
   pub readonly file_count: Int,
 }
   claim every i in 1..@blocks.size { @blocks[i - 1].span.last < @blocks[i].span.first }
+  claim @file_count == file_count_of(@blocks)
+
+fn file_count_of(blocks: [Block]) -> Int {
+  claim 0 <= result <= blocks.size * ids_per_block
+
+  blocks.sum(block => block.file_count())
+}
 
 fn SkipTable.effort(self, blocks_read: Int, is_left_out: Bool = false) -> Effort {
   Effort {
@@ -39,14 +44,33 @@ fn SkipTable.effort(self, blocks_read: Int, is_left_out: Bool = false) -> Effort
 
 // The first block that doesn't end before the number.
 fn SkipTable.block_from(self, id: FileId) -> read Block? {
+  claim match result {
+    none => every other in @blocks { other.span.last < id }
+    some(block) => @blocks.has(block) and id <= block.span.last and every other in @blocks {
+      other == block
+        or other.span.last < min(id, block.span.first)
+        or block.span.last < other.span.first
+    }
+  }
+
   @blocks.get(@blocks.partition_point(block => block.span.last < id))
 }
 
 // The blocks that could have one of the numbers. It doesn't pass over the others, so a long list
 // costs a small folder little.
 fn SkipTable.blocks_for(self, ids: Ids) -> Blocks {
+  claim every block: Block {
+    result.has(block) == (@blocks.has(block) and any id in ids { holds(block.span, id) })
+  }
+
   var wanted = List<Block>(), at = 0
   while at < ids.size {
+    invariant every i in 1..wanted.size { wanted[i - 1].span.last < wanted[i].span.first }
+    invariant every block in wanted { at >= ids.size or block.span.last < ids[at] }
+    invariant every block: Block {
+      wanted.has(block) == (@blocks.has(block) and any id in ids[..at] { holds(block.span, id) })
+    }
+
     block = @block_from(ids[at]) else break
     if skipping.may_hold_any(block.span, ids) { wanted.push(block) }
     at = ids.partition_point(id => id <= block.span.last)
@@ -83,10 +107,12 @@ spec fn was_read(id: FileId) -> Bool {
 
 spec fn could_hold_match(block: Block, tables: [read SkipTable]) -> Bool {
   any id: FileId {
-    holds(block.span, id)
-      and not is_ruled_out(id)
-      and every table in tables { has_block_for(table.blocks, id) }
+    holds(block.span, id) and not is_ruled_out(id) and is_in_range(tables, id)
   }
+}
+
+spec fn is_in_range(tables: [read SkipTable], id: FileId) -> Bool {
+  every table in tables { has_block_for(table.blocks, id) }
 }
 
 fn key_prefix(tag: Name) -> List<u8> { concat(["t", tag, [0]]) }
@@ -105,7 +131,7 @@ pub fn skip_table(index: Tree, disk: Volume, tag: Name) -> SkipTable {
 
   SkipTable {
     tag,
-    file_count: blocks.sum(block => block.file_count()),
+    file_count: file_count_of(blocks),
     blocks: Blocks.of(blocks) else fail format.malformed(list_name(tag)),
   }
 }
@@ -196,12 +222,23 @@ pub fn intersect(disk: Volume, take tables: List<read SkipTable>) -> Intersectio
 
   tables.sort_by_int(table => table.file_count)
   var found = read_in_range(disk, tables[0], tables)
-  for table in tables[1..] {
-    found.ids = skipping.inside(found.ids, table.blocks_for(found.ids).map(block => block.span))
-  }
+  found.ids = in_range_of_all(found.ids, tables)
+  for at in 1..tables.size {
+    invariant every stored: Map<Block, Ids> {
+      if reads_agree(stored) {
+        every id: FileId {
+          found.ids.has(id)
+            == (is_in_range(tables, id)
+              and every done in tables[..at] { is_listed(stored, done.blocks, id) })
+        }
+      }
+    }
 
-  for table in tables[1..] {
+    invariant every id in found.ids { is_in_range(tables, id) and not is_ruled_out(id) }
+
+    table = tables[at]
     wanted = table.blocks_for(found.ids)
+    proof lists_the_same(table.blocks, wanted, found.ids)
     found.ids = skipping.intersect(found.ids, read_blocks(disk, wanted))
     found.efforts.push(table.effort(wanted.size))
   }
@@ -209,18 +246,59 @@ pub fn intersect(disk: Volume, take tables: List<read SkipTable>) -> Intersectio
   found
 }
 
+// The blocks that could have one of the numbers say all that the list does about them.
+proof fn lists_the_same(blocks: [Block], wanted: [Block], ids: [FileId]) {
+  require every block: Block {
+    wanted.has(block) == (blocks.has(block) and any id in ids { holds(block.span, id) })
+  }
+
+  claim every stored: Map<Block, Ids> {
+    every id in ids {
+      is_listed(stored, wanted, id) == is_listed(stored, blocks, id)
+    }
+  }
+}
+
 // The files in those of a list's blocks that could hold a match, going by the other skip tables.
 pub fn read_in_range(disk: Volume, table: SkipTable, tables: [read SkipTable]) -> Intersection {
-  wanted = table.blocks.filter(block => is_in_range(block.span, tables))
+  claim every stored: Map<Block, Ids> {
+    if succeeds and reads_agree(stored) {
+      every id: FileId {
+        if is_in_range(tables, id) { result.ids.has(id) == is_listed(stored, table.blocks, id) }
+      }
+    }
+  }
+
+  claim if succeeds {
+    every id in result.ids { not is_ruled_out(id) }
+  }
+
+  claim before read_blocks(_, wanted) {
+    every block in wanted { could_hold_match(block, tables) }
+  }
+
+  claim never uses Volume.read except [read_blocks]
+
+  wanted = table.blocks.filter(block => has_any_in_range(block.span, tables))
   Intersection { ids: read_blocks(disk, wanted), efforts: [table.effort(wanted.size)] }
 }
 
 // Whether the span has a number that every list has a block for.
-fn is_in_range(span: Span, tables: [read SkipTable]) -> Bool {
+fn has_any_in_range(span: Span, tables: [read SkipTable]) -> Bool {
+  claim result == any id: FileId { holds(span, id) and is_in_range(tables, id) }
+
   var id = span.first
   while id <= span.last {
+    invariant span.first <= id
+    invariant every lower: FileId {
+      not (span.first <= lower < id and is_in_range(tables, lower))
+    }
+
     var next = id
-    for table in tables {
+    for at, table in tables {
+      invariant id <= next and (next > id or is_in_range(tables[..at], id))
+      invariant every lower: FileId { not (id <= lower < next and is_in_range(tables, lower)) }
+
       block = table.block_from(id) else return false
       next = max(next, block.span.first)
     }
@@ -230,6 +308,22 @@ fn is_in_range(span: Span, tables: [read SkipTable]) -> Bool {
   }
 
   false
+}
+
+fn in_range_of_all(take ids: Ids, tables: [read SkipTable]) -> Ids {
+  claim every id: FileId {
+    result.has(id) == ((old ids).has(id) and is_in_range(tables, id))
+  }
+
+  for at, table in tables {
+    invariant every id: FileId {
+      ids.has(id) == ((old ids).has(id) and is_in_range(tables[..at], id))
+    }
+
+    ids = skipping.inside(ids, table.blocks_for(ids).map(block => block.span))
+  }
+
+  ids
 }
 
 // The intersection of lists that are already known to hold no match.

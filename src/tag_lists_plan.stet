@@ -9,9 +9,6 @@ pub data Change { id: FileId, has_tag: Bool }
 // At most one change to each file, in order.
 type Changes = List<Change> where every i in 1..it.size { it[i - 1].id < it[i].id }
 
-// What one block holds.
-type Contents = Ids where 1 <= it.size <= ids_per_block
-
 // The blocks to take out of a list, and the contents of those to put in.
 data Rewrite { dropped: List<Block>, added: List<Contents> }
 

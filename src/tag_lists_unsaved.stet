@@ -17,25 +17,68 @@ pub fn SkipTable.apply(edit self, disk: Volume, take changes: List<Change>) {
 
   latest = latest_of(changes)
   var done = 0
-  while done < latest.size { done += @change_one_block(disk, latest[done..]) }
+  while done < latest.size {
+    invariant @tag == old @tag
+    invariant every stored: Map<Block, Ids> {
+      if reads_agree(stored) {
+        every id: FileId {
+          is_listed(stored, @blocks, id)
+            == is_kept_or_added(latest[..done], id, is_listed(stored, old @blocks, id))
+        }
+      }
+    }
+
+    // Each block takes the numbers in the gap before it, and the last one takes any higher ones
+    // too.
+    earlier = @blocks.first_items(max(@blocks.size - 1, 0))
+    at = earlier.partition_point(block => block.span.last < latest[done].id)
+    end = if earlier.get(at) is some(block) {
+      latest.partition_point(change => change.id <= block.span.last)
+    } else {
+      latest.size
+    }
+
+    @change_block(disk, at, copy latest[done..end])
+    done = end
+  }
 }
 
-// Makes the first change, and the others that fall in its block. Returns how many that was.
-fn SkipTable.change_one_block(edit self, disk: Volume, changes: [Change]) -> Size {
-  // Each block takes the numbers in the gap before it, and the last one takes any higher ones too.
-  earlier = @blocks.first_items(max(@blocks.size - 1, 0))
-  at = earlier.partition_point(block => block.span.last < changes[0].id)
-  count = if earlier.get(at) is some(block) {
-    changes.partition_point(change => change.id <= block.span.last)
-  } else {
-    changes.size
+// Makes changes that belong in one block. An empty list is given its first.
+fn SkipTable.change_block(edit self, disk: Volume, at: Size, changes: Changes) {
+  proved require at < @blocks.size or (at == 0 and @blocks.is_empty())
+  proved require every change in changes { is_between(@blocks, at, change.id) }
+  claim @tag == old @tag
+  claim every stored: Map<Block, Ids> {
+    if succeeds and reads_agree(stored) {
+      every id: FileId {
+        is_listed(stored, @blocks, id)
+          == is_kept_or_added(changes, id, is_listed(stored, old @blocks, id))
+      }
+    }
   }
 
-  had: Ids = if @blocks.get(at) is some(block) { read_block(disk, block) } else { [] }
-  ids = merge(had, copy changes[..count])
-  @blocks.replace_range(at, min(at + 1, @blocks.size), cut(ids, :even).map(unsaved_block))
-  @file_count += ids.size - had.size
-  count
+  end = min(at + 1, @blocks.size)
+  had: Ids = if at < end { read_block(disk, @blocks[at]) } else { [] }
+  added = unsaved_blocks(merge(had, changes))
+  @file_count -= file_count_of(@blocks[at..end])
+  @file_count += file_count_of(added)
+  @blocks.replace_range(at, end, added)
+}
+
+// Whether the number is clear of the blocks on each side of this one.
+spec fn is_between(blocks: [Block], at: Size, id: FileId) -> Bool {
+  (at == 0 or blocks[at - 1].span.last < id)
+    and (at + 1 >= blocks.size or id < blocks[at + 1].span.first)
+}
+
+fn unsaved_blocks(ids: Ids) -> List<Block> {
+  claim every i in 1..result.size { result[i - 1].span.last < result[i].span.first }
+  claim every block in result { ids.has(block.span.first) and ids.has(block.span.last) }
+  claim every stored: Map<Block, Ids> {
+    every id: FileId { is_listed(stored, result, id) == ids.has(id) }
+  }
+
+  cut(ids, :even).map(unsaved_block)
 }
 
 fn unsaved_block(ids: Contents) -> Block {
