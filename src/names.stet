@@ -30,9 +30,11 @@ pub fn has_tag(tags: Tags, tag: Name) -> Bool {
 
 pub fn tags_without(tags: Tags, others: Tags) -> Tags {
   claim every tag: Name { result.has(tag) == (tags.has(tag) and not others.has(tag)) }
+  claim terminates
 
   var kept = List<Name>(), i = 0, j = 0
   while i < tags.size {
+    decreases tags.size - i + others.size - j
     invariant every tag: Name {
       (kept.has(tag) or (tags[i..].has(tag) and not others[j..].has(tag)))
         == (tags.has(tag) and not others.has(tag))

@@ -159,24 +159,51 @@ pub fn Store.explain(edit self, query: Query) -> Intersection {
 }
 
 spec fn are_up_to_date(tables: [read SkipTable], tags: Tags) -> Bool {
-  tables.map(table => table.tag) == tags
+  Store.expect_known(tags: tags) returned _ and Store.skip_tables(tags: tags) returned tables
 }
 
-fn Store.skip_tables(self, tags: Tags) -> List<read SkipTable> { tags.map(tag => @table(tag)) }
+fn Store.skip_tables(self, tags: Tags) -> List<read SkipTable> {
+  proved require every tag in tags { is_open(@lists, tag) }
+  claim result.size == tags.size
+  claim every i, tag in tags { @lists.get(tag)?.table == result[i] }
+
+  tags.map(tag => @table(tag))
+}
 
 fn Store.table(self, tag: Name) -> read SkipTable {
   from self
   proved require is_open(@lists, tag)
 
-  (@lists.get(tag) else panic("the list is open")).table
+  @lists[tag].table
 }
 
+// Whether a tag's list is in memory, with every change that's been made to it.
 spec fn is_open(lists: Map<Name, OpenList>, tag: Name) -> Bool {
   lists.get(tag) is some(list) and list.unseen.is_empty()
 }
 
 // Loads a tag's skip table if this is the first time, and otherwise brings it up to date.
 fn Store.open_list(edit self, tag: Name) {
+  claim if succeeds { is_open(@lists, tag) }
+  claim every other: Name { other == tag or @lists.get(other) == (old @lists).get(other) }
+
+  // No change is missed, whether it came before the list was loaded or after.
+  claim if succeeds {
+    after Store.update_list returned _ { tag_lists.skip_table(tag: tag) returned _ }
+  }
+
+  claim if succeeds {
+    match (old @lists).get(tag) {
+      none => Store.update_list(tag: tag) returned _
+        and last tag_lists.skip_table(tag: tag) returned table
+        and table == @lists[tag].table
+      some(list) if list.unseen.is_empty() => @lists[tag] == list
+      some(list) => any SkipTable.apply(table, _, changes) returned _ {
+        table == @lists[tag].table and changes == list.unseen
+      }
+    }
+  }
+
   if edit @lists.get(tag) is some(list) {
     if not list.unseen.is_empty() { list.table.apply(@disk, replace(edit list.unseen, [])) }
   } else {
@@ -200,6 +227,12 @@ fn Store.file_count(edit self, tag: Name) -> Int {
 }
 
 pub fn Store.expect_known(edit self, tags: [Name]) {
+  claim if succeeds {
+    every tag: Name {
+      if tags.has(tag) or is_open(old @lists, tag) { is_open(@lists, tag) }
+    }
+  }
+
   for tag in tags {
     if not @is_tag(tag) { fail UnknownTag { tag } }
   }
@@ -274,13 +307,19 @@ const few_records = 8
 // Files that have the name, including all of those in the folder. Each will cost a record's read,
 // so if they outnumber the blocks of the folder's shortest list, it's quicker to enter the folder.
 fn Store.candidates(edit self, name: Name, query: Query) -> List<FileId> {
-  // They're all the files of that name, or those of them in the whole folder, unless it's empty.
+  // They're all the files of that name, or those of them in or around the whole folder, unless it's
+  // empty.
   claim if succeeds {
     (any Store.first_named(_, named, limit) returned ids {
       named == name and ids == result and ids.size < limit
     })
       or (any Store.intersect(_, entered) returned folder {
         entered == query and Store.named_among(name: name, ids: folder.ids) returned result
+      })
+      or (any Store.around(_, entered) returned near {
+        entered == query
+          and near is some(ids)
+          and Store.named_among(name: name, ids: ids) returned result
       })
       or any Store.file_count(_, tag) returned count { query.tags.has(tag) and count <= 0 }
   }
@@ -309,6 +348,12 @@ fn Store.candidates(edit self, name: Name, query: Query) -> List<FileId> {
 // The files of the folder's shortest list that could be in it, if another list is far longer. That
 // one could cost a block for each of them, so it's better to look for the name first.
 fn Store.around(edit self, query: Query) -> Ids? {
+  claim if succeeds and result is some(ids) {
+    any tag_lists.read_in_range(_, table, tables) returned found {
+      found.ids == ids and tables.has(table) and are_up_to_date(tables, query.tags)
+    }
+  }
+
   if query.conflict() is not none { return none }
   @expect_known(query.left_out)
   @expect_known(query.tags)
@@ -342,11 +387,24 @@ fn Store.first_named(edit self, name: Name, limit: Int) -> List<FileId> {
   ids
 }
 
-fn Store.named_among(edit self, name: Name, ids: [FileId]) -> List<FileId> {
+fn Store.named_among(edit self, name: Name, ids: Ids) -> List<FileId> {
+  claim before Tree.skim(_, _, from, _) { from == name_key(name, ids[0]) }
+  claim if succeeds { ids.is_empty() or Tree.skim returned _ }
+
   first = ids.first() else return []
   prefix = name_prefix(name)
   var named = List<FileId>()
   @index.skim(@disk, name_key(name, first), (key, _, edit next) => {
+    // It takes each key of one of the files, and never stops or skips ahead past such a key.
+    claim if succeeds and key.strip_prefix(prefix) is some(rest) {
+      rest.be32(0) is some(number)
+        and named == old named + if ids.has(number) { [number] } else { [] }
+        and (result or every each in ids { each < number })
+        and (next == old next or any to in ids {
+          next == name_key(name, to) and every each in ids { each < number or to <= each }
+        })
+    }
+
     id = id_in(key.strip_prefix(prefix) else return false)
     nearest = ids.get(ids.partition_point(each => each < id)) else return false
     if nearest == id { named.push(id) } else { next = name_key(name, nearest) }
@@ -472,6 +530,11 @@ fn Store.note_change(edit self, tag: Name, change: Change) {
     other == tag or queued(@pending, other) == queued(old @pending, other)
   }
 
+  // A list that's in memory is told too.
+  claim if (old @lists).get(tag) is some(list) {
+    @lists.get(tag) == OpenList { ..list, unseen: list.unseen + [change] }
+  }
+
   @pending.get_or_insert(tag, []).push(change)
   if edit @lists.get(tag) is some(list) { list.unseen.push(change) }
 }
@@ -484,6 +547,8 @@ fn Store.update_list(edit self, tag: Name) {
   claim every other: Name {
     other == tag or queued(@pending, other) == queued(old @pending, other)
   }
+
+  claim every other: Name { other == tag or @lists.get(other) == (old @lists).get(other) }
 
   changes = @pending.swap_remove(tag) else return
   _ = @lists.swap_remove(tag)

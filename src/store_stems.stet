@@ -60,8 +60,11 @@ fn Store.stem_candidates(edit self, stem: Str, query: Query) -> Ids {
         and search.is_complete
         and search.ids == result
         and (among is none
-          or any Store.intersect(_, entered) returned folder {
+          or (any Store.intersect(_, entered) returned folder {
             entered == query and among == folder.ids[..]
+          })
+          or any Store.around(_, entered) returned near {
+            entered == query and near is some(ids) and among == ids[..]
           })
     })
       or (any Store.intersect(_, entered) returned folder {
