@@ -19,13 +19,14 @@
 12. Leaving off an extension never takes it off the file's name, unless I rename the file.
 13. After a line fails at the prompt, nothing that was already waiting is run.
 14. `rm` and `write` change only a file whose whole name I typed.
+15. Each line of a batch sees the changes of all the lines before it.
 
 ## Other rules
 - Names and tags are case-sensitive, and the two ways to type an accented letter are the same. They can't be empty, `.` or `..`, or have a slash or a control character.
 - A tag exists while some file has it. Listing or entering an unknown tag is refused, but known tags with no file in common make an empty folder.
 - Every command refuses a path that leaves out an unknown tag, and names that tag. That includes what the current folder leaves out, except that `cd` checks only what's typed, so I can still leave such a folder. So if I move the last `best` file into `trip/-best`, the move works, and `ls trip/-best` is then refused.
 - A dash with no tag after it, as in `-` or `-..`, is refused in a folder's path. It can still be a file's name.
-- `explain` shows left-out tags shortest first, as it does the others, each with how many files have it. It reads no block for a folder like `best/-best`.
+- `explain` shows left-out tags shortest first, as it does the others, each with how many files have it. It reads no block for a folder like `best/-best`. In a batch, it counts the blocks as they'd be saved if the batch ended there.
 - Tab offers to leave out the tags that a listing would offer, once a dash is typed.
 - Every tag that narrows a folder is offered, and those that come closest to halving it are first.
 - An empty path is refused, but an empty TEXT isn't. The current folder is `.`.

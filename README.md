@@ -111,12 +111,21 @@ archive. That rule has limits:
   range could still hold a match. Left-out tags' lists come last, and are read only where a file is
   still left (src/tag_lists.stet, src/skipping.stet). A change rewrites the blocks that it falls in,
   and leaves most others alone (src/tag_lists_plan.stet).
+- A batch loads a tag's skip table once, makes its changes to the list in memory, and saves them at
+  the end (src/tag_lists_unsaved.stet). It also keeps what it has read of the index of names. A name
+  that many files share is looked for in the folder's shortest list, before any far longer one.
 
 With a million files, a batch that stored them all took 2 s. Opening one, moving one or listing a
 folder of 20 took under 10 ms, and listing them all took 0.8 s and 400 MB. A file is held in memory
 while it's stored or printed. Entering a folder reads its tags' whole skip tables, which have an
 entry for every 128 files or so. One that only leaves tags out starts from every file's number.
-`all` took 1 to 2 s and 350 MB for the million, where a batch of the single commands took 2 to 15 s.
+`all` took 1 to 2 s and 350 MB for the million, where a batch of the single commands took 2 to 4 s.
+
+A large tag in a batch's paths costs little. Moving a million photos out of 10,000 albums, with lines
+like `mv inbox/album7/img5.jpg done/`, took 5 s in order and 11 s shuffled. With each file's number it
+took 3 s, and the same space. `explain` and `check` are the exceptions: they save the lists first, so
+they're slow between the changes of a long batch. A change to a file takes time in proportion to its
+tags, so 8,000 lines that each gave one file another tag took 4 s.
 
 Leaving off an extension takes about as long as typing it, 1 to 2 ms among a million files. It's
 slower only if a great many other names are that word, or begin with it and a dot, and the folder is
@@ -133,7 +142,7 @@ the rules below rely on are only tested:
 - That `cat` and `stat` show the file that the search for a name picks. For a command that changes
   one file, it's proved that it acts on the one that's picked.
 
-**Which files a folder has (1, 7)**
+**Which files a folder has (1, 7, 15)**
 - Two folders that have and leave out the same tags, in any order and with any repeats, look up the
   same thing.
 - If a path isn't refused, then however long it is, its folder has or leaves out every tag in it that
@@ -151,7 +160,8 @@ the rules below rely on are only tested:
   list, and no list that was read before has ruled it out. It reads a left-out tag's block only if
   its range has a file that's still left.
 - Adding, moving or deleting a file queues a change for just the tags that it gains or loses. A
-  list's changes are made before it's intersected or committed.
+  list's changes are made before it's intersected or committed. If they're made in memory, the list
+  then has exactly the files that should have the tag.
 - The blocks that an update leaves and writes have exactly the files that should have the tag, and
   don't overlap. Of two changes to a file, the later one counts.
 
@@ -163,8 +173,8 @@ the rules below rely on are only tested:
   its own file and no other. That includes the normalizing of accents.
 - A file that's found by its whole name has that name, any number that was given and the path's
   tags, and none that the path leaves out.
-- A search for a name reads all the files that the index has under it, or all of those in the whole
-  folder, however large that is. If more than one fits the path, the search picks none. That the
+- A search for a name reads all the files that the index has under it, or at least all of those in
+  the folder, however large that is. If more than one fits the path, the search picks none. That the
   index gives them all, and that a tag's count of files is right, is only tested.
 
 **Leaving off an extension (3, 11, 12, 14)**
@@ -241,6 +251,8 @@ claims a block in use. In the last case, a change can overwrite that block.
 - That every command refuses to leave out an unknown tag.
 - That a file with a volume inside it is left alone (8), and that `check` reports a damaged header.
 - That a volume with a corrupt block or a forged entry never gives wrong bytes.
+- That a batch answers as its lines would one at a time (15), and that a large tag in its paths costs
+  little time or space. That no command's time grows with the square of its tags.
 - That a batch of moves doesn't rewrite a list for each one, and that opening a file in a small
   folder doesn't read all the others of its name. Leaving off an extension takes few more reads than
   typing it, and works on a million files.
