@@ -1,8 +1,7 @@
 # Notes
 
 ## Open questions
-- Should a listed name win over a file whose extension is left off? With `notes` and `notes.txt` in one folder, `rm notes` deletes `notes`, as rule 3 asks, even if I meant the other.
-- Should `report~1` be refused if the folder has both file 1, listed as `report`, and `report~1.txt`? It used to mean file 1. It could now mean either, so rule 3 refuses it.
+None.
 
 ## Rules that must always hold
 1. The order in which I type tags never changes which files I see: I see every file that has all of a folder's tags and none that it leaves out, and no other.
@@ -22,8 +21,8 @@
 15. Each line of a batch sees the changes of all the lines before it.
 
 ## Other rules
-- Names and tags are case-sensitive, and the two ways to type an accented letter are the same. They can't be empty, `.` or `..`, or have a slash or a control character.
-- A tag exists while some file has it. Listing or entering an unknown tag is refused, but known tags with no file in common make an empty folder.
+- Names and tags are case-sensitive, and the two ways to type an accented letter are the same. They can't be empty, `.` or `..`, or have a slash, a control character, a mark of text direction, or a line or paragraph separator.
+- A tag exists while some file has it. Listing or entering an unknown tag is refused, but known tags with no file in common make an empty folder. `cd` doesn't check a tag that the current folder already has.
 - Every command refuses a path that leaves out an unknown tag, and names that tag. That includes what the current folder leaves out, except that `cd` checks only what's typed, so I can still leave such a folder. So if I move the last `best` file into `trip/-best`, the move works, and `ls trip/-best` is then refused.
 - A dash with no tag after it, as in `-` or `-..`, is refused in a folder's path. It can still be a file's name.
 - `explain` shows left-out tags shortest first, as it does the others, each with how many files have it. It reads no block for a folder like `best/-best`. In a batch, it counts the blocks as they'd be saved if the batch ended there.
@@ -38,9 +37,9 @@
 - A name may itself end like a label, such as `draft~2`. It's always listed and opened with its own number too, as `draft~2~9`. Without that number, every command refuses it and gives its listed name, even if it's also a tag.
 - A path to a file that exists may leave off its extension: the name's last dot and what follows, if there's something on each side. A number may still follow, as in `notes~7`. New names are taken as typed.
 - `rm` and `write` look for a file as the other commands do. If they find it without its extension, they're refused, and give its name as that folder lists it.
-- A word with no number means the folder's files of that whole name, if it has any, and only otherwise those that have an extension after it. If that's several, as with `notes.txt` and `notes.md`, it's refused with their listed names.
+- A word with no number means the folder's files of that whole name, if it has any, and only otherwise those that have an extension after it. So a listed `notes` wins over `notes.txt`. If that's several, as with `notes.txt` and `notes.md`, it's refused with their listed names.
 - `draft~2.txt` can be typed as `draft~2`.
-- If a word that ends in a number could mean several of the folder's files, as a label or as a name, with or without an extension, it's refused with their listed names. But if that folder's listing shows that very word, it means the file that it's listed for.
+- If a word that ends in a number could mean several of the folder's files, as a label or as a name, with or without an extension, it's refused with their listed names, as `report~1` is where it could mean file 1 or `report~1.txt`. But if that folder's listing shows that very word, it means the file that it's listed for.
 - If a path's last component is both a file's name there, with or without its extension, and a tag, or a left-out tag, `cat` and `stat` take the file, or are refused if it fits several. A slash after it means the tag.
 - A command that changes a file needs its name, and never goes by tags alone. Only `all` does, and it never goes by a name.
 - If `mv`'s destination ends in a tag that doesn't exist yet, it needs a slash after it, so that `mv a.txt b.txt` doesn't make a tag.

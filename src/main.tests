@@ -485,6 +485,13 @@ test "piped lines are separate changes, and stop at the first failure" with scen
   })
 }
 
+test "cd doesn't check a tag that the current folder already has" with scenarios {
+  with_empty_volume(() => {
+    _ = ok("", input: "put inbox/a 1\ncd inbox\nmv a /done/\ncd /inbox\n")
+    expect_failure("cd /inbox", 1, "no file has the tag 'inbox'")
+  })
+}
+
 // The commands that a help text lists.
 fn listed_commands(help: Str) -> List<Text> {
   help.lines().filter(line => line.starts_with("  ")).map(line => "{line.trim().cut(' ').0}")

@@ -11,6 +11,10 @@ test is_name {
   "a\tb"        => false
   "a\u{0}"      => false
   "a\u{202e}"   => false
+  "\u{200e}a"   => false
+  "\u{200f}a"   => false
+  "a\u{2028}"   => false
+  "a\u{2029}"   => false
   "caf\u{e9}"   => true
   "cafe\u{301}" => false
 }
