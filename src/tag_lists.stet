@@ -289,7 +289,6 @@ fn has_any_in_range(span: Span, tables: [read SkipTable]) -> Bool {
 
   var id = span.first
   while id <= span.last {
-    invariant span.first <= id
     invariant every lower: FileId {
       not (span.first <= lower < id and is_in_range(tables, lower))
     }

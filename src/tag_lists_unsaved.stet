@@ -18,7 +18,6 @@ pub fn SkipTable.apply(edit self, disk: Volume, take changes: List<Change>) {
   latest = latest_of(changes)
   var done = 0
   while done < latest.size {
-    invariant @tag == old @tag
     invariant every stored: Map<Block, Ids> {
       if reads_agree(stored) {
         every id: FileId {
@@ -62,7 +61,32 @@ fn SkipTable.change_block(edit self, disk: Volume, at: Size, changes: Changes) {
   added = unsaved_blocks(merge(had, changes))
   @file_count -= file_count_of(@blocks[at..end])
   @file_count += file_count_of(added)
+
+  // The changes are to the middle of the list, and leave the rest as it was.
+  prove every change in changes {
+    not has_block_for(@blocks[..at], change.id) and not has_block_for(@blocks[end..], change.id)
+  }
+
+  prove every stored: Map<Block, Ids> {
+    if reads_agree(stored) {
+      every id: FileId { had.has(id) == is_listed(stored, @blocks[at..end], id) }
+    }
+  }
+
+  proof lists_in_parts(@blocks[..at], @blocks[at..end], @blocks[end..])
+  proof lists_in_parts(@blocks[..at], added, @blocks[end..])
   @blocks.replace_range(at, end, added)
+}
+
+proof fn lists_in_parts(earlier: [Block], middle: [Block], later: [Block]) {
+  claim every stored: Map<Block, Ids> {
+    every id: FileId {
+      is_listed(stored, earlier + middle + later, id)
+        == (is_listed(stored, earlier, id)
+          or is_listed(stored, middle, id)
+          or is_listed(stored, later, id))
+    }
+  }
 }
 
 // Whether the number is clear of the blocks on each side of this one.
