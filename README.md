@@ -142,7 +142,7 @@ the rules below rely on are only tested:
 - That `cat` and `stat` show the file that the search for a name picks. For a command that changes
   one file, it's proved that it acts on the one that's picked.
 
-**Which files a folder has (1, 7, 15)**
+**Which files a folder has (1, 7, 11)**
 - Two folders that have and leave out the same tags, in any order and with any repeats, look up the
   same thing.
 - If a path isn't refused, then however long it is, its folder has or leaves out every tag in it that
@@ -177,7 +177,7 @@ the rules below rely on are only tested:
   the folder, however large that is. If more than one fits the path, the search picks none. That the
   index gives them all, and that a tag's count of files is right, is only tested.
 
-**Leaving off an extension (3, 11, 12, 14)**
+**Leaving off an extension (3)**
 - What's left off is exactly a name's last dot and all that follows, with something on each side.
 - A file that's found this way has the path's tags, and none that the path leaves out. The word that
   was typed is its name without the extension, perhaps followed by its own number.
@@ -193,7 +193,7 @@ the rules below rely on are only tested:
 - `put` and `rename` ask for the new name as it was typed, apart from normalizing accents. That it's
   the name that's saved is only tested.
 
-**Moves (4, 9)**
+**Moves (4)**
 - `mv`, `tag` and `untag` change the tags of the one file that was found for the path, and add,
   delete, rename or rewrite none.
 - Its new tags include the destination's, lack those that it leaves out and the rest of the source's,
@@ -202,7 +202,7 @@ the rules below rely on are only tested:
 - Just that file's record is saved, with the same name and contents, under a key that no other
   file's record has. A record's bytes decode to the same record.
 
-**`all` (10)**
+**`all` (9)**
 - It finds its files by the same lookup as `ls`, before it changes any.
 - `all mv`, `all tag` and `all untag` give each of those files the tags that the single command
   would. They change no other file, and add, delete, rename or rewrite none. A file's tags are saved
@@ -210,7 +210,7 @@ the rules below rely on are only tested:
 - `all rm` asks to delete each of those files and no other, and only if there are COUNT of them.
   Reading COUNT, and that a deleted file is gone, are only tested.
 
-**The prompt (13)**
+**The prompt (10)**
 - After a line fails, none of those that were entered with it is run, and no other is run until the
   waiting input has been dropped. That this drops all that the terminal holds is only tested.
 
@@ -251,7 +251,7 @@ claims a block in use. In the last case, a change can overwrite that block.
 - That every command refuses to leave out an unknown tag.
 - That a file with a volume inside it is left alone (8), and that `check` reports a damaged header.
 - That a volume with a corrupt block or a forged entry never gives wrong bytes.
-- That a batch answers as its lines would one at a time (15), and that a large tag in its paths costs
+- That a batch answers as its lines would one at a time (11), and that a large tag in its paths costs
   little time or space. That no command's time grows with the square of its tags.
 - That a batch of moves doesn't rewrite a list for each one, and that opening a file in a small
   folder doesn't read all the others of its name. Leaving off an extension takes few more reads than
