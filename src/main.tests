@@ -287,6 +287,114 @@ test "explain says which lists were read, shortest first" with scenarios {
   })
 }
 
+test "explain in a batch counts a list's blocks as they're saved" with scenarios {
+  with_empty_volume(() => {
+    // Each `ls` brings the list of big up to date in memory, where it's cut into other blocks.
+    puts = "put big/rare/report real\nls big/rare\n"
+      + "put big/f x\n".repeat(128)
+      + "ls big/rare\n"
+      + "put big/f x\n".repeat(126)
+      + "put big/last/z x\n"
+    explains = "explain big/rare\nexplain big/-last\nexplain rare/last\nexplain big/-big\nexplain\n"
+    expect ok("batch", input: puts + explains).lines() == [
+      "report",
+      "report",
+      "rare: 1 file, read 1 of 1 block",
+      "big: 256 files, read 1 of 2 blocks",
+      "1 file in /big/rare/",
+      "big: 256 files, read 2 of 2 blocks",
+      "-last: 1 file, read 1 of 1 block",
+      "255 files in /big/-last/",
+      "last: 1 file, read 0 of 1 block",
+      "rare: 1 file, read 0 of 1 block",
+      "0 files in /rare/last/",
+      "big: 256 files, read 0 of 2 blocks",
+      "-big: 256 files, read 0 of 2 blocks",
+      "0 files in /big/-big/",
+      "The root has every file, so it needs no list.",
+    ]
+  })
+}
+
+test "a word is settled the same way in a command, in piped lines and in a batch" with scenarios {
+  with_empty_volume(() => {
+    _ = ok("batch", input: "put big/rare/report real\n" + "put big/f x\n".repeat(255))
+    expect ok("put e\u{301}te\u{301}/menu.txt", input: "no line break") == ""
+    piped = [
+      "put work/notes.txt one",
+      "put work/notes.md two",
+      "cat work/notes.md",
+      "cat work/notes",
+      "rm work/notes.md",
+    ]
+
+    expect run_command("v", input: piped.join("\n")) == CommandResult {
+      exit_code: 1,
+      stdout: "two\n",
+      stderr: "tagfs: line 4: 'work/notes' matches 2 files: notes.txt, notes.md\n",
+    }
+
+    lines = [
+      "stat \u{e9}t\u{e9}/menu",
+      "ls work",
+      "put work/notes bare",
+      "cat work/notes",
+      "stat notes~259",
+      "put rare/report~1.txt backup",
+      "cat rare/-big/report~1",
+      "stat rare/report",
+      "put inbox/a 1",
+      "cd inbox",
+      "mv a /done/",
+      "cd /inbox",
+      "cd ..",
+      "stat a",
+    ]
+
+    expect ok("batch", input: lines.join("\n")).lines() == [
+      "/\u{e9}t\u{e9}/menu.txt~257\t13 bytes",
+      "notes.md",
+      "notes.txt",
+      "bare",
+      "/work/notes.md~259\t4 bytes",
+      "backup",
+      "/big/rare/report~1\t5 bytes",
+      "/done/a~262\t2 bytes",
+    ]
+    expect_failure(
+      "cat /rare/report~1",
+      1,
+      "'/rare/report~1' matches 2 files: report, report~1.txt",
+    )
+    expect_failure(
+      "mv work/notes.md plan.md",
+      1,
+      "there's no folder 'plan.md'. End it with a slash to make a new tag, or use 'rename'",
+    )
+  })
+}
+
+test "a path with two faults is always refused for the same one" with scenarios {
+  with_sample(() => {
+    bad_dash = "'-' has no tag after its dash. A tag's own dashes are typed twice"
+    for command in ["rm -/", "put -/ text", "write -/ text", "tag -/ a", "mv -/a home"] {
+      expect_failure(command, 1, bad_dash)
+    }
+
+    expect_failure("cat -/", 1, "there's no file '-/'")
+    expect_failure("mv -/ home", 1, "'-/' is a folder. Add a file's name")
+    expect_failure("{each("cat", "rm")} '-wrok/a\tb'", 1, "no file has the tag 'wrok'")
+    expect_failure("put '-wrok/a\tb' text", 1, "'a\tb' can't be a name or a tag")
+  })
+}
+
+test "a file that isn't a volume is refused, and left as it was" with scenarios {
+  scenarios.run(main, autostart: false, () => {
+    write_file("v", "This is not a volume.\n")
+    expect_failure("put a b", 3, "that isn't a volume. 'init' makes one")
+  })
+}
+
 const header_warning = "one copy of the header is damaged; the next change mends it\n"
 
 test "a damaged block never changes an answer without notice" with scenarios {
