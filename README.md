@@ -105,7 +105,7 @@ archive. That rule has limits:
   and takes effect when the header is replaced (src/volume.stet, src/space.stet).
 - A B+ tree holds the files' records, an index of names and the skip tables (src/tree.stet,
   src/store.stet, src/records.stet). A name without its extension is found in the same index, among
-  the names that begin with it and a dot (src/store_stems.stet).
+  the names that begin with it and a dot (src/store_names.stet).
 - Each tag has a sorted list of file numbers, 128 to a block. Its skip table has each block's lowest
   and highest number. Entering a folder starts from the shortest list, and reads a block only if its
   range could still hold a match. Left-out tags' lists come last, and are read only where a file is

@@ -1,0 +1,110 @@
+// Reads the index of names. Stems, which are names without their extensions, need no index of their
+// own, since the names that begin with a stem and a dot are together in this one.
+part of store
+
+// A Name has no NUL, so this is the start of just its own keys.
+fn name_prefix(name: Name) -> List<u8> { concat(["n", name, [0]]) }
+
+fn name_key(name: Name, id: FileId) -> List<u8> { concat([name_prefix(name), id.be_bytes()]) }
+
+// Whether any file's name begins with this one, which takes just one search to rule out.
+pub fn Store.has_name_starting(edit self, start: Name) -> Bool {
+  prefix = concat(["n", start])
+  var is_found = false
+  @index.skim(@disk, prefix, (key, _, edit _) => {
+    is_found = key.starts_with(prefix)
+    false
+  })
+
+  is_found
+}
+
+// The first `limit` files that have the name, or all of them if there are fewer.
+fn Store.first_named(edit self, name: Name, limit: Int) -> List<FileId> {
+  prefix = name_prefix(name)
+  var ids = List<FileId>()
+  @index.skim(@disk, prefix, (key, _, edit _) => {
+    // It stops only at another name or at the limit.
+    claim if succeeds { result == (key.starts_with(prefix) and ids.size < limit) }
+
+    rest = key.strip_prefix(prefix) else return false
+    ids.push(id_in(rest))
+    ids.size < limit
+  })
+
+  ids
+}
+
+fn Store.named_among(edit self, name: Name, ids: Ids) -> List<FileId> {
+  claim before Tree.skim(_, _, from, _) { from == name_key(name, ids[0]) }
+  claim if succeeds { ids.is_empty() or Tree.skim returned _ }
+
+  first = ids.first() else return []
+  prefix = name_prefix(name)
+  var named = List<FileId>()
+  @index.skim(@disk, name_key(name, first), (key, _, edit next) => {
+    // It takes each key of one of the files, and never stops or skips ahead past such a key.
+    claim if succeeds and key.strip_prefix(prefix) is some(rest) {
+      rest.be32(0) is some(number)
+        and named == old named + if ids.has(number) { [number] } else { [] }
+        and (result or every each in ids { each < number })
+        and (next == old next or any to in ids {
+          next == name_key(name, to) and every each in ids { each < number or to <= each }
+        })
+    }
+
+    id = id_in(key.strip_prefix(prefix) else return false)
+    nearest = ids.get(ids.partition_point(each => each < id)) else return false
+    if nearest == id { named.push(id) } else { next = name_key(name, nearest) }
+    true
+  })
+
+  named
+}
+
+data StemSearch { ids: Ids, is_complete: Bool }
+
+// The files that have the stem, or those of them that are `among` some. It's complete unless the
+// index has more than `max_keys` keys that it has to look at.
+fn Store.search_stem(
+  edit self,
+  stem: Str,
+  among: [FileId]? = none,
+  max_keys: Int = Int.max_value(),
+) -> StemSearch {
+  claim if succeeds and max_keys == Int.max_value() { result.is_complete }
+
+  prefix = concat(["n", stem, "."])
+  var ids = List<FileId>(), key_count = 0
+
+  // This starts after the name that ends at the dot.
+  @index.skim(@disk, concat([prefix, [1]]), (key, _, edit next) => {
+    rest = key.strip_prefix(prefix) else return false
+    key_count += 1
+    if key_count > max_keys { return false }
+
+    (ending, some(number)) = rest.cut(0) else fail format.malformed("a key")
+    id = id_in(number)
+    if ending.find('.') is some(dot) {
+      // This skips all the names that have a second dot there, since a slash sorts just after one.
+      next = concat([prefix, ending[..dot], "/"])
+    } else if among is some(wanted) {
+      // This skips to the name's next file that's wanted, or else to the next name.
+      match wanted.get(wanted.partition_point(each => each < id)) {
+        some(nearest) if nearest == id => ids.push(id)
+        some(nearest) => next = concat([prefix, ending, [0], nearest.be_bytes()])
+        none => next = concat([prefix, ending, [1]])
+      }
+    } else {
+      ids.push(id)
+    }
+
+    true
+  })
+
+  ids.sort()
+  StemSearch {
+    ids: Ids.of(ids) else fail format.malformed("the index of names"),
+    is_complete: key_count <= max_keys,
+  }
+}
