@@ -343,10 +343,10 @@ fn Session.find_named(self, edit files: Store, path: Str) -> Record? {
   // A path that several files answer to opens none of them. If one file does, it's opened, and
   // stems count only if no whole name fits.
   claim if succeeds and @here.target(path) is some(target) {
-    any Store.find(_, query, label) returned whole {
-      query == target.folder.query() and label == target.label and match whole {
-        [] => any Store.find_by_stem(_, folder, stem) returned found {
-          folder == query and stem == label and match found {
+    any Store.find(_, query, label, first) returned whole {
+      query == target.folder.query() and label == target.label and first is :whole and match whole {
+        [] => any Store.find(_, folder, stem, second) returned found {
+          folder == query and stem == label and second is :stem and match found {
             [] => result is none or label.id is not none
             [only] => result == only
             else => false
@@ -363,7 +363,7 @@ fn Session.find_named(self, edit files: Store, path: Str) -> Record? {
   var found = files.find(query, target.label)
 
   // A listing shows whole names, so those come first.
-  if found.is_empty() { found = files.find_by_stem(query, target.label) }
+  if found.is_empty() { found = files.find(query, target.label, :stem) }
   if found.size > 1 {
     fail Refusal.ambiguous(path, listing.labels(found.map(record => record.file)))
   }
@@ -400,7 +400,7 @@ fn one_meaning(
 
   // A whole name that ends like a label needs its own number, so it's never what's meant. It still
   // comes before a tag.
-  stemmed = files.find_by_stem(query, names.Label { name: word })
+  stemmed = files.find(query, names.Label { name: word }, :stem)
   rivals = files.find(query, names.Label { name: word }) + stemmed
   meanings.append(listing.labels(rivals.map(record => record.file)))
   if meanings.is_empty() { return none }

@@ -84,7 +84,7 @@ test "a name is found in just its folders, however many files share it" {
 }
 
 fn Store.stem_ids(edit self, query: Query, stem: Str, id: FileId? = none) -> List<Int> {
-  @find_by_stem(query, Label { name: stem, id }).map(record => Int(record.file.id))
+  @find(query, Label { name: stem, id }, :stem).map(record => Int(record.file.id))
 }
 
 test "files are found by their stems, and not by names that only begin alike" {
@@ -158,7 +158,7 @@ test "a search by stem agrees with a filter of the folder's files" (seed: u64) {
     }
 
     for stem in ["a", "a.", "a.b"] {
-      expect files.find_by_stem(query, Label { name: stem }).map(record => record.file)
+      expect files.find(query, Label { name: stem }, :stem).map(record => record.file)
         == files.files_with(query).filter(file => {
           file.name.strip_prefix("{stem}.") is some(rest)
             and not rest.is_empty()

@@ -19,6 +19,56 @@ pub fn Store.has_name_starting(edit self, start: Name) -> Bool {
   is_found
 }
 
+type Sought = name(Name) | stem(Text)
+
+// The files that a search found, in order. They're all that it was asked for only if it's complete.
+data Search { ids: List<FileId>, is_complete: Bool }
+
+// The files that have the name or the stem. It gives up at about `max_keys` keys.
+fn Store.search(edit self, sought: Sought, max_keys: Int = Int.max_value()) -> Search {
+  claim if succeeds and max_keys == Int.max_value() { result.is_complete }
+  claim if succeeds and result.is_complete {
+    match sought {
+      :name(name) => any Store.first_named(_, named, limit) returned ids {
+        named == name and ids == result.ids and ids.size < limit
+      }
+      :stem(stem) => Store.search_stem(stem: stem, among: none) returned result
+    }
+  }
+
+  match sought {
+    :name(name) => {
+      ids = @first_named(name, limit: max_keys)
+      Search { is_complete: ids.size < max_keys, ids }
+    }
+    :stem(stem) => @search_stem(stem, among: none, max_keys)
+  }
+}
+
+// Those of these files that have the name or the stem. Only a stem can run past `max_keys`, since a
+// name takes at most two keys for each file.
+fn Store.search_among(
+  edit self,
+  sought: Sought,
+  among: Ids,
+  max_keys: Int = Int.max_value(),
+) -> Search {
+  claim if succeeds {
+    match sought {
+      :name(name) =>
+        result.is_complete and Store.named_among(name: name, ids: among) returned result.ids
+      :stem(stem) => any Store.search_stem(_, searched, wanted, _) returned found {
+        searched == stem and wanted == among[..] and found == result
+      }
+    }
+  }
+
+  match sought {
+    :name(name) => Search { ids: @named_among(name, among), is_complete: true }
+    :stem(stem) => @search_stem(stem, among, max_keys)
+  }
+}
+
 // The first `limit` files that have the name, or all of them if there are fewer.
 fn Store.first_named(edit self, name: Name, limit: Int) -> List<FileId> {
   prefix = name_prefix(name)
@@ -62,16 +112,9 @@ fn Store.named_among(edit self, name: Name, ids: Ids) -> List<FileId> {
   named
 }
 
-data StemSearch { ids: Ids, is_complete: Bool }
-
 // The files that have the stem, or those of them that are `among` some. It's complete unless the
 // index has more than `max_keys` keys that it has to look at.
-fn Store.search_stem(
-  edit self,
-  stem: Str,
-  among: [FileId]? = none,
-  max_keys: Int = Int.max_value(),
-) -> StemSearch {
+fn Store.search_stem(edit self, stem: Str, among: [FileId]?, max_keys: Int) -> Search {
   claim if succeeds and max_keys == Int.max_value() { result.is_complete }
 
   prefix = concat(["n", stem, "."])
@@ -103,7 +146,7 @@ fn Store.search_stem(
   })
 
   ids.sort()
-  StemSearch {
+  Search {
     ids: Ids.of(ids) else fail format.malformed("the index of names"),
     is_complete: key_count <= max_keys,
   }
