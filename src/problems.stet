@@ -4,6 +4,7 @@ import system
 import ./commands { EmptyPath, Usage }
 import ./folders { BadDash, BadName }
 import ./format { Damaged }
+import ./layout
 import ./names { tag_text }
 import ./session { Refusal }
 import ./store { OutOfNumbers, UnknownTag }
@@ -79,7 +80,7 @@ fn refusal_text(refusal: Refusal) -> Text {
       "no file can be in a folder that has '{tag_text(tag)}' and leaves it out"
     }
     :wrong_count(folder, actual) => {
-      "'{folder}' has {session.count(actual, "file")}, so COUNT has to be {actual}"
+      "'{folder}' has {layout.count(actual, "file")}, so COUNT has to be {actual}"
     }
     :lacks_tag(path, tag) => "'{path}' doesn't have the tag '{tag_text(tag)}'"
     :ambiguous(path, labels) => "'{path}' matches {labels.size} files: {first_few(labels)}"

@@ -1,11 +1,11 @@
 // Carries out commands on a store, from a current folder.
 part session_all
 
-import unicode
 import ./commands { Action, Command }
 import ./folders { Destination, Folder, Query }
+import ./layout { Layout, count, rows_for }
 import ./listing
-import ./names { Name, Step, Tags, has_tag, tag_text, tags_without }
+import ./names { Name, Step, Tags, has_tag, tags_without }
 import ./records { Record }
 import ./store { Store }
 
@@ -20,10 +20,6 @@ pub type Refusal =
   | impossible_destination(tag: Name)
   | wrong_count(folder: Text, actual: Int)
   | lacks_tag(path: Text, tag: Name)
-
-// For people, a listing is in columns, with names as they're typed. For programs, it has exact
-// names, and a tab before any note.
-pub type Layout = columns | tabs
 
 pub type Session {
   layout: Layout,
@@ -172,10 +168,6 @@ fn Session.print(edit self, line: Str) {
   @output.push('\n')
 }
 
-pub fn count(number: Int, noun: Str) -> Text {
-  "{number.with_commas()} {noun}{if number == 1 { "" } else { "s" }}"
-}
-
 fn Session.explain(edit self, edit files: Store, folder: Folder) {
   if folder.trail.is_empty() {
     return @print("The root has every file, so it needs no list.")
@@ -224,58 +216,17 @@ fn as_destination(edit files: Store, folder: Folder) -> Destination {
   query
 }
 
-data Row { name: Text, note: Text }
-
 fn Session.list(edit self, edit files: Store, folder: Folder) {
-  claim before Session.print_rows(_, rows) {
+  claim before Layout.print(_, _, rows) {
     last Store.files_with(query: query) returned matches
       and query == folder.query()
       and rows == rows_for(matches, query.tags)
   }
 
-  claim if succeeds { Session.print_rows returned _ }
+  claim if succeeds { Layout.print returned _ }
 
   looked_up = folder.query()
-  @print_rows(rows_for(files.files_with(looked_up), looked_up.tags))
-}
-
-fn rows_for(matches: [listing.File], tags: Tags) -> List<Row> {
-  // There's a row for each subfolder, and then one with each file's label.
-  spec offered = listing.subfolders(matches)
-  claim result.size == offered.size + matches.size
-  claim every i, each in offered { result[i].name == "{Step { tag: each.tag }.text()}/" }
-  claim every i, at in listing.by_name(matches) {
-    result[offered.size + i].name == listing.labels(matches)[at]
-  }
-
-  var rows = listing.subfolders(matches)
-    .map(each => Row { name: each.text(), note: count(each.file_count, "file") })
-
-  // A number tells equal names apart, but it's the other tags that say which one is wanted.
-  labels = listing.labels(matches)
-  for at in listing.by_name(matches) {
-    file = matches[at]
-    var note = ""
-    if labels[at] != file.name and file.tags.size > tags.size {
-      note = "in {tags_without(file.tags, tags).map(tag_text).join("/")}"
-    }
-
-    rows.push(Row { name: labels[at], note })
-  }
-
-  rows
-}
-
-fn Session.print_rows(edit self, rows: [Row]) {
-  match @layout {
-    :columns => {
-      cells: List<List<Text>> = rows.map(row => [commands.escape(row.name), row.note])
-      @output.extend(unicode.format_table(cells, []))
-    }
-    :tabs => for row in rows {
-      @print(if row.note.is_empty() { row.name } else { "{row.name}\t{row.note}" })
-    }
-  }
+  @layout.print(edit @output, rows_for(files.files_with(looked_up), looked_up.tags))
 }
 
 fn Session.describe(edit self, record: Record) {
