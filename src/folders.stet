@@ -70,25 +70,27 @@ spec fn has_just_the_typed_tags(trail: [Step], start: [Step], components: [Str])
     }
 }
 
-// Splits a path into a folder and its last component, or none if the path can only be a folder.
-pub fn Folder.locate(self, path: Str) -> (Folder, Name?) {
-  (above, last) = split_last(path) else return (@enter(path), none)
-  (@enter(above), name_of(last))
-}
+// A path that may name a file: its last component, as it was typed, and the folder before that.
+pub data Target { path: Str, folder: Folder, word: Str }
 
-// A file, as a path names it.
-pub data Target { folder: Folder, label: Label }
+// The word as it picks out a file that exists.
+pub fn Target.label(self) -> Label { names.parse_label(@word) }
+
+// The word as a whole name, even if it ends like a label.
+pub fn Target.name(self) -> Name { name_of(@word) }
 
 // Returns none if the path can only be a folder.
 pub fn Folder.target(self, path: Str) -> Target? {
-  (above, last) = try split_last(path)
-  Target { folder: @enter(above), label: names.parse_label(last) }
+  from path
+
+  word = try last_word(path)
+  Target { path, folder: @enter(path[..path.size - word.size]), word }
 }
 
-fn split_last(path: Str) -> (Str, Str)? {
+// A path's last component, unless that can't name a file.
+pub fn last_word(path: Str) -> Str? {
   last = path.cut_last('/').1 else path
-  if last is "" | "." | ".." { return none }
-  (path[..path.size - last.size], last)
+  if last is "" | "." | ".." { none } else { last }
 }
 
 // A label that's typed by itself is looked for in the current folder, and one that's typed after a
@@ -97,7 +99,7 @@ pub proof fn label_is_the_target(here: Folder, above: Str, label: Str, path: Str
   require above.is_empty() or above.ends_with("/")
   require names.is_component(label), path == above + label
   claim if here.enter(above) returns folder {
-    here.target(path) == Target { folder, label: names.parse_label(label) }
+    here.target(path) == Target { path, folder, word: label }
   }
 }
 

@@ -2,6 +2,11 @@ import random
 
 fn folder(path: Str) -> Folder { Folder {}.enter(path) }
 
+fn Folder.split(self, path: Str) -> (Folder, Name) {
+  target = @target(path) else panic("the path is a folder's")
+  (target.folder, target.name())
+}
+
 test "a path is followed from the current folder, or from the root" {
   here = folder("/work/2026")
   expect here.enter("tax").text() == "/work/2026/tax/"
@@ -21,8 +26,7 @@ test "a long path leads where its components do, one at a time" (seed: u64) {
   }
 
   expect folder("/here").enter(path) == stepped
-  expect folder("/here").locate("{path}name") == (stepped, "name")
-  expect folder("/here").target("{path}name")?.folder == stepped
+  expect folder("/here").split("{path}name") == (stepped, "name")
 }
 
 test "a folder's tags are sorted, and have no repeats" {
@@ -33,25 +37,27 @@ test "a folder's tags are sorted, and have no repeats" {
 test "a left-out tag is a step like any other" {
   expect folder("/trip").enter("-best/---old").text() == "/trip/-best/---old/"
   expect folder("/trip/-best").enter("..") == folder("/trip")
-  expect folder("/trip").locate("-best/-a") == (folder("/trip/-best"), "-a")
+  expect folder("/trip").split("-best/-a") == (folder("/trip/-best"), "-a")
   dash = each("-", "-.", "-..")
   expect folder(dash) fails BadDash.alone(dash)
 }
 
 test "the last component may name a file" {
   here = folder("/work")
-  expect here.locate("a.txt") == (here, "a.txt")
-  expect here.locate("/a.txt") == (folder("/"), "a.txt")
-  expect here.locate("tax/a.txt") == (folder("/work/tax"), "a.txt")
-  expect here.locate("tax/") == (folder("/work/tax"), none)
-  expect here.locate("..") == (folder("/"), none)
+  expect here.split("a.txt") == (here, "a.txt")
+  expect here.split("/a.txt") == (folder("/"), "a.txt")
+  expect here.split("tax/a.txt") == (folder("/work/tax"), "a.txt")
+  expect here.target("tax/") is none and here.enter("tax/") == folder("/work/tax")
+  expect here.target("..") is none and here.enter("..") == folder("/")
 }
 
 test "the last component may be a file's label" {
   here = folder("/work")
   expect here.target("tax/a~7")
-    == Target { folder: folder("/work/tax"), label: Label { name: "a", id: 7 } }
-  expect here.target("/a") == Target { folder: folder("/"), label: Label { name: "a" } }
+    == Target { path: "tax/a~7", folder: folder("/work/tax"), word: "a~7" }
+  expect here.target("tax/a~7")?.label() == Label { name: "a", id: 7 }
+  expect here.target("/a") == Target { path: "/a", folder: folder("/"), word: "a" }
+  expect here.target("/a")?.label() == Label { name: "a" }
   expect here.target(each("", ".", "..", "a/", "a/..")) is none
 }
 

@@ -134,7 +134,7 @@ pub proof fn label_opens_one_file(files: [File], at: Size, here: Folder, above: 
   claim if here.enter(above) returns folder {
     here.target(path) is some(target)
       and target.folder == folder
-      and every i, file in files { answers_to(file, target.label) == (i == at) }
+      and every i, file in files { answers_to(file, target.label()) == (i == at) }
   }
 
   // The path splits just before the label, and the claims of `labels` do the rest.

@@ -5,6 +5,7 @@ import ./commands { EmptyPath, Usage }
 import ./folders { BadDash, BadName }
 import ./format { Damaged }
 import ./layout
+import ./lookup { PathRefusal }
 import ./names { tag_text }
 import ./session { Refusal }
 import ./store { OutOfNumbers, UnknownTag }
@@ -27,7 +28,7 @@ const faulty = u8(3)
 
 // Runs `work`, and turns any failure into a Problem.
 pub fn explained(
-  work: fn() fails Problem | Usage | EmptyPath | BadName | BadDash | Refusal | UnknownTag | OutOfNumbers | NotAVolume | Damaged | TooDeep | Unconfirmed | io.Error,
+  work: fn() fails Problem | Usage | EmptyPath | BadName | BadDash | PathRefusal | Refusal | UnknownTag | OutOfNumbers | NotAVolume | Damaged | TooDeep | Unconfirmed | io.Error,
 ) {
   work() catch failure {
     fail match failure {
@@ -36,6 +37,7 @@ pub fn explained(
       EmptyPath(_) => problem(refused, "the path is empty")
       BadName(bad) => problem(refused, "'{bad.typed}' can't be a name or a tag")
       BadDash(bad) => problem(refused, "{dash_text(bad)}. A tag's own dashes are typed twice")
+      PathRefusal(refusal) => problem(refused, path_refusal_text(refusal))
       Refusal(refusal) => problem(refused, refusal_text(refusal))
       UnknownTag(unknown) => problem(refused, "no file has the tag '{tag_text(unknown.tag)}'")
       OutOfNumbers(_) => problem(refused, "this volume has used all of its file numbers")
@@ -62,17 +64,23 @@ fn dash_text(bad: BadDash) -> Text {
   }
 }
 
-fn refusal_text(refusal: Refusal) -> Text {
+fn path_refusal_text(refusal: PathRefusal) -> Text {
   match refusal {
     :no_such_file(path) => "there's no file '{path}'"
     :no_such_file_or_tag(path, tag) => {
       "there's no file '{path}', and no file has the tag '{tag_text(tag)}'"
     }
     :not_a_file(path) => "'{path}' is a folder. Add a file's name"
+    :ambiguous(path, labels) => "'{path}' matches {labels.size} files: {first_few(labels)}"
     :needs_number(path, labels) => "'{path}' needs its own number: {first_few(labels)}"
     :needs_whole_name(path, label) => {
       "'{path}' leaves off an extension, but 'rm' and 'write' need the whole name: {label}"
     }
+  }
+}
+
+fn refusal_text(refusal: Refusal) -> Text {
+  match refusal {
     :unclear_destination(path) => {
       "there's no folder '{path}'. End it with a slash to make a new tag, or use 'rename'"
     }
@@ -83,7 +91,6 @@ fn refusal_text(refusal: Refusal) -> Text {
       "'{folder}' has {layout.count(actual, "file")}, so COUNT has to be {actual}"
     }
     :lacks_tag(path, tag) => "'{path}' doesn't have the tag '{tag_text(tag)}'"
-    :ambiguous(path, labels) => "'{path}' matches {labels.size} files: {first_few(labels)}"
   }
 }
 

@@ -3,6 +3,7 @@ import io
 import random
 import system { FakeDisk }
 import ./format
+import ./lookup { PathRefusal }
 import ./problems
 import ./tree { Tree }
 import ./volume
@@ -324,7 +325,7 @@ test "a word opens the file that it's listed for, or else never one of two" (see
         .sorted_by(file => (file.name.starts_with(name + suffix), file.name != name + suffix))
         .map(file => listed[file.contents])
       for command in file_commands {
-        expect run([command[0], typed] + command[1..]) fails Refusal.ambiguous(typed, labels)
+        expect run([command[0], typed] + command[1..]) fails PathRefusal.ambiguous(typed, labels)
       }
     } else if finds_any and meant is [only] {
       expect run(["cat", typed]) == only.contents
@@ -332,16 +333,16 @@ test "a word opens the file that it's listed for, or else never one of two" (see
         _ = run(["write", typed, only.contents.trim()])
       } else {
         label = listed[only.contents]
-        expect run(["rm", typed]) fails Refusal.needs_whole_name(typed, label)
-        expect run(["write", typed, "text"]) fails Refusal.needs_whole_name(typed, label)
+        expect run(["rm", typed]) fails PathRefusal.needs_whole_name(typed, label)
+        expect run(["write", typed, "text"]) fails PathRefusal.needs_whole_name(typed, label)
       }
     } else if not meant.is_empty() {
       labels = meant.map(file => listed[file.contents])
       for command in file_commands {
-        expect run([command[0], typed] + command[1..]) fails Refusal.needs_number(typed, labels)
+        expect run([command[0], typed] + command[1..]) fails PathRefusal.needs_number(typed, labels)
       }
     } else {
-      expect run(["cat", typed]) fails Refusal.no_such_file(typed)
+      expect run(["cat", typed]) fails PathRefusal.no_such_file(typed)
     }
   }
 }

@@ -13,7 +13,7 @@ fn Session.run_all(edit self, edit files: Store, folder: Folder, action: Action)
       :mv(destination) =>
         from == folder.query().tags and to == (old @here).enter(destination).query()
       :tag(tags) => from.is_empty() and to == folder_of(tags)
-      :untag(tags) => from == folder_of(tags).tags and to.is_root()
+      :untag(tags) => from == folders.tag_set(tags_of(tags)) and to.is_root()
       :rm(_) => false
     }
   }
@@ -41,8 +41,9 @@ fn Session.run_all(edit self, edit files: Store, folder: Folder, action: Action)
     }
     :tag(tags) => move_all(edit files, listed, from: [], to: folder_of(tags))
     :untag(tags) => {
-      files.expect_known(tags_of(tags))
-      move_all(edit files, listed, from: folder_of(tags).tags, to: Query {})
+      unwanted = tags_of(tags)
+      files.expect_known(unwanted)
+      move_all(edit files, listed, from: folders.tag_set(unwanted), to: Query {})
     }
     :rm(expected) => {
       if expected != listed.size { fail Refusal.wrong_count(folder.text(), listed.size) }
