@@ -4,7 +4,7 @@ part of store
 pub data Totals { files: Int, tags: Int, blocks: Int, free_blocks: Int, has_damaged_header: Bool }
 
 pub fn Store.check(edit self) -> Totals {
-  for tag in @pending.keys() { @update_list(tag) }
+  for tag in @pending.keys() { @save_and_close_list(tag) }
 
   var owned = [volume.header_blocks, @disk.header.free_list.blocks()].list()
   @index.each_extent(@disk, extent => owned.push(extent.blocks()))

@@ -1,4 +1,8 @@
 // The tags' lists as a command sees them, and the folders that they make.
+//
+// A change to a list is pending until the list is saved, which is usually at the commit. A list is
+// opened when it's first asked about, and is then kept up to date in memory. Saving it closes it,
+// since its saved blocks aren't cut where those in memory are.
 part of store
 
 // A tag's list as it is now, once the `unseen` changes are made to it. Those are pending too.
@@ -20,8 +24,8 @@ pub fn Store.intersect(edit self, query: Query) -> Intersection {
 
   claim if succeeds { tag_lists.subtract returned result }
 
-  @expect_known(query.left_out)
-  @expect_known(query.tags)
+  @open_lists(query.left_out)
+  @open_lists(query.tags)
   left_out = @skip_tables(query.left_out)
   needed = @skip_tables(query.tags)
   found = if needed.is_empty() {
@@ -37,14 +41,22 @@ pub fn Store.intersect(edit self, query: Query) -> Intersection {
 
 // Enters a folder through its lists as they're saved, so that the efforts are in real blocks.
 pub fn Store.explain(edit self, query: Query) -> Intersection {
-  for tag in query.tags + query.left_out { @update_list(tag) }
+  for tag in query.tags + query.left_out { @save_and_close_list(tag) }
   @intersect(query)
 }
 
+// Whether these are the skip tables of just those tags, which are known, and were taken from their
+// open lists when no change was waiting for them.
 spec fn are_up_to_date(tables: [read SkipTable], tags: Tags) -> Bool {
-  Store.expect_known(tags: tags) returned _ and Store.skip_tables(tags: tags) returned tables
+  Store.open_lists(tags: tags) returned _
+    and any Store.skip_tables(store, _) returned given {
+      given == tables and tables.size == tags.size and every i, tag in tags {
+        is_open(store.lists, tag) and store.lists.get(tag)?.table == tables[i]
+      }
+    }
 }
 
+// Call `open_lists` first.
 fn Store.skip_tables(self, tags: Tags) -> List<read SkipTable> {
   proved require every tag in tags { is_open(@lists, tag) }
   claim result.size == tags.size
@@ -65,6 +77,20 @@ spec fn is_open(lists: Map<Name, OpenList>, tag: Name) -> Bool {
   lists.get(tag) is some(list) and list.unseen.is_empty()
 }
 
+// An unknown tag has no list, so it's refused.
+fn Store.open_lists(edit self, tags: [Name]) {
+  claim if succeeds {
+    every tag: Name {
+      if tags.has(tag) or is_open(old @lists, tag) { is_open(@lists, tag) }
+    }
+  }
+
+  for tag in tags {
+    @open_list(tag)
+    if @table(tag).file_count <= 0 { fail UnknownTag { tag } }
+  }
+}
+
 // Loads a tag's skip table if this is the first time, and otherwise brings it up to date.
 fn Store.open_list(edit self, tag: Name) {
   claim if succeeds { is_open(@lists, tag) }
@@ -72,12 +98,12 @@ fn Store.open_list(edit self, tag: Name) {
 
   // No change is missed, whether it came before the list was loaded or after.
   claim if succeeds {
-    after Store.update_list returned _ { tag_lists.skip_table(tag: tag) returned _ }
+    after Store.save_and_close_list returned _ { tag_lists.skip_table(tag: tag) returned _ }
   }
 
   claim if succeeds {
     match (old @lists).get(tag) {
-      none => Store.update_list(tag: tag) returned _
+      none => Store.save_and_close_list(tag: tag) returned _
         and last tag_lists.skip_table(tag: tag) returned table
         and table == @lists[tag].table
       some(list) if list.unseen.is_empty() => @lists[tag] == list
@@ -90,15 +116,19 @@ fn Store.open_list(edit self, tag: Name) {
   if edit @lists.get(tag) is some(list) {
     if not list.unseen.is_empty() { list.table.apply(@disk, replace(edit list.unseen, [])) }
   } else {
-    @update_list(tag)
+    @save_and_close_list(tag)
     @lists[tag] = OpenList { table: tag_lists.skip_table(@index, @disk, tag) }
   }
 }
 
-fn Store.update_list(edit self, tag: Name) {
+// A list that has no pending change is already as it was saved, so it may stay open.
+fn Store.save_and_close_list(edit self, tag: Name) {
   claim if succeeds and (old @pending).get(tag) is some(waiting) {
     tag_lists.update(tag: tag, changes: waiting) returned _ and not @pending.has(tag)
   }
+
+  // So it's loaded again, with the blocks that were saved.
+  claim if (old @pending).has(tag) { not @lists.has(tag) }
 
   claim every other: Name {
     other == tag or queued(@pending, other) == queued(old @pending, other)
@@ -119,17 +149,7 @@ fn Store.file_count(edit self, tag: Name) -> Int {
   @table(tag).file_count
 }
 
-pub fn Store.expect_known(edit self, tags: [Name]) {
-  claim if succeeds {
-    every tag: Name {
-      if tags.has(tag) or is_open(old @lists, tag) { is_open(@lists, tag) }
-    }
-  }
-
-  for tag in tags {
-    if not @is_tag(tag) { fail UnknownTag { tag } }
-  }
-}
+pub fn Store.expect_known(edit self, tags: [Name]) { @open_lists(tags) }
 
 spec fn queued(pending: Map<Name, List<Change>>, tag: Name) -> List<Change> {
   pending.get(tag) else []

@@ -183,8 +183,8 @@ fn Store.superset_from_shortest_list(edit self, query: Query) -> Ids? {
   }
 
   if query.conflict() is not none { return none }
-  @expect_known(query.left_out)
-  @expect_known(query.tags)
+  @open_lists(query.left_out)
+  @open_lists(query.tags)
   needed = @skip_tables(query.tags)
   shortest = try needed.min_by(table => table.file_count)
   is_far_longer = (needed + @skip_tables(query.left_out)).any(
