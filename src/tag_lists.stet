@@ -79,6 +79,33 @@ fn SkipTable.blocks_for(self, ids: Ids) -> Blocks {
   wanted
 }
 
+// The lowest number that belongs in a block, whether the list is changed in memory or saved. Each
+// takes the numbers in the gap before it, and the last one takes any higher ones too.
+fn start_of(blocks: [Block], at: Int) -> Int {
+  if at <= 0 { 0 } else if at < blocks.size { Int(blocks[at - 1].span.last) + 1 } else { 1 << 32 }
+}
+
+// How many of the changes belong in the blocks before this one.
+fn count_before(blocks: [Block], at: Int, changes: Changes) -> Size {
+  start = start_of(blocks, at)
+  changes.partition_point(change => change.id < start)
+}
+
+// The position of the block that a number belongs in. In an empty list, that's 0.
+fn SkipTable.place_of(self, id: FileId) -> Size {
+  claim start_of(@blocks, result) <= id < start_of(@blocks, result + 1)
+
+  var low = 0, high = @blocks.size
+  while high - low > 1 {
+    invariant start_of(@blocks, low) <= id < start_of(@blocks, max(high, 1))
+
+    middle = (low + high) / 2
+    if id < start_of(@blocks, middle) { high = middle } else { low = middle }
+  }
+
+  low
+}
+
 spec fn has_block_for(blocks: [Block], id: FileId) -> Bool {
   any block in blocks { holds(block.span, id) }
 }

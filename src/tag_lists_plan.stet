@@ -152,12 +152,6 @@ fn with_blocks(take added: List<Contents>, run: Ids, fill: Fill) -> List<Content
   added
 }
 
-// The lowest number that belongs in a block. Each takes the numbers in the gap before it, and the
-// last one takes any higher ones too.
-fn start_of(blocks: Blocks, at: Int) -> Int {
-  if at <= 0 { 0 } else if at < blocks.size { Int(blocks[at - 1].span.last) + 1 } else { 1 << 32 }
-}
-
 fn changes_in(blocks: Blocks, at: Size, changes: Changes) -> [Change] {
   from changes
   require at < blocks.size
@@ -167,9 +161,7 @@ fn changes_in(blocks: Blocks, at: Size, changes: Changes) -> [Change] {
       == (changes.has(change) and start_of(blocks, at) <= change.id < start_of(blocks, at + 1))
   }
 
-  start = changes.partition_point(change => change.id < start_of(blocks, at))
-  end = changes.partition_point(change => change.id < start_of(blocks, at + 1))
-  changes[start..end]
+  changes[count_before(blocks, at, changes)..count_before(blocks, at + 1, changes)]
 }
 
 // What a block holds once its changes are made. That may be nothing, or more than fits.

@@ -27,16 +27,8 @@ pub fn SkipTable.apply(edit self, disk: Volume, take changes: List<Change>) {
       }
     }
 
-    // Each block takes the numbers in the gap before it, and the last one takes any higher ones
-    // too.
-    earlier = @blocks.first_items(max(@blocks.size - 1, 0))
-    at = earlier.partition_point(block => block.span.last < latest[done].id)
-    end = if earlier.get(at) is some(block) {
-      latest.partition_point(change => change.id <= block.span.last)
-    } else {
-      latest.size
-    }
-
+    at = @place_of(latest[done].id)
+    end = count_before(@blocks, at + 1, latest)
     @change_block(disk, at, copy latest[done..end])
     done = end
   }
