@@ -11,7 +11,7 @@ fn name_key(name: Name, id: FileId) -> List<u8> { concat([name_prefix(name), id.
 pub fn Store.has_name_starting(edit self, start: Name) -> Bool {
   prefix = concat(["n", start])
   var is_found = false
-  @index.skim(@disk, prefix, (key, _, edit _) => {
+  @index.scan_and_keep(@disk, prefix, (key, _) => {
     is_found = key.starts_with(prefix)
     false
   })
@@ -73,7 +73,7 @@ fn Store.search_among(
 fn Store.first_named(edit self, name: Name, limit: Int) -> List<FileId> {
   prefix = name_prefix(name)
   var ids = List<FileId>()
-  @index.skim(@disk, prefix, (key, _, edit _) => {
+  @index.scan_and_keep(@disk, prefix, (key, _) => {
     // It stops only at another name or at the limit.
     claim if succeeds { result == (key.starts_with(prefix) and ids.size < limit) }
 
@@ -86,13 +86,13 @@ fn Store.first_named(edit self, name: Name, limit: Int) -> List<FileId> {
 }
 
 fn Store.named_among(edit self, name: Name, ids: Ids) -> List<FileId> {
-  claim before Tree.skim(_, _, from, _) { from == name_key(name, ids[0]) }
-  claim if succeeds { ids.is_empty() or Tree.skim returned _ }
+  claim before Tree.skim_and_keep(_, _, from, _) { from == name_key(name, ids[0]) }
+  claim if succeeds { ids.is_empty() or Tree.skim_and_keep returned _ }
 
   first = ids.first() else return []
   prefix = name_prefix(name)
   var named = List<FileId>()
-  @index.skim(@disk, name_key(name, first), (key, _, edit next) => {
+  @index.skim_and_keep(@disk, name_key(name, first), (key, _, edit next) => {
     // It takes each key of one of the files, and never stops or skips ahead past such a key.
     claim if succeeds and key.strip_prefix(prefix) is some(rest) {
       rest.be32(0) is some(number)
@@ -121,7 +121,7 @@ fn Store.search_stem(edit self, stem: Str, among: [FileId]?, max_keys: Int) -> S
   var ids = List<FileId>(), key_count = 0
 
   // This starts after the name that ends at the dot.
-  @index.skim(@disk, concat([prefix, [1]]), (key, _, edit next) => {
+  @index.skim_and_keep(@disk, concat([prefix, [1]]), (key, _, edit next) => {
     rest = key.strip_prefix(prefix) else return false
     key_count += 1
     if key_count > max_keys { return false }

@@ -1,8 +1,8 @@
 // A copy-on-write B+ tree that maps bytes to bytes, with a node in each extent.
 //
-// A node is read from the volume whenever it's needed, unless `skim` has kept it. Once it's changed
-// it stays in memory, along with the nodes above it, until `save`. Empty nodes are removed, but
-// sparse ones aren't merged.
+// A node is read from the volume whenever it's needed, except by the searches that keep their
+// nodes. Once it's changed it stays in memory, along with the nodes above it, until `save`. Empty
+// nodes are removed, but sparse ones aren't merged.
 import cursor { Cursor }
 import io
 import ./format { Extent }
@@ -52,10 +52,18 @@ pub fn Tree.scan<E>(self, disk: Volume, from: [u8], visit: fn([u8], [u8]) -> Boo
   )
 }
 
-// Like `scan`, but `visit` may raise `from`. The keys below it are then skipped, and a node that
-// has only those isn't read. It's for short searches that recur, so it keeps the nodes that it
-// reads.
-pub fn Tree.skim<E>(
+// Like `scan`, for short searches that recur. It keeps the nodes that it reads, for the next one.
+pub fn Tree.scan_and_keep<E>(
+  edit self,
+  disk: Volume,
+  from: [u8],
+  visit: fn([u8], [u8]) -> Bool fails E,
+) {
+  @skim_and_keep(disk, copy from, (key, value, edit _) => visit(key, value))
+}
+
+// Like `scan_and_keep`, but it can skip ahead, since `visit` may raise `from`.
+pub fn Tree.skim_and_keep<E>(
   edit self,
   disk: Volume,
   take from: List<u8>,
@@ -75,6 +83,8 @@ pub fn Tree.each_with_prefix<E>(self, disk: Volume, prefix: [u8], visit: fn([u8]
   })
 }
 
+// To skim is to scan, skipping the keys below `from` as `visit` raises it. A node that has only
+// those isn't read, and nor is one that `recall` supplies. Returns false once `visit` has.
 fn skim_below<E>(
   disk: Volume,
   link: Link,

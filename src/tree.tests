@@ -25,7 +25,7 @@ fn expect_same(edit tree: Tree, disk: Volume, model: Map<Text, Text>, from: Str)
 
   // After each key, this skips the others that have its first digit.
   var skimmed = List<Text>()
-  tree.skim(disk, copy from.bytes, (key, value, edit next) => {
+  tree.skim_and_keep(disk, copy from.bytes, (key, value, edit next) => {
     skimmed.push("{key.utf8_lossy()}={value.utf8_lossy()}")
     next = [key[0] + 1]
     true
@@ -81,7 +81,7 @@ test "a skim doesn't read the nodes that it skips" {
   disk = volume.open("v", :reading)
   reads = Disk.read_at.calls.size
   var keys = List<Text>()
-  Tree(disk.header.root).skim(disk, [], (key, _, edit from) => {
+  Tree(disk.header.root).skim_and_keep(disk, [], (key, _, edit from) => {
     keys.push(key.utf8_lossy())
     from = copy "1999".bytes
     true
@@ -89,6 +89,27 @@ test "a skim doesn't read the nodes that it skips" {
 
   // That's two ways down a tree of nine levels.
   expect keys == ["1000", "1999"] and Disk.read_at.calls.size - reads < 18
+}
+
+test "only a scan that keeps its nodes spares the next one from reading them" {
+  volume.create("v")
+  change((edit tree, edit disk) => for n in 10..30 { tree.put(edit disk, "{n}", "value") })
+  disk = volume.open("v", :reading)
+  var tree = Tree(disk.header.root), keys = List<Text>()
+  keeps = each(false, true)
+  if keeps {
+    tree.scan_and_keep(disk, "27", (_, _) => true)
+  } else {
+    tree.scan(disk, "27", (_, _) => true)
+  }
+
+  reads = Disk.read_at.calls.size
+  tree.scan_and_keep(disk, "27", (key, _) => {
+    keys.push(key.utf8_lossy())
+    keys.size < 2
+  })
+
+  expect keys == ["27", "28"] and (Disk.read_at.calls.size == reads) == keeps
 }
 
 test "a tree that's emptied gives back all of its blocks" {
