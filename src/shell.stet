@@ -13,6 +13,7 @@ import ./runner
 import ./session { Session }
 import ./store
 
+// What follows a line: another one, or the end of the session.
 type Next = go_on | stop
 
 pub fn run(path: Path) {
@@ -23,18 +24,38 @@ pub fn run(path: Path) {
 
   _ = store.open(path, :reading)  // A wrong path is reported before anything is typed.
   var current = runner.new_session(), keys = io.stdin()
-  if Terminal.is_terminal(:input) and run_prompt(path, edit current, edit keys) is :stop { return }
-  run_plain_lines(path, edit current, edit keys)
+  if not Terminal.is_terminal(:input) { return run_piped(path, edit current, edit keys) }
+  run_prompt(path, edit current, edit keys) catch CannotEditLines(_) {
+    run_plain_terminal(path, edit current, edit keys)
+  }
 }
 
-// Returns :go_on if the terminal can't edit lines.
-fn run_prompt(path: Path, edit current: Session, edit keys: io.Reader) -> Next {
+// A script stops at its first failure, since the lines after a failed `cd` would reach other files.
+fn run_piped(path: Path, edit current: Session, edit script: io.Reader) {
+  var line_number = 0
+  while script.read_line() is some(line) {
+    line_number += 1
+    next = run_line(path, edit current, line) catch problem { fail problem.on_line(line_number) }
+    if next is :stop { return }
+  }
+}
+
+// A terminal that can't edit lines has no prompt, history or Tab, but its lines are still typed.
+fn run_plain_terminal(path: Path, edit current: Session, edit keys: io.Reader) {
+  while keys.read_line() is some(line) {
+    if run_typed(path, edit current, edit keys, [line]) is :stop { return }
+  }
+}
+
+type CannotEditLines {}
+
+fn run_prompt(path: Path, edit current: Session, edit keys: io.Reader) {
   var input = prompt.Input.new("", [])
   loop {
     answer = ask(path, edit input, current) catch e {
       match e {
-        terminal.NoTerminal(_) => return :go_on
-        screen_io.Interrupted(_) => return :stop
+        terminal.NoTerminal(_) => fail CannotEditLines {}
+        screen_io.Interrupted(_) => return
         else => fail problems.terminal_failed()
       }
     }
@@ -42,10 +63,10 @@ fn run_prompt(path: Path, edit current: Session, edit keys: io.Reader) -> Next {
     match answer {
       :text(entered) => {
         lines = commands.pasted_lines(entered)
-        if run_typed(path, edit current, edit keys, lines) is :stop { return :stop }
+        if run_typed(path, edit current, edit keys, lines) is :stop { return }
       }
       :interrupted => {}
-      :eof => return :stop
+      :eof => return
     }
   }
 }
@@ -70,21 +91,6 @@ fn complete(path: Path, current: Session, before_cursor: Str) -> Completions {
   Completions { start: offer.start, candidates: offer.candidates }
 }
 
-// A script stops at its first failure, since the lines after a failed `cd` would reach other files.
-fn run_plain_lines(path: Path, edit current: Session, edit keys: io.Reader) {
-  var line_number = 0
-  while keys.read_line() is some(line) {
-    line_number += 1
-    next = if Terminal.is_terminal(:input) {
-      run_typed(path, edit current, edit keys, [line])
-    } else {
-      run_line(path, edit current, line) catch problem { fail problem.on_line(line_number) }
-    }
-
-    if next is :stop { return }
-  }
-}
-
 // A failure drops the rest of the lines and any other input, but doesn't end the session.
 fn run_typed(path: Path, edit current: Session, edit keys: io.Reader, lines: [[u8]]) -> Next {
   claim before run_line(_, _, _) { run_line never failed }
@@ -94,7 +100,7 @@ fn run_typed(path: Path, edit current: Session, edit keys: io.Reader, lines: [[u
       // This comes first, so that whatever is typed in answer to the message is kept.
       was_waiting = drop_waiting_input(edit keys)
       _ = problem.report()
-      if was_waiting or lines[at + 1..] is not [] | [[]] {
+      if was_waiting or has_entered_line(lines[at + 1..]) {
         io.print_error("tagfs: the input that was waiting was dropped")
       }
 
@@ -106,6 +112,9 @@ fn run_typed(path: Path, edit current: Session, edit keys: io.Reader, lines: [[u
 
   :go_on
 }
+
+// A paste that ends in a line break is cut into an empty last line, which nobody entered.
+fn has_entered_line(rest_of_paste: [[u8]]) -> Bool { rest_of_paste is not [] | [[]] }
 
 // A terminal holds only so much, so a long paste comes in pieces. A pause this long ends it.
 const longest_pause = 50ms
