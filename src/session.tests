@@ -1,11 +1,10 @@
-// Compares the commands with a plain list of files, written from the spec's words.
-import io
+// What the commands answer, mostly compared with a plain list of files that's written from the
+// spec's words.
 import random
 import system { FakeDisk }
-import ./format
 import ./lookup { PathRefusal }
 import ./problems
-import ./tree { Tree }
+import ./session_helpers { Batch, answer, first_column, pick, run }
 import ./volume
 
 with Fs, Disk, FileInfo, FileControl = FakeDisk.new()
@@ -54,16 +53,6 @@ fn ModelFile.spellings(self) -> List<Text> {
   if before.is_empty() or @name.ends_with(".") { [@name] } else { [@name, before] }
 }
 
-fn run(words: [Text]) -> Text {
-  command = commands.parse(words, () => [])
-  var files = store.open("v", command.access()), current = Session(:tabs)
-  current.run(edit files, command)
-  if command.access() is :changing { files.commit() }
-  current.output.utf8_lossy()
-}
-
-fn pick(edit rng: random.Rng, choices: [Text]) -> Text { choices[rng.below(choices.size)] }
-
 fn some_of(edit rng: random.Rng, tags: [Text]) -> List<Text> {
   var chosen = tags.filter(_ => rng.below(2) == 0)
   rng.shuffle(edit chosen)
@@ -82,8 +71,6 @@ fn folder_with(edit rng: random.Rng, model: [ModelFile], file: ModelFile) -> Mod
 }
 
 fn path(tags: [Text], label: Str = "") -> Text { "/" + tags.map(tag => "{tag}/").join("") + label }
-
-fn first_column(listed: Str) -> List<Text> { listed.lines().map(line => "{line.cut('\t').0}") }
 
 fn labels_in(tags: [Text]) -> List<Text> {
   first_column(run(["ls", path(tags)])).filter(name => not name.ends_with("/"))
@@ -374,16 +361,6 @@ test "a tag never changes the answer for a word that's a file's name there" (see
   }
 }
 
-// What a line prints, or why it's refused.
-fn answer(line: Str) -> Text {
-  var output = ""
-  problems.explained(() => output = run(commands.split_line(line))) catch problem {
-    return problem.message
-  }
-
-  output
-}
-
 // Characters that a line, a label, a terminal or the normalizing of accents treats specially.
 const awkward: List<Text> = [
   "e",
@@ -423,329 +400,10 @@ test "whatever a file is called, typing what a terminal lists opens it" (seed: u
     }
   }
 
-  var files = store.open("v", :reading), current = Session(:columns)
-  current.run(edit files, :ls("/"))
-  listed = replace(edit current.output, []).utf8_lossy()
-  for label in listed.split('\n').filter(line => not line.is_empty()) {
-    current.run(edit files, commands.parse_typed(commands.split_line("cat {label}")))
-  }
-
-  expect current.output.utf8_lossy().lines().map(line => "{line}\n").sorted() == stored.sorted()
-}
-
-fn garbled(edit rng: random.Rng, take bytes: List<u8>) -> List<u8> {
-  if bytes.is_empty() { return [0] }
-  at = rng.below(bytes.size)
-  match rng.below(5) {
-    0 => bytes.truncate(at)
-    1 => bytes.insert(at, u8(rng.below(256)))
-    2 => bytes[at] = u8(rng.below(256))
-    else => bytes[at] ^= u8(1) << rng.below(3)
-  }
-
-  bytes
-}
-
-// Garbles or removes an entry of the tree, and saves it with the right checksums.
-fn forge_an_entry(edit rng: random.Rng) {
-  var disk = volume.open("v", :changing)
-  var index = Tree(disk.header.root), entries = List<(List<u8>, List<u8>)>()
-  index.each_with_prefix(disk, [], (key, value) => entries.push((copy key, copy value)))
-  (key, value) = entries[rng.below(entries.size)]
-  index.remove(edit disk, key)
-  match rng.below(5) {
-    0 => {}
-    1 => index.put(edit disk, garbled(edit rng, key), value)
-    2 => index.put(edit disk, key, entries[rng.below(entries.size)].1)
-    else => index.put(edit disk, key, garbled(edit rng, value))
-  }
-
-  root = index.save(edit disk)
-  disk.commit(root)
-}
-
-// Returns none if the command fails with a message.
-fn attempt(line: Str) -> Text? {
-  var output = ""
-  problems.explained(() => output = run(commands.split_line(line))) catch _ { return none }
-  output
-}
-
-test "a forged volume never gives wrong bytes, and works if it passes its check" (seed: u64) {
-  volume.create("v")
-  for line in ["put a/b/n one", "put a/n two", "put b/c/m three", "put k four"] {
-    expect attempt(line) == ""
-  }
-
-  var rng = random.new(seed)
-  forge_an_entry(edit rng)
-
-  changes = [
-    "put a/c/new five", "mv a/n~2 c/", "write m six", "rename n~1 o", "rm k", "rm m",
-    "all mv b/-c c/", "all rm a/-b 2",
-  ]
-  written = ["one", "two", "three", "four", "five", "six"].map(text => "{text}\n")
-  for change in changes {
-    is_sound = attempt("check") is not none
-    for folder in ["", "a/", "b/", "b/a/", "c/", "-a/", "b/-c/"] {
-      _ = attempt("explain /{folder}")
-      for label in first_column(attempt("ls /{folder}") else "") {
-        if label.ends_with("/") { continue }
-        match attempt("cat /{folder}{commands.escape(label)}") {
-          some(contents) => expect written.has(contents)
-          none => expect not is_sound
-        }
-      }
-    }
-
-    _ = attempt(change)
-    expect not is_sound or attempt("check") is not none
-  }
-}
-
-// How much work a batch made for the disk.
-data Work { reads: Int, added_blocks: Int }
-
-fn work_of(lines: [Text]) -> Work {
-  reads = Disk.read_at.calls.size
-  size = Fs.files["v"].size
-  var files = store.open("v", :changing), current = Session(:tabs)
-  for line in lines {
-    current.run(edit files, commands.parse_typed(commands.split_line(line)))
-  }
-
-  files.commit()
-  Work {
-    reads: Disk.read_at.calls.size - reads,
-    added_blocks: (Fs.files["v"].size - size) / format.block_size,
-  }
-}
-
-test "a batch of moves doesn't rewrite the destination's list for each one" {
-  volume.create("v")
-  _ = work_of(["put done/first text"] + List.filled_by(200, n => "put inbox/{n} text"))
-  slash = each("/", "")
-  expect work_of(List.filled_by(200, n => "mv inbox/{n} done{slash}")).added_blocks < 30
-}
-
-test "a batch takes about as much space without its files' numbers as with them" {
-  (verb, operand) = each(("mv", "done/"), ("rm", ""))
-  paths = List.filled_by(400, n => "inbox/album{n / 20}/img{n % 20}.jpg")
-  [by_number, by_name] = [true, false].map(has_number => {
-    io.remove("v")
-    volume.create("v")
-    _ = work_of(paths.map(file => "put {file} x"))
-    work_of(List.filled_by(400, n => {
-      "{verb} {paths[n]}{if has_number { "~{n + 1}" } else { "" }} {operand}"
-    }))
-  }) else panic("there are two batches")
-
-  expect by_name.added_blocks <= by_number.added_blocks + 5
-}
-
-test "a batch that lists nothing adds only a few blocks, however long it is" (seed: u64) {
-  volume.create("v")
-  _ = work_of(["put a/b/c/anchor text"] + List.filled_by(20, n => "put {n} text"))
-
-  var rng = random.new(seed), lines = List<Text>()
-  for _ in 0..100 {
-    file = rng.below(20)
-    from = pick(edit rng, ["a", "b", "c"])
-    to = pick(edit rng, ["a", "b", "c"])
-    lines.push("tag /{file} {from}")
-    lines.append(match rng.below(3) {
-      0 => ["mv /{from}/{file} /{to}"]
-      1 => ["untag /{file} {from}", "cd /{to}", "cd /"]
-      else => ["cd /{from}", "rename {file} {file}", "cd /"]
-    })
-  }
-
-  expect work_of(lines).added_blocks < 15
-}
-
-test "explain shows the same blocks in a batch as it does after it" {
-  make_inbox(is_mixed: false)
-  var files = store.open("v", :changing), current = Session(:tabs)
-  current.run(edit files, :ls("inbox/album0"))
-  current.run(edit files, :all("inbox/album0", :mv("done/")))
-  current.run(edit files, :ls("inbox/album1"))
-  current.output.clear()
-  current.run(edit files, :explain("inbox"))
-  files.commit()
-  expect current.output == run(["explain", "inbox"]).bytes
-}
-
-// A line about one of 12 albums of 100 photos. It may well be refused.
-fn some_album_line(edit rng: random.Rng) -> Text {
-  above = pick(edit rng, ["", "inbox/", "inbox/", "inbox/", "-done/", "-inbox/", "done/"])
-  folder = "{above}album{rng.below(12)}/"
-  file = "{folder}img{rng.below(12) * 9}{pick(edit rng, [".jpg", ".jpg", ""])}"
-  pick(edit rng, [
-    "mv {file} done/",
-    "mv {file} done/album{rng.below(12)}/",
-    "tag {file} inbox",
-    "untag {file} inbox",
-    "rm {file}",
-    "stat {file}",
-    "ls {folder}",
-    "cat {folder}done/",
-    "all tag {folder}done/ inbox",
-    "put {folder}img0.jpg ''",
-  ])
-}
-
-// An album's files are stored together, or else the albums take turns.
-fn make_inbox(is_mixed: Bool) {
-  io.remove("v")
-  volume.create("v")
-  var files = store.open("v", :changing)
-  for n in 0..1200 {
-    (album, photo) = if is_mixed { (n % 12, n / 12) } else { (n / 100, n % 100) }
-    files.add(folders.name_of("img{photo}.jpg"), folder_of(["inbox", "album{album}"]).tags, "")
-  }
-
-  files.commit()
-}
-
-test "a batch answers as separate commands do, and writes each list just a few times" (
-  seed: u64,
-  is_mixed: Bool,
-) {
-  set_time_limit(120s)
-  make_inbox(is_mixed)
-  var rng = random.new(seed)
-  lines = List.filled_by(150, _ => some_album_line(edit rng)) + ["ls inbox", "ls done"]
-  separate = lines.map(attempt)
-
-  make_inbox(is_mixed)
-  size = Fs.files["v"].size
-  var files = store.open("v", :changing), current = Session(:tabs)
-  for at, line in lines {
-    command = commands.parse_typed(commands.split_line(line))
-    if separate[at] is some(output) {
-      current.run(edit files, command)
-      expect replace(edit current.output, []) == output.bytes
-    } else {
-      expect problems.explained(() => current.run(edit files, command)) fails problems.Problem {
-        exit_code: 1,
-        ..,
-      }
-    }
-  }
-
-  files.commit()
-  expect run(["check"]).starts_with("ok")
-
-  // That's less than the tree and the lists took to begin with.
-  expect Fs.files["v"].size - size < size
-}
-
-test "all makes no more work for the disk than a batch of the single commands" {
-  (verb, single, operand) = each(
-    ("mv", "done/", "done/"),
-    ("tag", "seen", "seen"),
-    ("untag", "inbox", "inbox"),
-    ("rm", "", "1000"),
-  )
-
-  puts = List.filled_by(2000, n => "put inbox/{if n % 2 == 0 { "old" } else { "new" }}/{n} x")
-  volume.create("v")
-  _ = work_of(puts)
-  one_by_one = work_of(List.filled_by(1000, n => "{verb} inbox/old/{2 * n} {single}"))
-
-  io.remove("v")
-  volume.create("v")
-  _ = work_of(puts)
-  together = work_of(["all {verb} inbox/old {operand}"])
-  expect together.reads <= one_by_one.reads and together.added_blocks <= one_by_one.added_blocks
-}
-
-// Each album has a file of the same name.
-fn make_albums(albums: Size) {
-  volume.create("v")
-  _ = work_of(List.filled_by(albums, n => "put photos/album{n}/cover.jpg {n}"))
-}
-
-test "opening a file doesn't read all the others of its name" {
-  make_albums(3000)
-  expect work_of(["cat album1500/cover.jpg"]).reads < 30
-}
-
-test "opening a file doesn't read the others of its name that are left out" {
-  volume.create("v")
-  _ = work_of(
-    List.filled_by(3000, n => "put photos/{if n == 1500 { "new" } else { "seen" }}/a {n}")
-  )
-  expect work_of(["cat photos/-seen/a"]).reads < 80
-}
-
-test "a command needs little more than its folder, whether or not it has the file's number" {
-  make_albums(3000)
-  (verb, operand) = each(
-    ("cat", ""),
-    ("stat", ""),
-    ("write", "text"),
-    ("mv", "photos"),
-    ("tag", "new"),
-    ("untag", "photos"),
-    ("rename", "front.jpg"),
-    ("rm", ""),
-  )
-
-  above = each("", "photos/")
-  listing_reads = work_of(["ls {above}album1000"]).reads
-  numbered_reads = work_of(["{verb} {above}album1000/cover.jpg~1001 {operand}"]).reads
-  expect work_of(["{verb} {above}album2000/cover.jpg {operand}"]).reads
-    < 2 * listing_reads + numbered_reads + 10
-}
-
-test "a batch doesn't read the index of names again for each line" {
-  make_inbox(is_mixed: each(false, true))
-  extension = each(".jpg", "")
-  lines = List.filled_by(300, n => "mv inbox/album{n / 100}/img{n % 100}{extension} done/")
-  expect work_of(lines).reads < lines.size / 2
-}
-
-test "a label takes no more reads than a name does" {
-  volume.create("v")
-  _ = work_of(List.filled_by(3000, n => "put f{n + 1} text"))
-  by_name = work_of(List.filled_by(20, n => "cat f{1500 + n}")).reads
-  expect work_of(List.filled_by(20, n => "cat f{1500 + n}~{1500 + n}")).reads <= by_name + 5
-}
-
-test "a label that's also a name doesn't read all the files that share its own" {
-  make_albums(3000)
-  _ = work_of(["put cover.jpg~1500 rival"])
-  expect work_of(["cat cover.jpg~1500"]).reads < 30
-}
-
-test "leaving off an extension takes few more reads than typing it, whatever the other names are" {
-  volume.create("v")
-  (other, wanted) = each(
-    ("other#.txt", "notes"),
-    ("notes.txt", "album/notes"),
-    ("notes.txt", "odd/rare/notes"),
-    ("notes.txt", "many/notes"),
-    ("notes.#", "album/notes"),
-    ("notes.#.txt", "album/notes"),
-    ("notes.old.#", "notes"),
-    ("notes.tar.gz", "notes"),
-    ("notes-#.txt", "notes"),
-    ("notes.", "notes"),
-  )
-
-  _ = work_of(List.filled_by(6000, n => match n % 3 {
-    _ if n == 3000 => "put album/odd/rare/many/notes.txt found"
-    0 => "put many/filler x"
-    1 => "put odd/{other.replace("#", "{n}")} x"
-    else => "put rare/{other.replace("#", "{n}")} x"
-  }))
-
-  expect run(["cat", wanted]) == "found\n"
-  for number in ["", "~3001"] {
-    whole = work_of(["cat {wanted}.txt{number}"]).reads
-    expect work_of(["cat {wanted}{number}"]).reads <= whole + 25
-  }
+  var batch = Batch(:reading, :columns)
+  listed = batch.run(:ls("/"))
+  labels = listed.split('\n').filter(line => not line.is_empty())
+  expect labels.map(label => batch.run_line("cat {label}")).sorted() == stored.sorted()
 }
 
 test "a tag that was saved with a leading dash is kept, and is typed with two" {
