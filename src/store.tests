@@ -57,34 +57,49 @@ test "files are found by their labels, within a folder" {
   expect files.find(everywhere, Label { name: "note" }).is_empty()
 }
 
-test "a name is found in just its folders, however many files share it" {
+fn Store.found_ids(
+  edit self,
+  query: Query,
+  word: Str,
+  spelling: Spelling,
+  id: FileId? = none,
+) -> List<Int> {
+  @find(query, Label { name: word, id }, spelling).map(record => Int(record.file.id))
+}
+
+test "a name or a stem is found in just its folders, however many files and extensions share it" {
   volume.create("v")
   var files = open("v", :changing)
   for _ in 0..2000 { files.add("other", ["all"], "") }
 
   // These are on each side of `few_records`, and of the 16 blocks that the long list has.
   count = each(7, 8, 9, 15, 16, 17, 200)
+  extensions = each(0, 1, 3, 200)
+  spelling: Spelling = if extensions == 0 { :whole } else { :stem }
   for n in 0..count {
-    files.add("same", if n == count - 1 { ["all", "last"] } else { ["early"] }, "")
+    name = folders.name_of(if extensions == 0 { "same" } else { "same.{n % extensions}" })
+    files.add(name, if n == count - 1 { ["all", "last"] } else { ["early"] }, "")
   }
 
-  same = Label { name: "same" }
-  folders: List<Tags> = [["all"], ["last"], ["all", "last"]]
-  for tags in folders {
-    expect files.find(Query { tags }, same).map(record => Int(record.file.id)) == [2000 + count]
+  early = List.filled_by(count - 1, n => 2001 + n)
+  last: List<Int> = [2000 + count]
+  cases: List<(Query, List<Int>)> = [
+    (having(["all"]), last),
+    (having(["last"]), last),
+    (having(["all", "last"]), last),
+    (everywhere, early + last),
+    (having(["early"]), early),
+    (having(["all", "early"]), []),
+    (Query { left_out: ["early"] }, last),
+    (Query { tags: ["all"], left_out: ["early"] }, last),
+    (Query { tags: ["all"], left_out: ["last"] }, []),
+    (having(["all", "unknown"]), []),
+  ]
+
+  for (query, ids) in cases { expect files.found_ids(query, "same", spelling) == ids }
+  expect files.found_ids(Query { left_out: ["wor"] }, "same", spelling) fails UnknownTag {
+    tag: "wor",
   }
-
-  expect files.find(everywhere, same).size == count
-  expect files.find(having(["early"]), same).size == count - 1
-  expect files.find(having(["all", "early"]), same).is_empty()
-  expect files.find(Query { left_out: ["early"] }, same).size == 1
-  expect files.find(Query { tags: ["all"], left_out: ["early"] }, same).size == 1
-  expect files.find(Query { tags: ["all"], left_out: ["last"] }, same).is_empty()
-  expect files.find(having(["all", "unknown"]), same).is_empty()
-}
-
-fn Store.stem_ids(edit self, query: Query, stem: Str, id: FileId? = none) -> List<Int> {
-  @find(query, Label { name: stem, id }, :stem).map(record => Int(record.file.id))
 }
 
 test "files are found by their stems, and not by names that only begin alike" {
@@ -96,14 +111,14 @@ test "files are found by their stems, and not by names that only begin alike" {
   ]
 
   for name in all_names { files.add(name, [], "") }
-  expect files.stem_ids(everywhere, "a") == [1, 6, 7, 10]
-  expect files.stem_ids(everywhere, "a.") == [5]
-  expect files.stem_ids(everywhere, "a.b") == [9]
-  expect files.stem_ids(everywhere, ".", id: 14) == [14]
+  expect files.found_ids(everywhere, "a", :stem) == [1, 6, 7, 10]
+  expect files.found_ids(everywhere, "a.", :stem) == [5]
+  expect files.found_ids(everywhere, "a.b", :stem) == [9]
+  expect files.found_ids(everywhere, ".", :stem, id: 14) == [14]
   for id in 0..=15 {
-    expect files.stem_ids(everywhere, "a", FileId(id))
+    expect files.found_ids(everywhere, "a", :stem, FileId(id))
       == if id is 1 | 6 | 7 | 10 { [id].list() } else { [] }
-    expect files.stem_ids(everywhere, "", FileId(id)).is_empty()
+    expect files.found_ids(everywhere, "", :stem, FileId(id)).is_empty()
   }
 }
 
@@ -111,34 +126,7 @@ test "a NUL in a stem doesn't reach into a file's number" {
   var files = sample()
   files.last_id = FileId('.') << 24
   files.add("a", [], "")
-  expect files.stem_ids(everywhere, "a\u{0}").is_empty()
-}
-
-test "a stem is found in just its folders, however many files and extensions share it" {
-  volume.create("v")
-  var files = open("v", :changing)
-  for _ in 0..2000 { files.add("other", ["all"], "") }
-
-  // These are on each side of `few_records`, and of the 16 blocks that the long list has.
-  count = each(7, 8, 9, 15, 16, 17, 200)
-  extensions = each(1, 3, 200)
-  for n in 0..count {
-    name = folders.name_of("same.{n % extensions}")
-    files.add(name, if n == count - 1 { ["all", "last"] } else { ["early"] }, "")
-  }
-
-  last_folders: List<Tags> = [["all"], ["last"], ["all", "last"]]
-  for tags in last_folders {
-    expect files.stem_ids(Query { tags }, "same") == [2000 + count]
-  }
-
-  expect files.stem_ids(everywhere, "same").size == count
-  expect files.stem_ids(having(["early"]), "same") == List.filled_by(count - 1, n => 2001 + n)
-  expect files.stem_ids(having(["all", "early"]), "same").is_empty()
-  expect files.stem_ids(Query { left_out: ["early"] }, "same").size == 1
-  expect files.stem_ids(Query { tags: ["all"], left_out: ["last"] }, "same").is_empty()
-  expect files.stem_ids(having(["all", "unknown"]), "same").is_empty()
-  expect files.stem_ids(Query { left_out: ["wor"] }, "same") fails UnknownTag { tag: "wor" }
+  expect files.found_ids(everywhere, "a\u{0}", :stem).is_empty()
 }
 
 test "a search by stem agrees with a filter of the folder's files" (seed: u64) {
@@ -191,14 +179,13 @@ test "a name is found in a small folder of a long list, with or without its exte
   var reopened = open("v", :reading)
   reads = Disk.read_at.calls.size
   inside = having(["album", "long"])
-  expect reopened.find(inside, Label { name: "a.jpg" }).map(record => Int(record.file.id))
-    == [100 * strays + 1]
+  expect reopened.found_ids(inside, "a.jpg", :whole) == [100 * strays + 1]
   expect strays > 0 or Disk.read_at.calls.size - reads < 20
-  expect reopened.stem_ids(inside, "a") == [100 * strays + 1]
+  expect reopened.found_ids(inside, "a", :stem) == [100 * strays + 1]
 
   outside = Query { tags: ["album"], left_out: ["long"] }
-  expect reopened.find(outside, Label { name: "a.jpg" }).size == strays
-  expect reopened.stem_ids(outside, "a").size == strays
+  expect reopened.found_ids(outside, "a.jpg", :whole).size == strays
+  expect reopened.found_ids(outside, "a", :stem).size == strays
 }
 
 test "a namesake is found in just its folders, however many files come before it" {
@@ -421,7 +408,7 @@ test "a search by stem reports a lost record, a bad key, or a file that's indexe
   }
 
   files.index.put(edit files.disk, key, [])
-  expect files.stem_ids(everywhere, "new", id) fails Damaged { problem }
+  expect files.found_ids(everywhere, "new", :stem, id) fails Damaged { problem }
 }
 
 test "a key of the wrong length isn't taken for a file's" {
