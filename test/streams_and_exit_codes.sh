@@ -1,5 +1,5 @@
 #!/bin/sh
-# Tests the output and exit codes of the built program, $PROGRAM. It runs in an empty folder.
+# Tries the built program with real pipes and a closed output, and checks its exit codes.
 set -e
 
 # Runs a command, saves what it prints in the files out and err, and checks its exit code.

@@ -1,32 +1,14 @@
 #!/usr/bin/env python3
-# Times long batches against quicker ways to say the same thing. It goes by processor time, and by
-# ratios, so that a slow or busy machine doesn't matter.
-import os, resource, shutil, subprocess
-
-PROGRAM = os.environ["PROGRAM"]
-
-
-def tagfs(volume, command, lines=()):
-    text = "".join(line + "\n" for line in lines)
-    done = subprocess.run(
-        [PROGRAM, volume, command], input=text, text=True, stdout=subprocess.PIPE, check=True
-    )
-    return done.stdout
-
-
-def make_volume(lines):
-    if os.path.exists("v"):
-        os.remove("v")
-    tagfs("v", "init")
-    tagfs("v", "batch", lines)
+# Times long batches on a million files against quicker ways to say the same thing. It goes by
+# ratios, so that a slow machine doesn't matter.
+import os, shutil
+from timing import batch, make_volume
 
 
 # Runs the batch on a copy of the volume. Returns its output, its seconds and the bytes it added.
 def measure(lines):
     shutil.copyfile("v", "copy")
-    start = sum(resource.getrusage(resource.RUSAGE_CHILDREN)[:2])
-    output = tagfs("copy", "batch", lines)
-    seconds = sum(resource.getrusage(resource.RUSAGE_CHILDREN)[:2]) - start
+    output, seconds = batch(lines, "copy")
     return output, seconds, os.path.getsize("copy") - os.path.getsize("v")
 
 
@@ -52,7 +34,7 @@ for is_mixed in [False, True]:
         for n in range(1_000_000)
     ]
     make_volume(f"put inbox/album{album}/img{photo}.jpg x" for album, photo, _ in photos)
-    tagfs("v", "batch", ["put elsewhere/img0.jpg x"])
+    batch(["put elsewhere/img0.jpg x"])
     some = photos[500_000:520_000]
     for form in ["mv {}.jpg{} done/", "rm {}.jpg{}", "mv {}{} -inbox/done/"]:
         path = "inbox/album{0}/img{1}"

@@ -1,28 +1,8 @@
 #!/usr/bin/env python3
-# Times commands on files that have thousands of tags. It goes by processor time, so that a busy
-# machine doesn't matter.
-import os, resource, subprocess
+# Checks that no command's time grows with the square of a file's tags, when it has thousands.
+from timing import batch, make_volume
 
-PROGRAM = os.environ["PROGRAM"]
-
-
-def start_over():
-    if os.path.exists("v"):
-        os.remove("v")
-    subprocess.run([PROGRAM, "v", "init"], check=True)
-
-
-# Returns the batch's output, and its seconds.
-def batch(lines):
-    start = sum(resource.getrusage(resource.RUSAGE_CHILDREN)[:2])
-    done = subprocess.run(
-        [PROGRAM, "v", "batch"], input="\n".join(lines), text=True, stdout=subprocess.PIPE, check=True
-    )
-    return done.stdout, sum(resource.getrusage(resource.RUSAGE_CHILDREN)[:2]) - start
-
-
-start_over()
-batch(["put book.txt x"])
+make_volume(["put book.txt x"])
 words = [f"word{n}" for n in range(8000)]
 for verb, tags in [("tag", words), ("untag", [])]:
     output, seconds = batch([f"{verb} book.txt {word}" for word in words] + ["stat book.txt"])
@@ -42,8 +22,7 @@ def time_each_kind(count):
         "without": "/".join(f"-{tag}" for tag in others),
     }
 
-    start_over()
-    batch(line.format(**spelled) for line in ["put {folder}/book x", "put {elsewhere}/paper x"])
+    make_volume(line.format(**spelled) for line in ["put {folder}/book x", "put {elsewhere}/paper x"])
     lines = [
         "tag book new",
         "untag book new",
