@@ -19,7 +19,7 @@ pub fn Store.has_name_starting(edit self, start: Name) -> Bool {
   is_found
 }
 
-type Sought = name(Name) | stem(Text)
+type Sought = name(Name) | stem(Str)
 
 // The files that a search found, in order. They're all that it was asked for only if it's complete.
 data Search { ids: List<FileId>, is_complete: Bool }
