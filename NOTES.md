@@ -53,6 +53,7 @@
 
 ### The volume
 - The image file grows as needed, and has 4,294,967,295 numbers for files.
+- A file with a header only at byte 4,096 is taken for a volume whose first header was torn, unless the same header comes again at byte 8,192, as it does when a volume starts at byte 4,096 of an archive.
 - If the disk fails in the last step of a change, the message says that the change may have been saved.
 - `check`'s warning about one damaged copy of the header comes after its `ok` line, and it exits with 0. A copy that's only older isn't damaged. It warns in a batch too, though that batch is the change that mends it.
 - A volume whose parts disagree is reported as damaged, even if its checksums are right. If a file's number is above the volume's last one, every change is refused, but files can still be read.
