@@ -99,7 +99,9 @@ pub proof fn label_is_the_target(here: Folder, above: Str, label: Str, path: Str
   require above.is_empty() or above.ends_with("/")
   require names.is_component(label), path == above + label
   claim if here.enter(above) returns folder {
-    here.target(path) == Target { path, folder, word: label }
+    here.target(path) is some(target)
+      and target.folder == folder
+      and target.label() == names.parse_label(label)
   }
 }
 
