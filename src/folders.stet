@@ -11,10 +11,15 @@ pub data Query { tags: Tags = [], left_out: Tags = [] }
 pub fn Query.is_root(self) -> Bool { @tags.is_empty() and @left_out.is_empty() }
 
 // A tag that's both needed and left out, so that no file can match.
-pub fn Query.conflict(self) -> Name? { @tags.first_where(tag => has_tag(@left_out, tag)) }
+pub fn Query.conflict(self) -> Name? {
+  claim (result is none) == every tag in @tags { not @left_out.has(tag) }
 
-// A folder that a file could be in.
-pub type Destination = Query where every tag in it.tags { not it.left_out.has(tag) }
+  @tags.first_where(tag => has_tag(@left_out, tag))
+}
+
+// A folder that a file could be in. This is tested as it runs, so it mustn't compare every pair of
+// tags.
+pub type Destination = Query where it.conflict() is none
 
 // A component that can't be a name.
 pub data BadName { typed: Text }
